@@ -1,0 +1,130 @@
+// What a round costs. The unit is the grumble, and fewer is better.
+
+// Portions that differ by this many letters start an argument.
+pub const argument_gap = 3
+
+// For each letter of `word`, whether `other` has no copy left to match it. Identical letters are
+// interchangeable, so it's always a word's last copies that go unmatched.
+pub fn unmatched(word: [u8], other: [u8]) -> List<Bool> {
+  claim result.size == word.size
+
+  var marks = List<Bool>()
+  for at, letter in word {
+    marks.push(copies(word[..at], letter) >= copies(other, letter))
+  }
+
+  marks
+}
+
+fn copies(word: [u8], letter: u8) -> Int {
+  claim result == word.count_of(letter)
+
+  word.count(other => other == letter)
+}
+
+// How many letters a guest has lost, who had `before` and now has `after`.
+pub fn loss(before: [u8], after: [u8]) -> Int {
+  claim result == total_shortfall(before, after, 256)
+
+  var lost = 0
+  for at, letter in before {
+    invariant lost == total_shortfall(before[..at], after, 256)
+
+    proof one_more_letter(before, at, after, 256)
+    if copies(before[..at], letter) >= copies(after, letter) { lost += 1 }
+  }
+
+  lost
+}
+
+// How many copies `after` is short of, added up over the first `kinds` kinds of letter.
+spec fn total_shortfall(before: [u8], after: [u8], kinds: Int) -> Int {
+  require 0 <= kinds <= 256
+  claim result >= 0
+  claim if before.is_empty() { result == 0 }
+
+  if kinds == 0 { return 0 }
+  letter = u8(kinds - 1)
+  total_shortfall(before, after, kinds - 1)
+    + max(0, before.count_of(letter) - after.count_of(letter))
+}
+
+proof fn one_more_letter(before: [u8], at: Int, after: [u8], kinds: Int) {
+  require 0 <= at < before.size, 0 <= kinds <= 256
+
+  spec letter = before[at]
+  spec is_lost = Int(letter) < kinds and before[..at].count_of(letter) >= after.count_of(letter)
+  claim total_shortfall(before[..at + 1], after, kinds)
+    == total_shortfall(before[..at], after, kinds) + Int(is_lost)
+
+  if kinds > 0 { one_more_letter(before, at, after, kinds - 1) }
+}
+
+proof fn only_counts_matter(before: [u8], after: [u8], other: [u8], kinds: Int) {
+  require is_permutation(after, other), 0 <= kinds <= 256
+  claim total_shortfall(before, after, kinds) == total_shortfall(before, other, kinds)
+
+  if kinds > 0 { only_counts_matter(before, after, other, kinds - 1) }
+}
+
+proof fn no_shortfall(before: [u8], after: [u8], kinds: Int) {
+  require 0 <= kinds <= 256
+  claim (total_shortfall(before, after, kinds) == 0) == every letter: u8 {
+    Int(letter) >= kinds or after.count_of(letter) >= before.count_of(letter)
+  }
+
+  if kinds > 0 { no_shortfall(before, after, kinds - 1) }
+}
+
+pub proof fn rearranging_is_free(before: [u8], after: [u8], rearranged: [u8]) {
+  require is_permutation(after, rearranged)
+  claim loss(before, after) == loss(before, rearranged)
+
+  only_counts_matter(before, after, rearranged, 256)
+}
+
+// Nobody sulks while they still have all that they were given, and nobody is robbed for free.
+pub proof fn sulks_only_when_robbed(before: [u8], after: [u8]) {
+  claim (loss(before, after) == 0)
+    == every letter: u8 { after.count_of(letter) >= before.count_of(letter) }
+
+  no_shortfall(before, after, 256)
+}
+
+// The difference between the biggest and the smallest portion.
+pub fn gap(portions: [Text]) -> Int {
+  claim every a in portions {
+    every b in portions { a.size - b.size <= result }
+  }
+
+  claim portions.is_empty() or any a in portions {
+    any b in portions { a.size - b.size == result }
+  }
+
+  sizes = portions.map(portion => Int(portion.size))
+  (sizes.max() else 0) - (sizes.min() else 0)
+}
+
+// An argument costs a grumble for each letter of the gap.
+pub fn argument(portions: [Text]) -> Int {
+  claim result == if gap(portions) >= 3 { gap(portions) } else { 0 }
+
+  size = gap(portions)
+  if size >= argument_gap { size } else { 0 }
+}
+
+// A guest who has only just arrived has nothing to lose, so `after` may be the longer list.
+pub fn sulks(before: [Text], after: [Text]) -> Int {
+  proved require before.size <= after.size
+  claim result == range_list(0, before.size).sum(guest => loss(before[guest], after[guest]))
+
+  var total = 0
+  for guest, portion in before { total += loss(portion, after[guest]) }
+  total
+}
+
+pub fn grumbles(before: [Text], after: [Text]) -> Int {
+  proved require before.size <= after.size
+
+  sulks(before, after) + argument(after)
+}
