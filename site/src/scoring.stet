@@ -1,4 +1,5 @@
 // What a round costs. The unit is the grumble, and fewer is better.
+import ./division { copies }
 
 // Portions that differ by this many letters start an argument.
 pub const argument_gap = 3
@@ -14,12 +15,6 @@ pub fn unmatched(word: [u8], other: [u8]) -> List<Bool> {
   }
 
   marks
-}
-
-fn copies(word: [u8], letter: u8) -> Int {
-  claim result == word.count_of(letter)
-
-  word.count(other => other == letter)
 }
 
 // How many letters a guest has lost, who had `before` and now has `after`.
@@ -115,7 +110,7 @@ pub fn argument(portions: [Text]) -> Int {
 
 // A guest who has only just arrived has nothing to lose, so `after` may be the longer list.
 pub fn sulks(before: [Text], after: [Text]) -> Int {
-  proved require before.size <= after.size
+  require before.size <= after.size
   claim result == range_list(0, before.size).sum(guest => loss(before[guest], after[guest]))
 
   var total = 0
@@ -124,7 +119,7 @@ pub fn sulks(before: [Text], after: [Text]) -> Int {
 }
 
 pub fn grumbles(before: [Text], after: [Text]) -> Int {
-  proved require before.size <= after.size
+  require before.size <= after.size
 
   sulks(before, after) + argument(after)
 }

@@ -1,0 +1,18 @@
+import ./division
+
+test "every cake has a peaceful division for every size of party" {
+  for cake in Cake.all {
+    expect cake.letters().size == letter_count
+    for guests in 2..=5 {
+      portions = cake.known_division(guests)
+      expect portions.size == guests
+      expect division.is_division(cake.letters(), portions)
+      expect scoring.argument(portions) == 0
+    }
+  }
+}
+
+expect Cake.birthday.letters() == "amerschocolatestre"
+expect [2, 3, 4, 5].map(guests => Cake.birthday.bakers_grumbles(guests)) == [0, 5, 4, 3]
+expect Cake.all.map(cake => cake.par()) == [12, 11, 11, 12, 11, 11, 12, 11, 11, 12, 12, 12]
+expect Cake.birthday.next() == :seaside and Cake.wedding.next() == :birthday
