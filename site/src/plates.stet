@@ -35,7 +35,7 @@ pub fn Plates.new(letters: Str) -> Plates {
   Plates { letters, guests: fewest_guests, tiles }
 }
 
-pub fn Plates.with_one_more(self) -> Plates {
+pub fn Plates.with_one_more(take self) -> Plates {
   proved require @guests < most_guests
   claim result.guests == @guests + 1 and result.tiles == @tiles and result.letters == @letters
 

@@ -1,0 +1,105 @@
+// One game: a cake that's served to two guests, and then to three, four and five.
+import ./cakes { Cake }
+import ./division { fewest_guests, is_division, most_guests }
+import ./plates { Place, Plates }
+import ./scoring
+import ./words
+
+pub const round_count = most_guests - fewest_guests + 1
+
+pub type Party {
+  pub readonly cake: Cake,
+  pub readonly served: List<Plates>,
+  pub readonly plates: Plates,
+}
+  // One more guest comes for each round, and it's always the same cake.
+  claim @served.size <= round_count
+  claim @plates.guests == min(fewest_guests + @served.size, most_guests)
+  claim every round, plates in @served {
+    plates.guests == fewest_guests + round
+      and plates.letters == @plates.letters
+      and is_ready(plates)
+  }
+
+pub fn Party.new(cake: Cake) -> Party { Party { cake, served: [], plates: Plates(cake.letters()) } }
+
+fn is_ready(plates: Plates) -> Bool {
+  plates.is_stand_empty() and plates.portions().all(portion => words.is_word(portion))
+}
+
+pub fn Party.is_over(self) -> Bool { @served.size == round_count }
+
+pub fn Party.can_serve(self) -> Bool { not @is_over() and is_ready(@plates) }
+
+// Serves the round if it's ready, and lets the next guest in.
+pub fn Party.serve(edit self) -> ignorable Bool {
+  claim result
+    == (old @served.size < round_count
+      and old @plates.is_stand_empty()
+      and every portion in old @plates.portions() { words.is_word(portion) })
+  claim if result { @served == old @served + [old @plates] } else { identical(self, old self) }
+
+  // The doorbell itself takes nothing from anyone.
+  claim @plates.tiles == old @plates.tiles
+
+  if not @can_serve() { return false }
+  @served.push(@plates)
+  if @plates.guests < most_guests { @plates = @plates.with_one_more() }
+  true
+}
+
+// The words that were served in a round, counting from 0.
+pub fn Party.words_served(self, round: Int) -> List<Text> {
+  require 0 <= round < @served.size
+  claim result.size == fewest_guests + round and is_division(@plates.letters, result)
+
+  @served[round].portions()
+}
+
+// What the guests had as a round began.
+pub fn Party.words_before(self, round: Int) -> List<Text> {
+  require 0 <= round <= @served.size
+
+  if round == 0 { [] } else { @words_served(round - 1) }
+}
+
+pub fn Party.last_words(self) -> List<Text> { @words_before(@served.size) }
+
+pub fn Party.move(edit self, id: Int, place: Place, index: Int) {
+  claim @served == old @served
+
+  if not @is_over() { @plates.move(id, place, index) }
+}
+
+pub fn Party.move_to_end(edit self, id: Int, place: Place) { @move(id, place, @plates.tiles.size) }
+
+// Puts every letter back where it was when this round began.
+pub fn Party.reset_round(edit self) {
+  claim @served == old @served
+
+  if @is_over() { return }
+  @plates = if @served.last() is some(last) {
+    last.with_one_more()
+  } else {
+    Plates(@plates.letters)
+  }
+}
+
+pub fn Party.grumbles_in(self, round: Int) -> Int {
+  require 0 <= round < @served.size
+
+  scoring.grumbles(@words_before(round), @words_served(round))
+}
+
+// The score for the rounds that have been served.
+pub fn Party.grumbles(self) -> Int {
+  claim result == range_list(0, @served.size).sum(round => @grumbles_in(round))
+
+  var total = 0
+  for round in 0..@served.size { total += @grumbles_in(round) }
+  total
+}
+
+pub fn Party.had_argument(self) -> Bool {
+  @served.any(plates => scoring.argument(plates.portions()) > 0)
+}

@@ -1,0 +1,56 @@
+import ./helpers { arrange, party_after, perfect_party }
+
+test "a round isn't served with a letter left over, a non-word or an empty plate" {
+  var party = Party(:birthday)
+  expect not party.serve()
+  arrange(edit party, "chocolate streamer")
+  expect not party.serve()
+  arrange(edit party, "chocolates streamre")
+  expect not party.serve()
+  arrange(edit party, "chocolates streamer")
+  expect party.serve()
+  expect party.plates.portions() == ["chocolates", "streamer", ""]
+  expect not party.serve()
+}
+
+test "the score adds up each round's sulks and arguments" {
+  party =
+    party_after(:birthday, ["chocolate streamers", "chocolate stems rare", "locate stem core rash"])
+
+  // RARE is four letters from STREAMERS, and five fewer than CHOCOLATE. Then CHOCOLATE loses three
+  // letters, STEMS loses an S, and RARE loses an A and an R.
+  expect [0, 1, 2].map(round => party.grumbles_in(round)) == [0, 4 + 5, 3 + 1 + 2]
+  expect party.grumbles() == 15 and party.had_argument()
+}
+
+test "nothing moves once the fifth guest is served" {
+  var party = perfect_party()
+  expect party.is_over() and party.grumbles() == 12 and not party.had_argument()
+  party.move_to_end(0, :stand)
+  party.reset_round()
+  expect not party.serve() and party == perfect_party()
+}
+
+test "a reset goes back to the start of the round" {
+  var party = Party(:birthday)
+  arrange(edit party, "cat mess")
+  party.reset_round()
+  expect party == Party(:birthday)
+
+  party = party_after(:birthday, ["chocolate streamers"])
+  arrange(edit party, "cat mess hot")
+  party.reset_round()
+  expect party == party_after(:birthday, ["chocolate streamers"])
+}
+
+test "every cake can be played to the end in the baker's way, for the baker's score" {
+  for cake in Cake.all {
+    var party = Party(cake)
+    for guests in 2..=5 {
+      arrange(edit party, cake.known_division(guests).join(" "))
+      expect party.serve()
+    }
+
+    expect party.is_over() and party.grumbles() == cake.par()
+  }
+}
