@@ -1,0 +1,22 @@
+// The steps and questions that the page tests share.
+import test_tabs { BrowserTab, css }
+
+// The letters on each plate, as a screen reader would give them.
+pub fn portions(tab: BrowserTab) -> List<Text> {
+  List.filled_by(tab.count(css(".plate")), guest => {
+    label = tab.attribute(css("#plate-{guest}"), "aria-label") else panic("a plate has no label")
+    label.cut_last(' ').1 else ""
+  })
+}
+
+pub fn tap_tiles(tab: BrowserTab, ids: [Int]) {
+  for id in ids { tab.click(css("#tile-{id}")) }
+}
+
+// The birthday cake is iced AMERSCHOCOLATESTRE, and its tiles are numbered from 0.
+pub fn cut_birthday_cake(tab: BrowserTab) {
+  tab.click(css("#plate-0"))
+  tap_tiles(tab, [5, 6, 7, 8, 9, 10, 11, 12, 13])
+  tab.click(css("#plate-1"))
+  tap_tiles(tab, [14, 15, 16, 17, 0, 1, 2, 3, 4])
+}
