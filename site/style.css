@@ -70,7 +70,25 @@ main {
   transition: translate 260ms ease-out, width 260ms, height 260ms;
 }
 
-.shape-wide .controls { position: absolute; right: 2%; top: 60% }
+.scorecard, .controls { background: #fffdf9; line-height: 1.35 }
+
+/* In a wide room, the score and the controls are cards on the table, on each side of the cake. */
+.shape-wide :is(.scorecard, .controls) {
+  position: absolute;
+  top: calc(450 * var(--unit));
+  width: calc(330 * var(--unit));
+  padding: 1.05em;
+  border-radius: 1em;
+  box-shadow: 0 3px 0 #e8d9c6, 0 6px 14px #3d262b14;
+  font-size: calc(16 * var(--unit));
+}
+.shape-wide .scorecard { left: calc(16 * var(--unit)) }
+.shape-wide .controls { right: calc(16 * var(--unit)) }
+
+.shape-tall main { display: flex; flex-direction: column }
+.shape-tall :is(.scorecard, .controls) { padding: 8px 12px; font-size: 14px; box-shadow: 0 -1px 0 #3d262b1f }
+.shape-tall .scorecard { order: 1 }
+.shape-tall .controls { position: sticky; bottom: 0 }
 
 @media (prefers-reduced-motion: reduce) {
   *, ::before, ::after { animation: none !important; transition: none !important }

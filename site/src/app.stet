@@ -1,5 +1,7 @@
+import ./controls { Controls }
 import ./game
 import ./layout { Shape }
+import ./scorecard { Scorecard }
 import ./stage { Stage }
 
 var shape = shape_of_window()
@@ -27,11 +29,8 @@ view Page() {
     </header>
     <main>
       <Stage shape={@shape}/>
-      <section class="controls">
-        <button class="primary" disabled={not game.party.can_serve()} on.click={game.serve()}>
-          "Serve"
-        </button>
-      </section>
+      <Scorecard party={game.party} plates={game.party.plates}/>
+      <Controls/>
     </main>
   </div>
 }

@@ -22,3 +22,38 @@ test "serving two words brings a third guest, whose plate takes the next taps" {
   tap_tiles(tab, [5, 6, 7, 3, 2])
   expect portions(tab) == ["colate", "streams", "chore"]
 }
+
+test "the page shows who lost what, and what it costs" {
+  tab = open_tab("/")
+  cut_birthday_cake(tab)
+  tab.click("Serve")
+  tap_tiles(tab, [5, 6, 7, 3, 2])
+  expect tab.texts(css(".place-card"))
+    == ["Bruno had chocolate 3 lost", "Fern had streamers 2 lost", "Hazel"]
+  expect tab.texts(css("del")) == ["h", "c", "o", "e", "r"]
+  expect tab.count(css("#seat-0 .drop")) == 3 and tab.count(css("#seat-1 .drop")) == 2
+  expect tab.count(css(".has-word")) == 2 and tab.count(css("#plate-0.has-word")) == 0
+  expect tab.texts(css(".scorecard b")) == ["0", "5", "·", "·", "5"]
+  expect tab.texts(css("li small")) == ["baker 0", "baker 5", "baker 4", "baker 3", "baker 12"]
+  expect tab.is_visible("Bruno doesn't have a word yet. Rearranging a plate is free.")
+}
+
+test "uneven portions start an argument, which can be served at a price" {
+  tab = open_tab("/")
+  cut_birthday_cake(tab)
+  tab.click("Serve")
+  tap_tiles(tab, [16, 0, 3, 17])
+  expect portions(tab) == ["chocolate", "stmes", "rare"]
+  expect tab.count(css(".portrait.arguing")) == 2
+  expect tab.is_visible("4 letters taken, plus 5 for the argument over portions.")
+
+  // Fern's M goes to the stand and comes back after the E, and then so does her last S.
+  tab.click(css("#plate-1"))
+  tap_tiles(tab, [1, 1, 4])
+  expect tab.is_visible("Put the 1 letter from the cake stand on a plate.")
+    and tab.is_disabled("Serve")
+  tap_tiles(tab, [4])
+  tab.click("Serve")
+  expect portions(tab) == ["chocolate", "stems", "rare", "empty"]
+  expect tab.texts(css(".scorecard b")) == ["0", "9", "0", "·", "9"]
+}

@@ -1,16 +1,5 @@
 .stage { position: relative; aspect-ratio: var(--room-width) / var(--room-height); user-select: none; -webkit-user-select: none }
 
-.plate {
-  width: 100%;
-  height: 100%;
-  border-radius: 999px;
-  background: #f7f2ee;
-  border: calc(6 * var(--unit)) solid white;
-  box-shadow: inset 0 2px 4px #3d262b1f, 0 calc(4 * var(--unit)) 0 #ddd2cb, 0 calc(9 * var(--unit)) 2px #3d262b1a;
-  cursor: pointer;
-}
-.plate[aria-pressed=true] { outline: calc(3.5 * var(--unit)) solid var(--accent); outline-offset: 0 }
-
 .tile {
   display: grid;
   place-items: center;

@@ -1,27 +1,22 @@
 // The table, with its plates and letters.
+import ./division { fewest_guests }
 import ./game
 import ./guests { name_of }
 import ./layout { Layout, Shape }
 import ./placed { Placed }
 import ./plates { Place, Tile }
 import ./scenery { Scenery }
+import ./seat { Seat }
 
 pub view Stage(shape: Shape) {
   live plates = game.party.plates
+  live before = game.party.words_before(@plates.guests - fewest_guests)
   live layout = Layout { shape, guests: @plates.guests }
 
   <div id="stage" class="stage">
     <Scenery layout={@layout} uncut={@plates.on(:stand)}/>
-    for guest, portion in @plates.portions() key guest {
-      <Placed area={@layout.plate(guest)}>
-        <button
-          id="plate-{guest}"
-          class="plate plain"
-          aria-label="{name_of(guest)}'s plate: {if portion.is_empty() { "empty" } else { portion }}"
-          aria-pressed={guest == game.chosen_guest}
-          on.click={game.choose(guest)}
-        ></button>
-      </Placed>
+    for guest in 0..@plates.guests {
+      <Seat guest={guest} plates={@plates} before={@before} layout={@layout}/>
     }
 
     // The tiles never change places in the document, so CSS can slide each one to its new spot.

@@ -1,0 +1,50 @@
+// What to do next, and the buttons to do it with.
+import icons { Icon }
+import ./game
+import ./guests { name_of }
+import ./party { Party }
+import ./words
+
+pub view Controls() {
+  <section class="controls" aria-label="Controls">
+    <p role="status">{advice(game.party)}</p>
+    <div class="buttons">
+      <button class="primary" disabled={not game.party.can_serve()} on.click={game.serve()}>
+        <Icon name={icons.concierge_bell}/>
+        "Serve"
+      </button>
+    </div>
+  </section>
+}
+
+fn advice(party: Party) -> Text {
+  plates = party.plates
+  portions = plates.portions()
+  newcomer = plates.guests - 1
+  if party.can_serve() { return "Everyone has a word. Serve when you're ready!" }
+  if party.served.is_empty() and not plates.is_stand_empty() {
+    return opening_advice(portions, game.chosen_guest)
+  }
+
+  if plates.is_stand_empty() and portions[newcomer].is_empty() {
+    return "{name_of(newcomer)} needs a word too. Take as few letters from the others as you can."
+  }
+
+  left = plates.on(:stand).size
+  if left > 0 {
+    return "Put the {left.with_noun("letter", "letters")} from the cake stand on a plate."
+  }
+
+  unhappy =
+    portions.find_where(portion => not words.is_word(portion)) else return "Everyone is fed."
+  "{name_of(unhappy)} doesn't have a word yet. Rearranging a plate is free."
+}
+
+fn opening_advice(portions: [Text], chosen: Int) -> Text {
+  other = 1 - chosen
+  if portions[chosen].size >= 8 and words.is_word(portions[chosen]) and portions[other].is_empty() {
+    return "That's one! Now tap {name_of(other)}'s plate, and spell the other word."
+  }
+
+  "Two long words run clockwise round the cake. Tap letters to spell one for {name_of(chosen)}."
+}

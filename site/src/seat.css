@@ -1,0 +1,58 @@
+.seat { position: relative; height: 100%; font-size: calc(15 * var(--unit)); line-height: 1.2; cursor: pointer }
+.guest, .remark, .place-card { position: absolute; margin: 0 }
+.place-card { color: var(--soft-ink); white-space: nowrap }
+.place-card b { color: var(--ink) }
+.old-word { font-weight: 700; letter-spacing: 0.05em; text-transform: uppercase }
+del, .loss { color: var(--sulk) }
+del { text-decoration-thickness: 2px; opacity: 0.75 }
+.loss { padding: 0 0.4em; border-radius: 1em; background: #dde7f8; font-size: 0.87em; font-weight: 700 }
+.remark-arguing { color: var(--anger); font-weight: 700 }
+
+/* In a wide room, a guest sits behind their plate and speaks in a bubble. */
+:global(.shape-wide) .guest { top: calc(104 * var(--unit)); left: calc(50% - 75 * var(--unit)); width: calc(150 * var(--unit)) }
+:global(.shape-wide) .place-card { top: calc(376 * var(--unit)); width: 100%; text-align: center }
+:global(.shape-wide) .remark {
+  bottom: calc(304 * var(--unit));
+  left: 50%;
+  translate: -50%;
+  width: max-content;
+  max-width: 94%;
+  padding: 0.5em 0.8em;
+  border-radius: 1em;
+  background: white;
+  filter: drop-shadow(0 2px 1px #3d262b26);
+  font-size: 1.1em;
+  text-align: center;
+  text-wrap: balance;
+}
+:global(.shape-wide) .remark::after {
+  content: "";
+  position: absolute;
+  top: 96%;
+  left: calc(50% + 1.1em);
+  width: 0.9em;
+  height: 0.7em;
+  background: white;
+  clip-path: polygon(0 0, 100% 0, 0 100%);
+}
+
+/* In a tall one, they sit beside it. */
+:global(.shape-tall) .seat { font-size: calc(13 * var(--unit)) }
+:global(.shape-tall) .guest { top: calc(10 * var(--unit)); left: calc(10 * var(--unit)); width: calc(62 * var(--unit)) }
+:global(.shape-tall) .remark { top: calc(2 * var(--unit)); left: calc(92 * var(--unit)); font-style: italic }
+:global(.shape-tall) .place-card { top: calc(83 * var(--unit)); left: calc(18 * var(--unit)); font-size: 0.92em }
+
+.plate {
+  display: block;
+  width: 100%;
+  height: 100%;
+  border-radius: 999px;
+  background: #f7f2ee;
+  border: calc(6 * var(--unit)) solid white;
+  box-shadow: inset 0 2px 4px #3d262b1f, 0 calc(4 * var(--unit)) 0 #ddd2cb, 0 calc(7 * var(--unit)) 2px #3d262b1a;
+  cursor: pointer;
+  transition: background-color 200ms;
+}
+.plate.has-word { background: #c9ebcf }
+.plate[aria-pressed=true] { outline: calc(3 * var(--unit)) solid var(--accent); outline-offset: -1px }
+.plate:focus-visible { outline-width: calc(5 * var(--unit)) }
