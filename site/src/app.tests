@@ -57,3 +57,19 @@ test "uneven portions start an argument, which can be served at a price" {
   expect portions(tab) == ["chocolate", "stems", "rare", "empty"]
   expect tab.texts(css(".scorecard b")) == ["0", "9", "0", "·", "9"]
 }
+
+test "Reset goes back to the doorbell, and Undo goes back past it" {
+  tab = open_tab("/")
+  expect tab.is_disabled("Undo")
+  cut_birthday_cake(tab)
+  tab.click("Serve")
+  tap_tiles(tab, [5, 0])
+  tab.click("Reset")
+  tab.click("Reset")
+  expect portions(tab) == ["chocolate", "streamers", "empty"]
+  tab.click("Undo")
+  expect portions(tab) == ["hocolate", "stremers", "ca"]
+  for _ in 0..3 { tab.click("Undo") }
+  expect portions(tab) == ["chocolate", "streamers"]
+  expect tab.attribute(css("#plate-1"), "aria-pressed") == "true"
+}

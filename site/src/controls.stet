@@ -9,6 +9,16 @@ pub view Controls() {
   <section class="controls" aria-label="Controls">
     <p role="status">{advice(game.party)}</p>
     <div class="buttons">
+      <button disabled={not game.history.can_undo()} on.click={game.undo_move()}>
+        <Icon name={icons.undo_2}/>"Undo"
+      </button>
+      <button
+        title="Put the letters back as this round began"
+        disabled={game.party.is_over()}
+        on.click={game.reset_round()}
+      >
+        <Icon name={icons.rotate_ccw}/>"Reset"
+      </button>
       <button class="primary" disabled={not game.party.can_serve()} on.click={game.serve()}>
         <Icon name={icons.concierge_bell}/>
         "Serve"

@@ -1,11 +1,21 @@
 // The party that's being played, and everything that the player can do to it.
+import extra/undo
+import ./layout { Landing }
 import ./party { Party }
-import ./plates { Place, Tile }
+import ./plates { Place }
 
 pub var party = Party(:birthday)
+pub var history = undo.History<Party>.new()
 
 // The guest whose plate receives a letter that's tapped.
 pub var chosen_guest = 0
+
+// Every change to the party goes through here.
+fn change_to(take changed: Party) {
+  if changed == @party { return }
+  @history.record(@party)
+  @party = changed
+}
 
 pub fn choose(guest: Int) { @chosen_guest = guest }
 
@@ -13,10 +23,34 @@ pub fn choose(guest: Int) { @chosen_guest = guest }
 pub fn tap(id: Int) {
   tile = @party.plates.tile(id) else return
   chosen = Place.plate(@chosen_guest)
-  @party.move_to_end(id, if tile.place == chosen { :stand } else { chosen })
+  move_to_end(id, if tile.place == chosen { :stand } else { chosen })
+}
+
+fn move_to_end(id: Int, place: Place) {
+  drop(id, Landing { place, index: @party.plates.tiles.size })
+}
+
+pub fn drop(id: Int, landing: Landing) {
+  var changed = @party
+  changed.move(id, landing.place, landing.index)
+  change_to(changed)
+}
+
+pub fn reset_round() {
+  var changed = @party
+  changed.reset_round()
+  change_to(changed)
+}
+
+// This can take back a whole round, and send its new guest outside again.
+pub fn undo_move() {
+  @history.undo(edit @party)
+  @chosen_guest = min(@chosen_guest, @party.plates.guests - 1)
 }
 
 pub fn serve() {
-  if not @party.serve() { return }
+  var changed = @party
+  if not changed.serve() { return }
+  change_to(changed)
   @chosen_guest = @party.plates.guests - 1
 }

@@ -14,66 +14,55 @@ pub data Point { x: F64, y: F64 }
 pub data Area { center: Point, width: F64, height: F64 }
 pub data Layout { shape: Shape, guests: Int }
 
-// The right end of a wide room is kept for the door.
-const wide_seats = Area { center: Point { x: 555.0, y: 200.0 }, width: 1080.0, height: 400.0 }
-const row_height = 98.0
+// These stop short of a wide room's right end, which is kept for the door.
+const seats_left = 15.0
+const seats_width = 1080.0
+
+// In a tall room, the guests' rows leave the rest of the height to the stand.
+const rows_height = 510.0
 
 // A plate that would have to draw its letters smaller than this starts a second row.
 const smallest_tile = 26.0
 const plate_rim = 12.0
 const iced_tile = 44.0
 
+// An area is placed by its center.
+fn Area.new(x: F64, y: F64, width: F64, height: F64) -> Area {
+  Area { center: Point { x, y }, width, height }
+}
+
 // All that belongs to one guest: their face, their words and their plate.
 pub fn Layout.seat(self, guest: Int) -> Area {
   middle = F64(guest) + 0.5
+  width = seats_width / F64(@guests)
   match @shape {
-    :wide => {
-      width = wide_seats.width / F64(@guests)
-      x = wide_seats.center.x - wide_seats.width / 2.0 + middle * width
-      Area { center: Point { x, y: wide_seats.center.y }, width, height: wide_seats.height }
-    }
-    :tall => Area {
-      center: Point { x: 200.0, y: middle * row_height + 6.0 },
-      width: 400.0,
-      height: row_height,
-    }
+    :wide => Area(seats_left + middle * width, 200.0, width, 400.0)
+    :tall => Area(200.0, middle * @row_height(), @shape.width, @row_height())
   }
+}
+
+fn Layout.row_height(self) -> F64 {
+  if @has_cake() { 108.0 } else { min(124.0, rows_height / F64(@guests)) }
 }
 
 pub fn Layout.plate(self, guest: Int) -> Area {
   seat = @seat(guest)
   match @shape {
-    :wide => Area {
-      center: Point { x: seat.center.x, y: 322.0 },
-      width: min(seat.width - 12.0, 510.0),
-      height: 78.0,
-    }
-    :tall => Area { center: Point { x: 234.0, y: seat.center.y }, width: 320.0, height: 56.0 }
+    :wide => Area(seat.center.x, 322.0, min(seat.width - 12.0, 510.0), 78.0)
+    :tall => Area(238.0, seat.center.y - 2.0, 308.0, 54.0)
   }
 }
 
 // The top of the cake, or of the bare stand once the cake has been cut up.
 pub fn Layout.stand(self) -> Area {
   match @shape {
-    :wide if @has_cake() => Area {
-      center: Point { x: 600.0, y: 536.0 },
-      width: 450.0,
-      height: 256.0,
-    }
-    :wide => Area { center: Point { x: 600.0, y: 552.0 }, width: 420.0, height: 200.0 }
-    :tall if @has_cake() => Area {
-      center: Point { x: 200.0, y: 370.0 },
-      width: 356.0,
-      height: 300.0,
-    }
+    :wide if @has_cake() => Area(600.0, 536.0, 450.0, 256.0)
+    :wide => Area(600.0, 552.0, 420.0, 200.0)
+    :tall if @has_cake() => Area(200.0, 378.0, 356.0, 296.0)
     :tall => {
-      top = F64(@guests) * row_height + 14.0
-      height = min(@shape.height - top - 22.0, 170.0)
-      Area {
-        center: Point { x: 200.0, y: (top + @shape.height - 22.0) / 2.0 },
-        width: 356.0,
-        height,
-      }
+      top = F64(@guests) * @row_height() + 8.0
+      bottom = @shape.height - 20.0
+      Area(200.0, (top + bottom) / 2.0, 356.0, min(bottom - top, 170.0))
     }
   }
 }
@@ -110,7 +99,7 @@ pub fn Layout.tile(self, plates: Plates, tile: Tile) -> Area {
 // Where one of `count` letters sits on a plate, or on the bare stand.
 fn Layout.slot(self, place: Place, index: Int, count: Int) -> Area {
   area = match place {
-    :stand => @stand().shrunk(8.0)
+    :stand => @stand().shrunk(4.0)
     :plate(guest) => @plate(guest)
   }
 
@@ -120,5 +109,34 @@ fn Layout.slot(self, place: Place, index: Int, count: Int) -> Area {
   size = min(@shape.tile_size, min(room / F64(columns), area.height / F64(rows)))
   x = area.center.x + (F64(index % columns) - F64(columns - 1) / 2.0) * size
   y = area.center.y + (F64(index / columns) - F64(rows - 1) / 2.0) * size
-  Area { center: Point { x, y }, width: size, height: size }
+  Area(x, y, size, size)
 }
+
+// Where a letter that's let go of would land.
+pub data Landing { place: Place, index: Int }
+
+// It's none over the door, or anywhere else that's away from the guests and the stand. The answer
+// doesn't depend on where the held letter is being shown, so it can't flicker.
+pub fn Layout.landing(self, plates: Plates, held: Int, pointer: Point) -> Landing? {
+  place = try @place_under(pointer)
+  count = plates.on(place).count(tile => tile.id != held) + 1
+  indexes = List.filled_by(count, index => index)
+  index = try indexes.min_by(
+    index => distance(@slot(place, index, count).center, pointer).round().to_int_clamped(0, 9999)
+  )
+  Landing { place, index }
+}
+
+fn Layout.place_under(self, pointer: Point) -> Place? {
+  for guest in 0..@guests {
+    if @seat(guest).has(pointer) { return Place.plate(guest) }
+  }
+
+  if @stand().shrunk(-30.0).has(pointer) { Place.stand } else { none }
+}
+
+fn Area.has(self, point: Point) -> Bool {
+  (point.x - @center.x).abs() <= @width / 2.0 and (point.y - @center.y).abs() <= @height / 2.0
+}
+
+fn distance(a: Point, b: Point) -> F64 { (a.x - b.x).hypot(a.y - b.y) }

@@ -1,7 +1,3 @@
-fn distance(a: Point, b: Point) -> F64 {
-  ((a.x - b.x) * (a.x - b.x) + (a.y - b.y) * (a.y - b.y)).sqrt()
-}
-
 test "letters stay on their plate and never overlap, however many it holds" {
   for shape in Shape.all {
     for guests in 2..=5 {
@@ -28,4 +24,20 @@ test "the icing runs clockwise from the top, with room for each letter" (shape: 
   ring = plates.tiles.map(tile => layout.tile(plates, tile).center)
   expect ring[0].y < ring[1].y and ring[0].x < ring[1].x
   for id in 0..18 { expect distance(ring[id], ring[(id + 1) % 18]) >= iced_tile }
+}
+
+test "a letter lands in the gap that it's held over" (shape: Shape) {
+  var plates = Plates("catdog")
+  for id in 0..6 { plates.move_to_end(id, :plate(id / 3)) }
+  layout = Layout { shape, guests: 2 }
+  middle = layout.plate(1).center
+  for (offset, index) in [(-120.0, 0), (-20.0, 1), (20.0, 2), (120.0, 3)] {
+    pointer = Point { x: middle.x + offset, y: middle.y }
+    expect layout.landing(plates, 0, pointer) == Landing { place: :plate(1), index }
+  }
+
+  // A letter that's on this plate already doesn't count as one of its own neighbors.
+  expect layout.landing(plates, 3, Point { x: middle.x + 120.0, y: middle.y })?.index == 2
+  expect layout.landing(plates, 3, layout.stand().center)?.place == :stand
+  expect layout.landing(plates, 3, Point { x: -50.0, y: 10.0 }) is none
 }

@@ -37,7 +37,7 @@ pub view Portrait(guest: Guest, mood: Mood, loss: Int) {
     if mood == :arguing {
       <path
         class="fury"
-        transform="translate(62 -52)"
+        transform="translate(70 -56)"
         d="M -12 -4 q 8 0 8 -8 M 4 -12 q 0 8 8 8 M 12 4 q -8 0 -8 8 M -4 12 q 0 -8 -8 -8"
       />
     }
@@ -110,7 +110,7 @@ view Face(mood: Mood, eye_height: Int) {
 
 // A sulking guest gets a cloud, which lets fall a drop for each letter that they've lost.
 view Cloud(drops: Int) {
-  <g class="cloud" transform="translate(-76 -52)">
+  <g class="cloud" transform="translate(-78 -62)">
     <path d="M -20 10 a 11 11 0 0 1 1 -22 a 16 16 0 0 1 30 -4 a 13 13 0 0 1 9 26 Z"/>
     for drop in 0..drops {
       <path

@@ -18,6 +18,7 @@ pub view Scenery(layout: Layout, uncut: [Tile]) {
       <Sponge top={layout.stand()} uncut={uncut}/>
     } else {
       <Stand top={layout.stand()}/>
+      <Crumbs top={layout.stand()}/>
     }
   </svg>
 }
@@ -61,6 +62,18 @@ view Stand(top: Area) {
   <Oval kind="stand-edge" area={lowered(top, 7.0)}/>
   <Oval kind="stand" area={top}/>
   <Oval kind="doily" area={top.shrunk(12.0)}/>
+}
+
+view Crumbs(top: Area) {
+  for crumb in 0..14 {
+    spot = top.shrunk(F64(18 + crumb * 7 % 11)).rim(F64(crumb * crumb) * 0.37)
+    <circle
+      class={if crumb % 3 == 0 { "icing" } else { "sponge" }}
+      cx={spot.x}
+      cy={spot.y}
+      r={2 + crumb % 2}
+    />
+  }
 }
 
 view Oval(kind: Literal, area: Area) {

@@ -37,10 +37,10 @@ del { text-decoration-thickness: 2px; opacity: 0.75 }
 }
 
 /* In a tall one, they sit beside it. */
-:global(.shape-tall) .seat { font-size: calc(13 * var(--unit)) }
-:global(.shape-tall) .guest { top: calc(10 * var(--unit)); left: calc(10 * var(--unit)); width: calc(62 * var(--unit)) }
-:global(.shape-tall) .remark { top: calc(2 * var(--unit)); left: calc(92 * var(--unit)); font-style: italic }
-:global(.shape-tall) .place-card { top: calc(83 * var(--unit)); left: calc(18 * var(--unit)); font-size: 0.92em }
+:global(.shape-tall) .seat { border-block: 1px solid var(--cloth); background: color-mix(in srgb, var(--wall) 60%, white); font-size: calc(13 * var(--unit)) }
+:global(.shape-tall) .guest { top: calc(50% - 42 * var(--unit)); left: calc(15 * var(--unit)); width: calc(64 * var(--unit)) }
+:global(.shape-tall) .remark { top: calc(50% - 48 * var(--unit)); left: calc(102 * var(--unit)); font-style: italic }
+:global(.shape-tall) .place-card { top: calc(50% + 33 * var(--unit)); left: calc(28 * var(--unit)); font-size: 0.92em }
 
 .plate {
   display: block;

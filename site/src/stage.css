@@ -15,6 +15,12 @@
   font: 700 calc(var(--width) * 0.58 * var(--unit)) / 1 var(--font-heading);
   text-transform: uppercase;
   cursor: grab;
+  touch-action: none;
   transition: translate 120ms, background-color 200ms;
 }
 @media (hover: hover) { .tile:hover { translate: 0 -6% } }
+.tile.lifted { opacity: 0.35 }
+.in-hand { z-index: 2; transition: none; pointer-events: none }
+.in-hand .tile { rotate: -6deg; filter: drop-shadow(0 6px 5px #3d262b55) }
+
+.stand-note { display: grid; place-items: center; height: 100%; margin: 0; color: var(--soft-ink); font: italic calc(15 * var(--unit)) var(--font-sans) }

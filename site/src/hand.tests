@@ -1,0 +1,79 @@
+import test_tabs { BrowserTab, css, open_blank_tab, open_tab, wait }
+import ./player { cut_birthday_cake, portions }
+
+with test_tabs
+
+// The plates have CHOCOLATE, STREAMERS and nothing.
+fn with_three_guests(tab: BrowserTab) {
+  cut_birthday_cake(tab)
+  tab.click("Serve")
+  wait(3s)
+}
+
+// Lifts a tile, and holds it over the left end of a plate.
+fn hold_over(tab: BrowserTab, id: Int, guest: Int) {
+  tab.hover(css("#tile-{id}"))
+  tab.pointer_down()
+  tab.point_at(css("#plate-{guest}"), 10.0, 30.0)
+}
+
+test "a letter is dragged along its plate, to another plate and to the stand" {
+  tab = open_tab("/")
+  with_three_guests(tab)
+  hold_over(tab, 10, 0)
+  tab.pointer_up()
+  wait(1s)
+  expect portions(tab) == ["lchocoate", "streamers", "empty"]
+  expect tab.texts(css(".total b")) == ["0"]
+
+  hold_over(tab, 6, 1)
+  tab.pointer_up()
+  wait(1s)
+  expect portions(tab) == ["lcocoate", "hstreamers", "empty"]
+
+  tab.drag(css("#tile-1"), css(".stand-note"))
+  expect portions(tab) == ["lcocoate", "hstreaers", "empty"]
+  expect tab.texts(css(".total b")) == ["2"]
+  tab.click("Undo")
+  expect portions(tab) == ["lcocoate", "hstreamers", "empty"]
+}
+
+test "a drag is shown in advance, and Escape or a drop on nothing takes it back" {
+  tab = open_tab("/")
+  with_three_guests(tab)
+  hold_over(tab, 6, 2)
+  expect portions(tab) == ["cocolate", "streamers", "h"] and tab.count(css(".in-hand")) == 1
+  tab.press("escape")
+  tab.pointer_up()
+  wait(1s)
+  expect portions(tab) == ["chocolate", "streamers", "empty"] and tab.count(css(".in-hand")) == 0
+
+  hold_over(tab, 6, 2)
+  tab.hover(css("h1"))
+  tab.pointer_up()
+  expect portions(tab) == ["chocolate", "streamers", "empty"]
+}
+
+test "a letter that's put down where it was isn't tapped as well" {
+  tab = open_tab("/")
+  with_three_guests(tab)
+  tab.point_at(css("#tile-5"), 5.0, 15.0)
+  tab.pointer_down()
+  tab.point_at(css("#tile-5"), 22.0, 15.0)
+  tab.pointer_up()
+  expect portions(tab) == ["chocolate", "streamers", "empty"]
+}
+
+test "a finger taps and drags on a phone" {
+  tab = open_blank_tab()
+  tab.add_touch_screen()
+  tab.resize(390, 780)
+  tab.visit("/")
+  tab.tap(css("#tile-5"))
+  wait(1s)
+  tab.finger_down(css("#tile-0"), 15.0, 15.0)
+  tab.finger_move(css("#plate-0"), 20.0, 20.0)
+  tab.finger_up()
+  expect portions(tab) == ["ac", "empty"]
+  expect not tab.overflows_horizontally(css("html"))
+}
