@@ -1,6 +1,7 @@
 import ./controls { Controls }
 import ./game
 import ./hand
+import ./keyboard
 import ./scorecard { Scorecard }
 import ./screen
 import ./stage { Stage }
@@ -8,7 +9,7 @@ import ./stage { Stage }
 view Page() {
   <div
     class="page light shape-{screen.shape.name} cake-{game.party.cake.name}"
-    on.keydown.escape={hand.let_go()}
+    on.keydown={keyboard.press(event)}
     style.--room-width={screen.shape.width}
     style.--room-height={screen.shape.height}
   >

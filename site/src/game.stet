@@ -3,6 +3,7 @@ import extra/undo
 import ./layout { Landing }
 import ./party { Party }
 import ./plates { Place }
+import ./typing
 
 pub var party = Party(:birthday)
 pub var history = undo.History<Party>.new()
@@ -33,6 +34,22 @@ fn move_to_end(id: Int, place: Place) {
 pub fn drop(id: Int, landing: Landing) {
   var changed = @party
   changed.move(id, landing.place, landing.index)
+  change_to(changed)
+}
+
+pub fn type_letter(letter: u8) {
+  tile = typing.tile_for(@party.plates, @chosen_guest, letter) else return
+  move_to_end(tile.id, :plate(@chosen_guest))
+}
+
+pub fn remove_last_letter() {
+  tile = @party.plates.on(:plate(@chosen_guest)).last() else return
+  move_to_end(tile.id, :stand)
+}
+
+pub fn clear_plate() {
+  var changed = @party
+  for tile in @party.plates.on(:plate(@chosen_guest)) { changed.move_to_end(tile.id, :stand) }
   change_to(changed)
 }
 

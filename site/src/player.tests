@@ -20,3 +20,28 @@ pub fn cut_birthday_cake(tab: BrowserTab) {
   tab.click(css("#plate-1"))
   tap_tiles(tab, [14, 15, 16, 17, 0, 1, 2, 3, 4])
 }
+
+pub fn type_letters(tab: BrowserTab, letters: Str) {
+  for letter in letters.chars { tab.press("{letter}") }
+}
+
+// Clears every plate and types a word on each, as in "locate streams chore".
+pub fn spell(tab: BrowserTab, portions: Str) {
+  for _ in 0..tab.count(css(".plate")) {
+    tab.press("delete")
+    tab.press("right")
+  }
+
+  tab.focus(css("#plate-0"))
+  for word in portions.words() {
+    type_letters(tab, word)
+    tab.press("right")
+  }
+}
+
+pub fn serve_rounds(tab: BrowserTab, rounds: [Str]) {
+  for portions in rounds {
+    spell(tab, portions)
+    tab.press("enter")
+  }
+}

@@ -39,6 +39,7 @@ pub view Seat(guest: Int, plates: Plates, before: [Text], layout: Layout) {
       aria-label="{name_of(guest)}'s plate: {if @portion.is_empty() { "empty" } else { @portion }}"
       aria-pressed={guest == game.chosen_guest}
       on.click={game.choose(guest)}
+      on.focus={game.choose(guest)}
     ></button>
   </Placed>
 }

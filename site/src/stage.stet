@@ -48,6 +48,7 @@ view Letter(tile: Tile) {
   <button
     id="tile-{tile.id}"
     class="tile plain"
+    tabindex="-1"
     aria-label="{Char(tile.letter)}, on {describe(tile.place)}"
     class.lifted={hand.held?.id == tile.id}
     on.pointerdown={hand.press(tile.id, event)}

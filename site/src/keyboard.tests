@@ -1,0 +1,43 @@
+import test_tabs { css, open_tab }
+import ./player { portions, serve_rounds, type_letters }
+
+with test_tabs
+
+test "typing spells a word, and ignores letters that the cake doesn't have" {
+  tab = open_tab("/")
+  type_letters(tab, "choqcollate1")
+  expect portions(tab) == ["chocolate", "empty"]
+  expect tab.is_visible("That's one! Now tap Fern's plate, and spell the other word.")
+  tab.press("enter")
+  tab.press("left")
+  tab.press("shift+s")
+  tab.press("ctrl+t")
+  expect portions(tab) == ["chocolate", "s"]
+  tab.press("backspace")
+  tab.press("backspace")
+  expect portions(tab) == ["chocolate", "empty"]
+  tab.press("ctrl+z")
+  expect portions(tab) == ["chocolate", "s"]
+}
+
+test "the newcomer's word can be typed straight off the other plates" {
+  tab = open_tab("/")
+  serve_rounds(tab, ["chocolate streamers"])
+  type_letters(tab, "harm")
+  expect portions(tab) == ["cocolate", "steers", "harm"]
+  expect tab.is_focused(css("#plate-2"))
+}
+
+test "Enter on a button presses that button, and doesn't serve" {
+  tab = open_tab("/")
+  type_letters(tab, "chocolate")
+  tab.press("right")
+  type_letters(tab, "streamers")
+  tab.press_in("Undo", "enter")
+  expect portions(tab) == ["chocolate", "streamer"]
+
+  // Typing takes the focus back to the plate.
+  tab.press("s")
+  tab.press("enter")
+  expect portions(tab) == ["chocolate", "streamers", "empty"]
+}

@@ -1,0 +1,31 @@
+// Which tile a typed letter means, when the cake has several copies of it.
+import ./plates { Place, Plates, Tile }
+
+// The stand is tried first, since its letters cost nothing more, and then the fullest plate. It's
+// none if the guest already has every copy.
+pub fn tile_for(plates: Plates, guest: Int, letter: u8) -> Tile? {
+  own_plate = Place.plate(guest)
+  copies = plates.tiles.filter(tile => tile.letter == letter and tile.place != own_plate)
+
+  // Going clockwise from the last letter keeps what's left of the icing readable.
+  last_id = plates.on(own_plate).last()?.id else -1
+  on_stand = copies.filter(tile => tile.place == :stand)
+  if on_stand.min_by(tile => (tile.id - last_id - 1).floor_mod(plates.tiles.size)) is some(tile) {
+    return tile
+  }
+
+  copies.min_by(tile => -plates.on(tile.place).size)
+}
+
+test "a typed letter comes from the stand, clockwise, and then from the fullest plate" {
+  var plates = Plates("tattoo").with_one_more()
+  plates.move_to_end(1, :plate(0))
+  expect tile_for(plates, 0, 't')?.id == 2
+  expect tile_for(plates, 0, 'a') is none and tile_for(plates, 0, 'z') is none
+
+  plates.move_to_end(0, :plate(0))
+  plates.move_to_end(2, :plate(1))
+  expect tile_for(plates, 2, 't')?.id == 3
+  for id in 3..6 { plates.move_to_end(id, :plate(1)) }
+  expect tile_for(plates, 2, 't')?.place == :plate(1)
+}
