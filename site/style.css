@@ -5,7 +5,7 @@
 :root {
   --ink: #3d262b;
   --soft-ink: #73585d;
-  --accent: #b8325a;
+  --cherry: #b8325a;
   --sulk: #3c62a8;
   --anger: #bf3415;
   --content: #27744f;
@@ -46,7 +46,7 @@
   background: #fffdf9;
   box-shadow: 0 1px 0 #3d262b1f;
 }
-h1 { margin: 0 auto 0 0; color: var(--accent); font: italic 700 clamp(1.15rem, 4.6vw, 1.7rem) Georgia, "Liberation Serif", serif; white-space: nowrap }
+h1 { margin: 0 auto 0 0; color: var(--cherry); font: italic 700 clamp(1.15rem, 4.6vw, 1.7rem) Georgia, "Liberation Serif", serif; white-space: nowrap }
 
 /* The room is as large as the window allows, and --unit is one of the units in layout.stet. */
 main {

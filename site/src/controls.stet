@@ -19,6 +19,9 @@ pub view Controls() {
       >
         <Icon name={icons.rotate_ccw}/>"Reset"
       </button>
+      <button disabled={not game.has_more_hints} on.click={game.ask_for_hint()}>
+        <Icon name={icons.lightbulb}/>"Hint"
+      </button>
       <button class="primary" disabled={not game.party.can_serve()} on.click={game.serve()}>
         <Icon name={icons.concierge_bell}/>
         "Serve"
@@ -32,6 +35,11 @@ fn advice(party: Party) -> Text {
   portions = plates.portions()
   newcomer = plates.guests - 1
   if party.can_serve() { return "Everyone has a word. Serve when you're ready!" }
+  if game.hint is some(hint) and not party.served.is_empty() {
+    more = if game.has_more_hints { " Ask again to see a word." } else { "" }
+    return "The baker's cards show a way with {hint.grumbles} grumbles.{more}"
+  }
+
   if party.served.is_empty() and not plates.is_stand_empty() {
     return opening_advice(portions, game.chosen_guest)
   }

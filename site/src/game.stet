@@ -1,5 +1,6 @@
 // The party that's being played, and everything that the player can do to it.
 import extra/undo
+import ./hints { Hint }
 import ./layout { Landing }
 import ./party { Party }
 import ./plates { Place }
@@ -10,6 +11,12 @@ pub var history = undo.History<Party>.new()
 
 // The guest whose plate receives a letter that's tapped.
 pub var chosen_guest = 0
+
+var latest_hint: Hint? = none
+pub live hint = if @latest_hint?.before == @party.last_words() { @latest_hint } else { none }
+
+pub live has_more_hints = not @party.is_over()
+  and (@hint is none or @hint?.next_secret(@party.plates.portions()) is not none)
 
 // Every change to the party goes through here.
 fn change_to(take changed: Party) {
@@ -70,4 +77,13 @@ pub fn serve() {
   if not changed.serve() { return }
   change_to(changed)
   @chosen_guest = @party.plates.guests - 1
+}
+
+pub fn ask_for_hint() {
+  if not @has_more_hints { return }
+  if @hint is none {
+    @latest_hint = Hint(@party)
+  } else if edit @latest_hint is some(hint) {
+    hint.reveal_next(@party.plates.portions())
+  }
 }

@@ -4,7 +4,7 @@ import widgets/shortcuts { Command }
 import ./game
 import ./hand
 
-type Action = previous_plate | next_plate | remove_letter | clear_plate | serve | undo
+type Action = previous_plate | next_plate | remove_letter | clear_plate | serve | hint | undo
 
 const commands: List<Command<Action>> = [
   Command { id: :previous_plate, label: "Previous plate", keys: "left" },
@@ -12,6 +12,7 @@ const commands: List<Command<Action>> = [
   Command { id: :remove_letter, label: "Set down the last letter", keys: "backspace" },
   Command { id: :clear_plate, label: "Set down the whole plate", keys: "delete" },
   Command { id: :serve, label: "Serve", keys: "enter" },
+  Command { id: :hint, label: "Hint", keys: "?" },
   Command { id: :undo, label: "Undo", keys: "mod+z" },
 ]
 
@@ -54,6 +55,7 @@ fn run(action: Action) {
     :remove_letter => game.remove_last_letter()
     :clear_plate => game.clear_plate()
     :serve => game.serve()
+    :hint => game.ask_for_hint()
     :undo => game.undo_move()
   }
 }

@@ -5,7 +5,7 @@ li { display: grid; flex: 1; margin: 0; padding-block: 0.35em; border-radius: 0.
 li span, li small { color: var(--soft-ink); font-size: 0.76em }
 li b { font: 700 1.6em / 1.25 var(--font-heading) }
 li[aria-current] { background: #fde3e9 }
-li[aria-current] b { color: var(--accent) }
+li[aria-current] b { color: var(--cherry) }
 .total { margin-left: 0.3em; border-left: 1px solid #3d262b22; border-radius: 0 }
 .tally { min-height: 2.7em; margin: 0.6em 0 0; color: var(--soft-ink); font-size: 0.9em }
 .has-argument { color: var(--anger); font-weight: 700 }

@@ -1,15 +1,27 @@
 .seat { position: relative; height: 100%; font-size: calc(15 * var(--unit)); line-height: 1.2; cursor: pointer }
-.guest, .remark, .place-card { position: absolute; margin: 0 }
+.guest, .remark, .wish, .place-card { position: absolute; margin: 0 }
 .place-card { color: var(--soft-ink); white-space: nowrap }
 .place-card b { color: var(--ink) }
 .old-word { font-weight: 700; letter-spacing: 0.05em; text-transform: uppercase }
 del, .loss { color: var(--sulk) }
 del { text-decoration-thickness: 2px; opacity: 0.75 }
 .loss { padding: 0 0.4em; border-radius: 1em; background: #dde7f8; font-size: 0.87em; font-weight: 700 }
+.wish {
+  padding: 0.15em 0.55em;
+  border-radius: 0.35em;
+  background: #ffe88a;
+  box-shadow: 0 1px 2px #3d262b55;
+  font-weight: 700;
+  letter-spacing: 0.14em;
+  text-transform: uppercase;
+  white-space: nowrap;
+  rotate: -2deg;
+}
 .remark-arguing { color: var(--anger); font-weight: 700 }
 
 /* In a wide room, a guest sits behind their plate and speaks in a bubble. */
 :global(.shape-wide) .guest { top: calc(104 * var(--unit)); left: calc(50% - 75 * var(--unit)); width: calc(150 * var(--unit)) }
+:global(.shape-wide) .wish { top: calc(249 * var(--unit)); left: 50%; translate: -50%; font-size: 1.25em }
 :global(.shape-wide) .place-card { top: calc(376 * var(--unit)); width: 100%; text-align: center }
 :global(.shape-wide) .remark {
   bottom: calc(304 * var(--unit));
@@ -40,6 +52,7 @@ del { text-decoration-thickness: 2px; opacity: 0.75 }
 :global(.shape-tall) .seat { border-block: 1px solid var(--cloth); background: color-mix(in srgb, var(--wall) 60%, white); font-size: calc(13 * var(--unit)) }
 :global(.shape-tall) .guest { top: calc(50% - 42 * var(--unit)); left: calc(15 * var(--unit)); width: calc(64 * var(--unit)) }
 :global(.shape-tall) .remark { top: calc(50% - 48 * var(--unit)); left: calc(102 * var(--unit)); font-style: italic }
+:global(.shape-tall) .wish { top: calc(50% + 30 * var(--unit)); right: calc(14 * var(--unit)) }
 :global(.shape-tall) .place-card { top: calc(50% + 33 * var(--unit)); left: calc(28 * var(--unit)); font-size: 0.92em }
 
 .plate {
@@ -54,5 +67,5 @@ del { text-decoration-thickness: 2px; opacity: 0.75 }
   transition: background-color 200ms;
 }
 .plate.has-word { background: #c9ebcf }
-.plate[aria-pressed=true] { outline: calc(3 * var(--unit)) solid var(--accent); outline-offset: -1px }
+.plate[aria-pressed=true] { outline: calc(3 * var(--unit)) solid var(--cherry); outline-offset: -1px }
 .plate:focus-visible { outline-width: calc(5 * var(--unit)) }

@@ -12,12 +12,22 @@ pub view Seat(guest: Int, plates: Plates, before: [Text], layout: Layout) {
   live portion = plates.portion(guest)
   live reaction = reactions.react(before, plates, guest)
 
-  <Placed area={layout.seat(guest)} id="seat-{guest}" on.click={game.choose(guest)}>
+  <Placed
+    area={layout.seat(guest)}
+    id="seat-{guest}"
+    role="presentation"
+    on.click={game.choose(guest)}
+  >
     <div class="seat">
       <div class="guest">
         <Portrait guest={Guest.all[guest]} mood={@reaction.mood} loss={@reaction.loss}/>
       </div>
       <p class="remark remark-{@reaction.mood.name}">{@reaction.remark}</p>
+      if game.hint is some(hint) {
+        <p class="wish" title="The baker's hint for {name_of(guest)}">
+          {hint.wishes[guest].clue()}
+        </p>
+      }
       <p class="place-card">
         <b>{name_of(guest)}</b>
         if before.get(guest) is some(word) {

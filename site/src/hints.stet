@@ -1,0 +1,51 @@
+// The baker's advice for one round, given away a little at a time.
+import ./baker
+import ./division { fewest_guests }
+import ./party { Party }
+import ./scoring
+
+// A wish first shows only its length and its first letter.
+pub data Wish { word: Text, is_revealed: Bool = false }
+
+// `before` is what the guests had when the advice was given. It's no use after any other round.
+pub type Hint {
+  pub readonly before: List<Text>,
+  pub readonly wishes: List<Wish>,
+  pub readonly grumbles: Int,
+}
+
+pub fn Hint.new(party: Party) -> Hint {
+  before = party.last_words()
+  plan = if before.is_empty() {
+    opening(party)
+  } else {
+    baker.advise(party.plates.letters, before, party.cake.known_division(party.plates.guests))
+  }
+
+  Hint { before, wishes: plan.map(word => Wish { word }), grumbles: scoring.grumbles(before, plan) }
+}
+
+// Either guest can have either of the first two words, so go along with what's been started.
+fn opening(party: Party) -> List<Text> {
+  started = party.plates.portions()
+  known = party.cake.known_division(fewest_guests)
+  swapped = known.reversed()
+  if scoring.sulks(started, swapped) < scoring.sulks(started, known) { swapped } else { known }
+}
+
+// The first guest whose wish is still a secret, and isn't already on their plate.
+pub fn Hint.next_secret(self, portions: [Text]) -> Int? {
+  for guest, wish in @wishes {
+    if not wish.is_revealed and wish.word != portions[guest] { return guest }
+  }
+
+  none
+}
+
+pub fn Hint.reveal_next(edit self, portions: [Text]) {
+  if @next_secret(portions) is some(guest) { @wishes[guest].is_revealed = true }
+}
+
+pub fn Wish.clue(self) -> Text {
+  if @is_revealed { @word } else { "{@word[..1]}{"•".repeat(@word.size - 1)}" }
+}
