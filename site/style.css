@@ -93,3 +93,12 @@ main {
 @media (prefers-reduced-motion: reduce) {
   *, ::before, ::after { animation: none !important; transition: none !important }
 }
+
+dialog { color: var(--ink); background: #fffdf9 }
+dialog.roomy { width: min(44rem, 100vw - 16px); max-width: none }
+dialog h2 { color: var(--cherry); font: italic 700 1.6rem Georgia, "Liberation Serif", serif }
+dialog footer { display: flex; flex-wrap: wrap; justify-content: end; gap: 8px }
+
+.cherry { display: inline-flex; color: #3d262b55 }
+.cherry.won { color: #8c1538 }
+.cherry.won svg { fill: #e8385f }

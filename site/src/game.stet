@@ -1,16 +1,23 @@
 // The party that's being played, and everything that the player can do to it.
+import storage
 import extra/undo
+import ./cakes { Cake }
 import ./hints { Hint }
 import ./layout { Landing }
 import ./party { Party }
 import ./plates { Place }
+import ./saves { Saves }
 import ./typing
 
-pub var party = Party(:birthday)
+live slot = storage.slot("one-more-guest", Saves {})
+pub live saves = @slot.value
+
+pub var party = @saves.resume(@saves.cake)
+pub var had_hint = @saves.had_hint(@saves.cake)
 pub var history = undo.History<Party>.new()
 
 // The guest whose plate receives a letter that's tapped.
-pub var chosen_guest = 0
+pub var chosen_guest = first_choice(@party)
 
 var latest_hint: Hint? = none
 pub live hint = if @latest_hint?.before == @party.last_words() { @latest_hint } else { none }
@@ -18,11 +25,36 @@ pub live hint = if @latest_hint?.before == @party.last_words() { @latest_hint } 
 pub live has_more_hints = not @party.is_over()
   and (@hint is none or @hint?.next_secret(@party.plates.portions()) is not none)
 
-// Every change to the party goes through here.
+fn first_choice(party: Party) -> Int {
+  if party.served.is_empty() { 0 } else { party.plates.guests - 1 }
+}
+
+fn save() {
+  (current, is_helped) = (copy @party, @had_hint)
+  @slot.change(it => it.remember(current, is_helped))
+}
+
+pub fn open(cake: Cake) {
+  if cake != @party.cake { begin(@saves.resume(cake), @saves.had_hint(cake)) }
+}
+
+pub fn start_over() { begin(Party(@party.cake), false) }
+
+fn begin(take next: Party, is_helped: Bool) {
+  @party = next
+  @had_hint = is_helped
+  @chosen_guest = first_choice(@party)
+  @latest_hint = none
+  @history.clear()
+  save()
+}
+
+// Makes a change that can be undone.
 fn change_to(take changed: Party) {
   if changed == @party { return }
   @history.record(@party)
   @party = changed
+  save()
 }
 
 pub fn choose(guest: Int) { @chosen_guest = guest }
@@ -70,13 +102,14 @@ pub fn reset_round() {
 pub fn undo_move() {
   @history.undo(edit @party)
   @chosen_guest = min(@chosen_guest, @party.plates.guests - 1)
+  save()
 }
 
 pub fn serve() {
   var changed = @party
   if not changed.serve() { return }
   change_to(changed)
-  @chosen_guest = @party.plates.guests - 1
+  @chosen_guest = first_choice(@party)
 }
 
 pub fn ask_for_hint() {
@@ -86,4 +119,7 @@ pub fn ask_for_hint() {
   } else if edit @latest_hint is some(hint) {
     hint.reveal_next(@party.plates.portions())
   }
+
+  @had_hint = true
+  save()
 }

@@ -1,0 +1,10 @@
+.shelves { display: grid; grid-template-columns: repeat(auto-fill, minmax(min(8.5rem, 30%), 1fr)); gap: 8px; margin-block: 12px }
+.shelf { display: grid; justify-items: center; gap: 1px; padding: 8px 2px; border-radius: 14px; background: var(--wall); color: var(--ink); text-align: center; cursor: pointer }
+.shelf[aria-current=true] { box-shadow: inset 0 0 0 3px var(--cherry) }
+.shelf > svg { width: 68px; transition: scale 150ms }
+.shelf:hover > svg { scale: 1.12 }
+.shelf small { color: var(--ink); font-size: 0.75rem }
+.cherries { display: flex; gap: 2px }
+.icing { fill: var(--icing) }
+.filling { fill: none; stroke: var(--berry); stroke-width: 3 }
+.piping { fill: none; stroke: #fffaf0; stroke-width: 3; stroke-linecap: round; stroke-dasharray: 0 6.1 }

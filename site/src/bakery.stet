@@ -1,0 +1,73 @@
+// The shop window, where the player picks a cake.
+import icons { Icon }
+import widgets/dialog
+import ./cakes { Cake }
+import ./cherries { Cherry }
+import ./game
+
+pub view Bakery(on.close) {
+  <dialog.Dialog class="roomy" aria-label="The bakery" on.close={on.close()}>
+    <h2>"Pick a cake"</h2>
+    <p class="muted">
+      "The later ones have fewer ways to divide them. Each party waits where you left it."
+    </p>
+    <div class="shelves">
+      for cake in Cake.all {
+        <Shelf
+          cake={cake}
+          on.pick={
+            game.open(cake)
+            on.close()
+          }
+        />
+      }
+    </div>
+    <footer>
+      <button
+        on.click={
+          game.start_over()
+          on.close()
+        }
+      >
+        "Start the {game.party.cake.title} cake over"
+      </button>
+      <button class="primary" on.click={on.close()}>"Back to the party"</button>
+    </footer>
+  </dialog.Dialog>
+}
+
+view Shelf(cake: Cake, on.pick) {
+  live best = game.saves.bests.get(cake.name)
+  live won = @best?.cherries else 0
+  live rounds = game.saves.progress.get(cake.name)?.served.size else 0
+
+  <button
+    id="pick-{cake.name}"
+    class="shelf plain cake-{cake.name}"
+    aria-current={cake == game.party.cake}
+    on.click={on.pick()}
+  >
+    <svg viewBox="0 0 80 56" aria-hidden="true">
+      <ellipse fill="white" cx="40" cy="42" rx="39" ry="13"/>
+      <path fill="#f3cf8e" d="M 9 20 v 20 a 31 11 0 0 0 62 0 v -20 Z"/>
+      <path class="filling" d="M 9 32 a 31 11 0 0 0 62 0"/>
+      <path class="icing" d="M 9 20 a 31 11 0 0 1 62 0 v 4 a 31 11 0 0 1 -62 0 Z"/>
+      <ellipse class="piping" cx="40" cy="20" rx="25" ry="7.5"/>
+    </svg>
+    <b>{cake.title}</b>
+    <span class="cherries" role="img" aria-label="{@won} of {Cherry.all.size} cherries">
+      for cherry in 0..Cherry.all.size {
+        <span class="cherry" class.won={cherry < @won}><Icon name={icons.cherry}/></span>
+      }
+    </span>
+    <small>
+      if @best is some(best) {
+        "Best {best.grumbles}, baker {cake.par()}"
+      } else if @rounds > 0 {
+        "{@rounds.with_noun("round", "rounds")} served"
+      } else {
+        "Baker {cake.par()}"
+      }
+    </small>
+  </button>
+}

@@ -1,0 +1,65 @@
+import test_tabs { css, open_tab }
+import ./player { portions, serve_rounds, type_letters }
+
+with test_tabs
+
+test "a party survives a reload and a visit to another cake" {
+  tab = open_tab("/")
+  serve_rounds(tab, ["chocolate streamers"])
+  type_letters(tab, "ha")
+  tab.reload()
+  expect portions(tab) == ["cocolate", "stremers", "ha"]
+
+  tab.click("Birthday")
+  expect tab.texts(css("#pick-birthday small")) == ["1 round served"]
+  tab.click(css("#pick-winter"))
+  expect tab.texts(css(".tile")).join("").lower_ascii() == "lacehibernatefirep"
+  expect tab.is_disabled("Undo")
+  tab.reload()
+  tab.click("Winter")
+  tab.click(css("#pick-birthday"))
+  expect portions(tab) == ["cocolate", "stremers", "ha"]
+  expect tab.texts(css(".total b")) == ["2"]
+}
+
+test "starting over brings back the whole cake, and keeps the best score" {
+  tab = open_tab("/")
+  serve_rounds(tab, [
+    "chocolate streamers",
+    "chocolate stems rare",
+    "locate stem core rash",
+    "lot stem core rash ace",
+  ])
+  tab.reload()
+  tab.click("Birthday")
+  tab.click("Start the Birthday cake over")
+  expect portions(tab) == ["empty", "empty"] and tab.count(css(".slice")) == 18
+  tab.click("Birthday")
+  expect tab.texts(css("#pick-birthday small")) == ["Best 18, baker 12"]
+  expect tab.count(css("#pick-birthday .won")) == 1 and tab.count(css(".shelf .won")) == 1
+}
+
+test "two tabs with different cakes keep each other's parties" {
+  first = open_tab("/")
+  second = open_tab("/")
+  second.click("Birthday")
+  second.click(css("#pick-winter"))
+  for (one, other) in [("c", "f"), ("h", "i")] {
+    first.press(one)
+    second.press(other)
+  }
+
+  first.reload()
+  expect portions(first) == ["fi", "empty"]
+  first.click("Winter")
+  first.click(css("#pick-birthday"))
+  expect portions(first) == ["ch", "empty"]
+}
+
+test "a save that can't be read gives a fresh cake" {
+  tab = open_tab("/")
+  tab.store(:local, "one-more-guest", "crumbs")
+  tab.reload()
+  type_letters(tab, "cat")
+  expect portions(tab) == ["cat", "empty"]
+}
