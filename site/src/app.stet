@@ -1,17 +1,28 @@
 import icons { Icon }
+import widgets/toasts
 import ./bakery { Bakery }
 import ./controls { Controls }
 import ./game
 import ./hand
 import ./keyboard
+import ./results { Results }
 import ./scorecard { Scorecard }
 import ./screen
 import ./stage { Stage }
 
-type Sheet = bakery
+type Sheet = bakery | results
 
 view Page() {
   var sheet: Sheet? = none
+
+  // The last guest gets a moment to enjoy their word first.
+  task show_results {
+    run while game.party.is_over()
+    restart on game.party.cake
+
+    await sleep(700ms)
+    if @sheet is none { @sheet = :results }
+  }
 
   <div
     class="page light shape-{screen.shape.name} cake-{game.party.cake.name}"
@@ -28,10 +39,14 @@ view Page() {
     <main>
       <Stage/>
       <Scorecard party={game.party} plates={hand.plates}/>
-      <Controls/>
+      <Controls on.results={@sheet = :results}/>
     </main>
     if @sheet == :bakery {
       <Bakery on.close={@sheet = none}/>
     }
+    if @sheet == :results and game.party.is_over() {
+      <Results on.close={@sheet = none}/>
+    }
+    <toasts.ToastList/>
   </div>
 }

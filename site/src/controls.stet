@@ -5,7 +5,7 @@ import ./guests { name_of }
 import ./party { Party }
 import ./words
 
-pub view Controls() {
+pub view Controls(on.results) {
   <section class="controls" aria-label="Controls">
     <p role="status">{advice(game.party)}</p>
     <div class="buttons">
@@ -22,10 +22,14 @@ pub view Controls() {
       <button disabled={not game.has_more_hints} on.click={game.ask_for_hint()}>
         <Icon name={icons.lightbulb}/>"Hint"
       </button>
-      <button class="primary" disabled={not game.party.can_serve()} on.click={game.serve()}>
-        <Icon name={icons.concierge_bell}/>
-        "Serve"
-      </button>
+      if game.party.is_over() {
+        <button class="primary" on.click={on.results()}>"Results"</button>
+      } else {
+        <button class="primary" disabled={not game.party.can_serve()} on.click={game.serve()}>
+          <Icon name={icons.concierge_bell}/>
+          "Serve"
+        </button>
+      }
     </div>
   </section>
 }

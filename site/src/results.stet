@@ -1,0 +1,88 @@
+// How the party went.
+import icons { Icon }
+import widgets/dialog
+import widgets/toasts
+import ./chart { Chart }
+import ./cherries { Cherry }
+import ./game
+import ./guests { Guest }
+import ./party { Party, round_count }
+import ./portrait { Portrait }
+
+pub view Results(on.close) {
+  live party = game.party
+
+  <dialog.Dialog class="roomy results" aria-label="How the party went" on.close={on.close()}>
+    <div class="lineup">
+      for guest in Guest.all {
+        <Portrait guest={guest} mood={:happy} loss={0}/>
+      }
+    </div>
+    <h2>{verdict(@party.grumbles() - @party.cake.par())}</h2>
+    <p class="score">
+      "Five guests fed, with "
+      <b>"{@party.grumbles()} grumbles"</b>
+      ". The baker had {@party.cake.par()}."
+    </p>
+    <ul>
+      for cherry in Cherry.all {
+        is_won = cherry.is_won(@party, game.had_hint)
+        <li class.missed={not is_won}>
+          <span
+            class="cherry"
+            class.won={is_won}
+            role="img"
+            aria-label={if is_won { "Won" } else { "Missed" }}
+          >
+            <Icon name={icons.cherry}/>
+          </span>
+          {cherry.title}
+        </li>
+      }
+    </ul>
+    <Chart party={@party}/>
+    <footer>
+      <button on.click={copy_result()}><Icon name={icons.share_2}/>"Copy result"</button>
+      <button
+        on.click={
+          on.close()
+          game.start_over()
+        }
+      >
+        "Try again"
+      </button>
+      <button
+        class="primary"
+        autofocus
+        on.click={
+          on.close()
+          game.open(game.party.cake.next())
+        }
+      >
+        "Next cake"
+      </button>
+    </footer>
+  </dialog.Dialog>
+}
+
+fn verdict(over_par: Int) -> Text {
+  if over_par < 0 { return "You beat the baker!" }
+  if over_par == 0 { return "A perfect host!" }
+  if over_par <= 5 { "A lovely party!" } else { "Well, everyone got cake." }
+}
+
+action copy_result() {
+  skip if running
+
+  if await Clipboard.write(summary(game.party, game.had_hint)) {
+    toasts.show("Copied, with no spoilers.", kind: :success)
+  } else {
+    toasts.show("This browser wouldn't copy it.", kind: :error)
+  }
+}
+
+fn summary(party: Party, had_hint: Bool) -> Text {
+  rounds = List.filled_by(round_count, round => "{party.grumbles_in(round)}").join(" + ")
+  prizes = "🍒".repeat(cherries.count_won(party, had_hint))
+  "One More Guest: {party.cake.title} cake 🎂{prizes}\n{rounds} = {party.grumbles()} grumbles (baker {party.cake.par()})"
+}

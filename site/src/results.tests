@@ -1,0 +1,75 @@
+import test_tabs { BrowserTab, css, open_tab, wait }
+import ./player { portions, serve_rounds }
+
+with test_tabs
+
+fn finish_rowdy_party(tab: BrowserTab) {
+  serve_rounds(tab, [
+    "chocolate streamers",
+    "chocolate stems rare",
+    "locate stem core rash",
+    "lot stem core rash ace",
+  ])
+  wait(1s)
+}
+
+test "the results read back the words, the costs and the letters that moved" {
+  tab = open_tab("/")
+  finish_rowdy_party(tab)
+  expect tab.texts(css(".score")) == ["Five guests fed, with 18 grumbles. The baker had 12."]
+  expect tab.is_visible("Well, everyone got cake.")
+  expect tab.texts(css(".missed")) == ["No arguments", "As good as the baker"]
+  expect tab.texts(css(".cost")) == ["+0", "+9", "+6", "+3"]
+  expect tab.texts(css(".word text")).join("").lower_ascii()
+    == "chocolatestreamers" + "chocolatestemsrare" + "locatestemcorerash" + "lotstemcorerashace"
+  expect tab.texts(css(".moved text")).join("").lower_ascii() == "rare" + "co" + "rash" + "ace"
+  expect tab.count(css(".thread")) == 4 + 6 + 3
+
+  // The first thread takes the R of STREAMERS, the twelfth letter, to the start of RARE.
+  expect tab.attribute(css(".round:nth-child(2) .thread:first-child"), "d")
+    == "M 367 -46 C 367 -16 458 -30 458 0"
+
+  tab.click("Copy result")
+  expect tab.copied()
+    == "One More Guest: Birthday cake 🎂🍒\n0 + 9 + 6 + 3 = 18 grumbles (baker 12)"
+}
+
+test "a hint costs its cherry, even after an undo and a reload, until the cake is started over" {
+  rounds = [
+    "chocolate streamers",
+    "locate streams chore",
+    "locate stem core rash",
+    "lot stem core rash ace",
+  ]
+  tab = open_tab("/")
+  tab.press("c")
+  tab.click("Hint")
+  tab.click("Undo")
+  tab.reload()
+  serve_rounds(tab, rounds)
+  wait(1s)
+  expect tab.is_visible("A perfect host!") and tab.texts(css(".missed")) == ["No hints"]
+
+  tab.click("Try again")
+  serve_rounds(tab, rounds)
+  wait(1s)
+  expect tab.count(css(".missed")) == 0 and tab.count(css(".won")) == 3
+  tab.click("Next cake")
+  expect tab.is_visible("Seaside") and portions(tab) == ["empty", "empty"]
+}
+
+test "a finished party stays put, and its last round can be taken back" {
+  tab = open_tab("/")
+  finish_rowdy_party(tab)
+  tab.press("escape")
+  tab.click(css("#tile-5"))
+  tab.press("delete")
+  expect portions(tab) == ["lot", "stem", "core", "rash", "ace"] and tab.is_disabled("Hint")
+  expect tab.texts(css(".scorecard b")) == ["0", "9", "6", "3", "18"]
+  tab.click("Results")
+  expect tab.is_visible("Next cake")
+  tab.press("escape")
+  tab.click("Undo")
+  wait(2s)
+  expect not tab.is_visible("Next cake") and not tab.is_disabled("Serve")
+}
