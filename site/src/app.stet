@@ -2,15 +2,17 @@ import icons { Icon }
 import widgets/toasts
 import ./bakery { Bakery }
 import ./controls { Controls }
+import ./doorbell { MuteButton }
 import ./game
 import ./hand
+import ./help { Help }
 import ./keyboard
 import ./results { Results }
 import ./scorecard { Scorecard }
 import ./screen
 import ./stage { Stage }
 
-type Sheet = bakery | results
+type Sheet = bakery | help | results
 
 view Page() {
   var sheet: Sheet? = none
@@ -35,6 +37,15 @@ view Page() {
       <button class="ghost" title="Pick a cake" on.click={@sheet = :bakery}>
         <Icon name={icons.cake}/>{game.party.cake.title}
       </button>
+      <MuteButton/>
+      <button
+        class="ghost icon"
+        aria-label="How to play"
+        title="How to play"
+        on.click={@sheet = :help}
+      >
+        <Icon name={icons.circle_help}/>
+      </button>
     </header>
     <main>
       <Stage/>
@@ -43,6 +54,9 @@ view Page() {
     </main>
     if @sheet == :bakery {
       <Bakery on.close={@sheet = none}/>
+    }
+    if @sheet == :help {
+      <Help on.close={@sheet = none}/>
     }
     if @sheet == :results and game.party.is_over() {
       <Results on.close={@sheet = none}/>

@@ -1,4 +1,4 @@
-import test_tabs { css, open_tab }
+import test_tabs { css, open_tab, wait }
 import ./player { cut_birthday_cake, portions, tap_tiles }
 
 with test_tabs
@@ -72,4 +72,34 @@ test "Reset goes back to the doorbell, and Undo goes back past it" {
   for _ in 0..3 { tab.click("Undo") }
   expect portions(tab) == ["chocolate", "streamers"]
   expect tab.attribute(css("#plate-1"), "aria-pressed") == "true"
+}
+
+test "the doorbell rings for a new guest, and can be silenced for good" {
+  tab = open_tab("/")
+  tab.click("Silence the doorbell")
+  tab.reload()
+  expect tab.is_visible("Turn the doorbell on") and not tab.is_visible("Ding dong!")
+  cut_birthday_cake(tab)
+  tab.click("Serve")
+  expect tab.is_visible("Ding dong!")
+  wait(3s)
+  expect not tab.is_visible("Ding dong!")
+}
+
+test "letters that are typed at the help don't reach the plates" {
+  tab = open_tab("/")
+  tab.click("How to play")
+  expect tab.is_visible("Set down the last letter")
+  tab.press("c")
+  tab.click("Back to the party")
+  tab.press("h")
+  expect portions(tab) == ["h", "empty"]
+}
+
+test "the page stands up to aimless clicking" {
+  tab = open_tab("/")
+  cut_birthday_cake(tab)
+  tab.click("Serve")
+  tab.run_random_steps(80)
+  expect tab.count(css("button.tile")) == 18
 }

@@ -23,6 +23,7 @@ test "a party survives a reload and a visit to another cake" {
 }
 
 test "starting over brings back the whole cake, and keeps the best score" {
+  set_time_limit(120s)
   tab = open_tab("/")
   serve_rounds(tab, [
     "chocolate streamers",

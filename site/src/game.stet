@@ -2,6 +2,7 @@
 import storage
 import extra/undo
 import ./cakes { Cake }
+import ./doorbell
 import ./hints { Hint }
 import ./layout { Landing }
 import ./party { Party }
@@ -109,7 +110,9 @@ pub fn serve() {
   var changed = @party
   if not changed.serve() { return }
   change_to(changed)
+  if @party.is_over() { return }
   @chosen_guest = first_choice(@party)
+  doorbell.ring()
 }
 
 pub fn ask_for_hint() {

@@ -4,9 +4,9 @@ import widgets/shortcuts { Command }
 import ./game
 import ./hand
 
-type Action = previous_plate | next_plate | remove_letter | clear_plate | serve | hint | undo
+pub type Action = previous_plate | next_plate | remove_letter | clear_plate | serve | hint | undo
 
-const commands: List<Command<Action>> = [
+pub const commands: List<Command<Action>> = [
   Command { id: :previous_plate, label: "Previous plate", keys: "left" },
   Command { id: :next_plate, label: "Next plate", keys: "right" },
   Command { id: :remove_letter, label: "Set down the last letter", keys: "backspace" },

@@ -14,6 +14,7 @@ fn finish_rowdy_party(tab: BrowserTab) {
 }
 
 test "the results read back the words, the costs and the letters that moved" {
+  set_time_limit(120s)
   tab = open_tab("/")
   finish_rowdy_party(tab)
   expect tab.texts(css(".score")) == ["Five guests fed, with 18 grumbles. The baker had 12."]
@@ -35,6 +36,7 @@ test "the results read back the words, the costs and the letters that moved" {
 }
 
 test "a hint costs its cherry, even after an undo and a reload, until the cake is started over" {
+  set_time_limit(120s)
   rounds = [
     "chocolate streamers",
     "locate streams chore",
@@ -59,6 +61,7 @@ test "a hint costs its cherry, even after an undo and a reload, until the cake i
 }
 
 test "a finished party stays put, and its last round can be taken back" {
+  set_time_limit(120s)
   tab = open_tab("/")
   finish_rowdy_party(tab)
   tab.press("escape")

@@ -69,3 +69,12 @@ del { text-decoration-thickness: 2px; opacity: 0.75 }
 .plate.has-word { background: #c9ebcf }
 .plate[aria-pressed=true] { outline: calc(3 * var(--unit)) solid var(--cherry); outline-offset: -1px }
 .plate:focus-visible { outline-width: calc(5 * var(--unit)) }
+
+/* A guest comes in from the door, and speaks once they've sat down. */
+.guest { animation: arrive 900ms ease-out }
+.remark { animation: speak 1100ms }
+:global(.shape-wide) .guest { --from-door: calc((1144 - var(--x)) * var(--unit)) }
+:global(.shape-tall) .guest { --from-door: calc(-90 * var(--unit)) }
+
+@keyframes arrive { 0% { translate: var(--from-door); opacity: 0 } 20% { opacity: 1 } }
+@keyframes speak { 0%, 75% { opacity: 0 } }

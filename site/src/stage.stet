@@ -1,5 +1,6 @@
 // The table, with its plates and letters.
 import ./division { fewest_guests }
+import ./doorbell { DingDong }
 import ./game
 import ./guests { name_of }
 import ./hand
@@ -31,6 +32,7 @@ pub view Stage() {
         <Letter tile={tile}/>
       </Placed>
     }
+    <DingDong/>
     if hand.held is some(held) and @plates.tile(held.id) is some(tile) {
       size = @layout.shape.tile_size * 1.15
       <Placed

@@ -1,0 +1,29 @@
+.ding-dong {
+  position: absolute;
+  top: 72%;
+  left: 50%;
+  z-index: 3;
+  display: flex;
+  align-items: center;
+  gap: 0.35em;
+  margin: 0;
+  padding: 0.3em 0.8em;
+  border-radius: 99px;
+  background: var(--cherry);
+  box-shadow: 0 6px 18px #3d262b44;
+  color: white;
+  font: italic 700 calc(36 * var(--unit)) Georgia, "Liberation Serif", serif;
+  white-space: nowrap;
+  translate: -50% -50%;
+  pointer-events: none;
+  animation: ring 2s both;
+}
+.ding-dong :global(svg) { width: 1em; height: 1em }
+
+@keyframes ring {
+  0% { scale: 0.3; opacity: 0 }
+  8% { scale: 1.1; rotate: -6deg; opacity: 1 }
+  28% { scale: 1.1; rotate: 5deg }
+  18%, 40%, 85% { scale: 1; rotate: 0deg; opacity: 1 }
+  100% { opacity: 0 }
+}
