@@ -46,7 +46,12 @@
   background: #fffdf9;
   box-shadow: 0 1px 0 #3d262b1f;
 }
-h1 { margin: 0 auto 0 0; color: var(--cherry); font: italic 700 clamp(1.15rem, 4.6vw, 1.7rem) Georgia, "Liberation Serif", serif; white-space: nowrap }
+h1 { margin: 0; color: var(--cherry); font: italic 700 clamp(1.15rem, 4.6vw, 1.7rem) Georgia, "Liberation Serif", serif; white-space: nowrap }
+
+.tagline { flex: 1; margin: 4px 0 0 14px; overflow: hidden; color: var(--soft-ink); text-overflow: ellipsis; white-space: nowrap }
+.shape-tall .tagline { display: none }
+.shape-tall h1 { flex: 1 }
+@media (max-width: 370px) { .page > header { gap: 0; padding-inline: 8px 0 } .page > header button { padding-inline: 4px } }
 
 /* The room is as large as the window allows, and --unit is one of the units in layout.stet. */
 main {

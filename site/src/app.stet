@@ -34,6 +34,7 @@ view Page() {
   >
     <header>
       <h1>"One More Guest"</h1>
+      <p class="tagline">"One cake, eighteen letters, and a doorbell that keeps ringing."</p>
       <button class="ghost" title="Pick a cake" on.click={@sheet = :bakery}>
         <Icon name={icons.cake}/>{game.party.cake.title}
       </button>

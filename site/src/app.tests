@@ -53,6 +53,7 @@ test "uneven portions start an argument, which can be served at a price" {
   expect tab.is_visible("Put the 1 letter from the cake stand on a plate.")
     and tab.is_disabled("Serve")
   tap_tiles(tab, [4])
+  expect tab.is_visible("Everyone has a word. Serving now costs 9 grumbles, counting the argument.")
   tab.click("Serve")
   expect portions(tab) == ["chocolate", "stems", "rare", "empty"]
   expect tab.texts(css(".scorecard b")) == ["0", "9", "0", "·", "9"]
@@ -65,7 +66,7 @@ test "Reset goes back to the doorbell, and Undo goes back past it" {
   tab.click("Serve")
   tap_tiles(tab, [5, 0])
   tab.click("Reset")
-  tab.click("Reset")
+  expect tab.is_disabled("Reset")
   expect portions(tab) == ["chocolate", "streamers", "empty"]
   tab.click("Undo")
   expect portions(tab) == ["hocolate", "stremers", "ca"]
@@ -102,4 +103,14 @@ test "the page stands up to aimless clicking" {
   tab.click("Serve")
   tab.run_random_steps(80)
   expect tab.count(css("button.tile")) == 18
+}
+
+test "the page fits a small phone, even on the cake with the longest name" {
+  tab = open_tab("/")
+  tab.click("Birthday")
+  tab.click(css("#pick-stargazing"))
+  tab.resize(320, 640)
+  wait(2s)
+  expect not tab.overflows_horizontally(css("header"))
+  expect not tab.overflows_horizontally(css(".controls"))
 }

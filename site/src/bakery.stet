@@ -9,7 +9,7 @@ pub view Bakery(on.close) {
   <dialog.Dialog class="roomy" aria-label="The bakery" on.close={on.close()}>
     <h2>"Pick a cake"</h2>
     <p class="muted">
-      "The later ones have fewer ways to divide them. Each party waits where you left it."
+      "The later ones tend to be harder to divide. Each party waits where you left it."
     </p>
     <div class="shelves">
       for cake in Cake.all {

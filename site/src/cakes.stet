@@ -1,4 +1,4 @@
-// The cakes, from the most forgiving to the least, and the baker's own way to divide each one.
+// The cakes, roughly from the easiest to the hardest, and the baker's own way to divide each one.
 import ./division { fewest_guests, most_guests }
 import ./scoring
 

@@ -3,6 +3,7 @@ import icons { Icon }
 import ./game
 import ./guests { name_of }
 import ./party { Party }
+import ./scoring
 import ./words
 
 pub view Controls(on.results) {
@@ -14,7 +15,7 @@ pub view Controls(on.results) {
       </button>
       <button
         title="Put the letters back as this round began"
-        disabled={game.party.is_over()}
+        disabled={not game.can_reset}
         on.click={game.reset_round()}
       >
         <Icon name={icons.rotate_ccw}/>"Reset"
@@ -38,7 +39,11 @@ fn advice(party: Party) -> Text {
   plates = party.plates
   portions = plates.portions()
   newcomer = plates.guests - 1
-  if party.can_serve() { return "Everyone has a word. Serve when you're ready!" }
+  if party.is_over() {
+    return "Everyone is fed, and there isn't a letter left over."
+  }
+
+  if party.can_serve() { return price_of_serving(party) }
   if game.hint is some(hint) and not party.served.is_empty() {
     more = if game.has_more_hints { " Ask again to see a word." } else { "" }
     return "The baker's cards show a way with {hint.grumbles} grumbles.{more}"
@@ -62,11 +67,19 @@ fn advice(party: Party) -> Text {
   "{name_of(unhappy)} doesn't have a word yet. Rearranging a plate is free."
 }
 
+fn price_of_serving(party: Party) -> Text {
+  portions = party.plates.portions()
+  cost = scoring.grumbles(party.last_words(), portions)
+  if cost == 0 { return "Everyone has a word. Serve when you're ready!" }
+  reason = if scoring.argument(portions) > 0 { ", counting the argument" } else { "" }
+  "Everyone has a word. Serving now costs {cost} grumbles{reason}."
+}
+
 fn opening_advice(portions: [Text], chosen: Int) -> Text {
   other = 1 - chosen
   if portions[chosen].size >= 8 and words.is_word(portions[chosen]) and portions[other].is_empty() {
     return "That's one! Now tap {name_of(other)}'s plate, and spell the other word."
   }
 
-  "Two long words run clockwise round the cake. Tap letters to spell one for {name_of(chosen)}."
+  "Two long words run clockwise round the cake. Tap or drag letters to spell one for {name_of(chosen)}."
 }

@@ -17,6 +17,8 @@ pub var party = @saves.resume(@saves.cake)
 pub var had_hint = @saves.had_hint(@saves.cake)
 pub var history = undo.History<Party>.new()
 
+pub live can_reset = at_start_of_round().plates.portions() != @party.plates.portions()
+
 // The guest whose plate receives a letter that's tapped.
 pub var chosen_guest = first_choice(@party)
 
@@ -93,10 +95,12 @@ pub fn clear_plate() {
   change_to(changed)
 }
 
-pub fn reset_round() {
-  var changed = @party
-  changed.reset_round()
-  change_to(changed)
+pub fn reset_round() { change_to(at_start_of_round()) }
+
+fn at_start_of_round() -> Party {
+  var reset = @party
+  reset.reset_round()
+  reset
 }
 
 // This can take back a whole round, and send its new guest outside again.

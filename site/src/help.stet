@@ -16,7 +16,7 @@ pub view Help(on.close) {
         "Rearranging a plate is free, and one E is as good as another."
       </li>
       <li>
-        <b>"A gap of three letters starts an argument. "</b>
+        <b>"A gap of three letters or more starts an argument. "</b>
         "It costs a grumble for each letter between the biggest portion and the smallest."
       </li>
       <li>

@@ -81,6 +81,8 @@ view Muzzle(guest: Guest) {
     }
     :frog => {
       <path class="pale" d="M -54 15 Q 0 6 54 15 A 57 46 0 0 1 -54 15 Z"/>
+      <circle fill="white" cx="-25" cy="-39" r="12"/>
+      <circle fill="white" cx="25" cy="-39" r="12"/>
       <path class="line" d="M -5 0 v 1 M 5 0 v 1"/>
     }
     :rabbit | :cat => {

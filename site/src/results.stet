@@ -53,7 +53,6 @@ pub view Results(on.close) {
       </button>
       <button
         class="primary"
-        autofocus
         on.click={
           on.close()
           game.open(game.party.cake.next())

@@ -4,6 +4,7 @@ import ./plates { Tile }
 
 const table_edge = 268
 const cake_depth = 36
+const room_for_crumbs = 120.0
 
 // The cake's side is drawn as copies of its top, each a little lower than the last.
 const layer_depth = 3
@@ -18,7 +19,7 @@ pub view Scenery(layout: Layout, uncut: [Tile]) {
       <Sponge top={layout.stand()} uncut={uncut}/>
     } else {
       <Stand top={layout.stand()}/>
-      <Crumbs top={layout.stand()}/>
+      if layout.stand().height >= room_for_crumbs { <Crumbs top={layout.stand()}/> }
     }
   </svg>
 }

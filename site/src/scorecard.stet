@@ -38,15 +38,21 @@ pub view Scorecard(party: Party, plates: Plates) {
       </li>
     </ol>
     if not party.is_over() {
-      <p class="tally" class.has-argument={@argument > 0}>{describe(@sulks, @argument)}</p>
+      <p class="tally" class.has-argument={@argument > 0}>
+        {describe(party.served.is_empty(), @sulks, @argument)}
+      </p>
     }
   </section>
 }
 
-fn describe(sulks: Int, argument: Int) -> Text {
+fn describe(is_first_round: Bool, sulks: Int, argument: Int) -> Text {
   taken = sulks.with_noun("letter", "letters")
   if argument > 0 {
     return "{taken} taken, plus {argument} for the argument over portions."
+  }
+
+  if is_first_round {
+    return "More guests are coming. Each letter that you take back will cost a grumble."
   }
 
   "{taken} taken this round. Keep the portions within two letters of each other."

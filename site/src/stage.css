@@ -16,9 +16,10 @@
   text-transform: uppercase;
   cursor: grab;
   touch-action: none;
-  transition: translate 120ms, background-color 200ms;
+  transition: translate 120ms, border-radius 260ms;
 }
 @media (hover: hover) { .tile:hover { translate: 0 -6% } }
+.tile.iced { border-radius: 50% }
 .tile.lifted { opacity: 0.35 }
 .in-hand { z-index: 2; transition: none; pointer-events: none }
 .in-hand .tile { rotate: -6deg; filter: drop-shadow(0 6px 5px #3d262b55) }

@@ -52,6 +52,7 @@ view Letter(tile: Tile) {
     class="tile plain"
     tabindex="-1"
     aria-label="{Char(tile.letter)}, on {describe(tile.place)}"
+    class.iced={tile.place == :stand and hand.layout.has_cake()}
     class.lifted={hand.held?.id == tile.id}
     on.pointerdown={hand.press(tile.id, event)}
     on.click={game.tap(tile.id)}
