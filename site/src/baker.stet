@@ -20,7 +20,8 @@ pub fn advise(letters: Str, before: [Text], known: [Text]) -> List<Text> {
   found
 }
 
-data Choice { word: Text, loss: Int }
+// `gain` counts the letters of the word that the guest doesn't have yet.
+data Choice { word: Text, loss: Int, gain: Int }
 
 type Search {
   // The words that each seated guest could have, with the cheapest first.
@@ -41,18 +42,18 @@ fn improve(letters: Str, before: [Text], vocabulary: [Text], best: [Text]) -> Li
     best_cost: scoring.grumbles(before, best),
   }
 
-  search.explore(letters.bytes.sorted(), [], 0)
+  search.explore(letters.bytes.sorted(), [], 0, 0)
   search.best
 }
 
 fn choices_for(had: Str, possible: [Text]) -> List<Choice> {
   possible
-    .map(word => Choice { word, loss: scoring.loss(had, word) })
+    .map(word => Choice { word, loss: scoring.loss(had, word), gain: scoring.loss(word, had) })
     .sorted_by(choice => choice.loss)
 }
 
 // Tries each way to go on from `chosen`, which has cost `sulks` and left the sorted letters `left`.
-fn Search.explore(edit self, left: [u8], chosen: [Text], sulks: Int) {
+fn Search.explore(edit self, left: [u8], chosen: [Text], sulks: Int, gains: Int) {
   guest = chosen.size
   if guest == @choices.size {
     if @anagrams.get(left.sorted()) is some(word) { @consider(chosen + [word], sulks) }
@@ -60,14 +61,17 @@ fn Search.explore(edit self, left: [u8], chosen: [Text], sulks: Int) {
   }
 
   // More portions can only widen a gap.
-  cost_so_far = sulks + scoring.argument(chosen)
+  argument = scoring.argument(chosen)
   most_letters = left.size - (@choices.size - guest) * words.shortest_word
   for at in 0..@choices[guest].size {
     choice = @choices[guest][at]
-    if cost_so_far + choice.loss >= @best_cost { return }
+    if argument + sulks + choice.loss >= @best_cost { return }
+
+    // Whatever one guest gains another loses, and that includes the whole of the newcomer's word.
+    if argument + gains + choice.gain + words.shortest_word >= @best_cost { continue }
     if choice.word.size > most_letters { continue }
     rest = without(left, choice.word) else continue
-    @explore(rest, chosen + [choice.word], sulks + choice.loss)
+    @explore(rest, chosen + [choice.word], sulks + choice.loss, gains + choice.gain)
   }
 }
 
