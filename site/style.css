@@ -63,7 +63,7 @@ main {
   margin-inline: auto;
 }
 .shape-wide main { --taken-height: var(--header-height); --least-width: 860px }
-.shape-tall main { --taken-height: 230px; --least-width: 400px }
+.shape-tall main { --taken-height: 295px; --least-width: 400px }
 
 .placed {
   position: absolute;

@@ -50,7 +50,7 @@ test "uneven portions start an argument, which can be served at a price" {
   // Fern's M goes to the stand and comes back after the E, and then so does her last S.
   tab.click(css("#plate-1"))
   tap_tiles(tab, [1, 1, 4])
-  expect tab.is_visible("Put the 1 letter from the cake stand on a plate.")
+  expect tab.is_visible("Every letter needs a plate, and the cake stand still has 1.")
     and tab.is_disabled("Serve")
   tap_tiles(tab, [4])
   expect tab.is_visible("Everyone has a word. Serving now costs 9 grumbles, counting the argument.")

@@ -59,7 +59,7 @@ fn advice(party: Party) -> Text {
 
   left = plates.on(:stand).size
   if left > 0 {
-    return "Put the {left.with_noun("letter", "letters")} from the cake stand on a plate."
+    return "Every letter needs a plate, and the cake stand still has {left}."
   }
 
   unhappy =

@@ -13,7 +13,7 @@ pub type Party {
   pub readonly plates: Plates,
 }
   // One more guest comes for each round, and it's always the same cake.
-  claim @served.size <= round_count
+  claim @served.size <= round_count and @plates.letters == @cake.letters()
   claim @plates.guests == min(fewest_guests + @served.size, most_guests)
   claim every round, plates in @served {
     plates.guests == fewest_guests + round

@@ -4,8 +4,8 @@
 .place-card b { color: var(--ink) }
 .old-word { font-weight: 700; letter-spacing: 0.05em; text-transform: uppercase }
 del, .loss { color: var(--sulk) }
-del { text-decoration-thickness: 2px; opacity: 0.75 }
-.loss { padding: 0 0.4em; border-radius: 1em; background: #dde7f8; font-size: 0.87em; font-weight: 700 }
+del { text-decoration-thickness: 1px }
+.loss { padding: 0 0.4em; border-radius: 1em; background: #dde7f8; font-size: 0.87em; font-weight: 700; white-space: nowrap }
 .wish {
   padding: 0.15em 0.55em;
   border-radius: 0.35em;
@@ -22,7 +22,7 @@ del { text-decoration-thickness: 2px; opacity: 0.75 }
 /* In a wide room, a guest sits behind their plate and speaks in a bubble. */
 :global(.shape-wide) .guest { top: calc(104 * var(--unit)); left: calc(50% - 75 * var(--unit)); width: calc(150 * var(--unit)) }
 :global(.shape-wide) .wish { top: calc(249 * var(--unit)); left: 50%; translate: -50%; font-size: 1.25em }
-:global(.shape-wide) .place-card { top: calc(376 * var(--unit)); width: 100%; text-align: center }
+:global(.shape-wide) .place-card { top: calc(376 * var(--unit)); width: 100%; text-align: center; white-space: normal }
 :global(.shape-wide) .remark {
   bottom: calc(304 * var(--unit));
   left: 50%;
