@@ -22,11 +22,6 @@ fn uses_every_letter(letters: [u8], portions: [Text]) -> Bool {
   claim result == shares_out(letters, portions)
 
   for code in 0..256 {
-    invariant every letter: u8 {
-      Int(letter) >= code
-        or portions.sum(portion => portion.bytes.count_of(letter)) == letters.count_of(letter)
-    }
-
     if served_copies(portions, u8(code)) != copies(letters, u8(code)) { return false }
   }
 

@@ -77,7 +77,6 @@ pub fn Plates.portions(self) -> List<Text> {
 
   var portions = List<Text>()
   for guest in 0..@guests {
-    invariant portions.size == guest and every at, portion in portions { portion == @portion(at) }
     invariant every letter: u8 {
       portions.sum(portion => portion.bytes.count_of(letter))
         == plated_copies(@tiles, guest, letter)

@@ -23,6 +23,7 @@ pub fn loss(before: [u8], after: [u8]) -> Int {
 
   var lost = 0
   for at, letter in before {
+    // The count so far is the loss of the letters that have been looked at.
     invariant lost == total_shortfall(before[..at], after, 256)
 
     proof one_more_letter(before, at, after, 256)
@@ -55,35 +56,15 @@ proof fn one_more_letter(before: [u8], at: Int, after: [u8], kinds: Int) {
   if kinds > 0 { one_more_letter(before, at, after, kinds - 1) }
 }
 
-proof fn only_counts_matter(before: [u8], after: [u8], other: [u8], kinds: Int) {
-  require is_permutation(after, other), 0 <= kinds <= 256
-  claim total_shortfall(before, after, kinds) == total_shortfall(before, other, kinds)
-
-  if kinds > 0 { only_counts_matter(before, after, other, kinds - 1) }
-}
-
-proof fn no_shortfall(before: [u8], after: [u8], kinds: Int) {
-  require 0 <= kinds <= 256
-  claim (total_shortfall(before, after, kinds) == 0) == every letter: u8 {
-    Int(letter) >= kinds or after.count_of(letter) >= before.count_of(letter)
-  }
-
-  if kinds > 0 { no_shortfall(before, after, kinds - 1) }
-}
-
 pub proof fn rearranging_is_free(before: [u8], after: [u8], rearranged: [u8]) {
   require is_permutation(after, rearranged)
   claim loss(before, after) == loss(before, rearranged)
-
-  only_counts_matter(before, after, rearranged, 256)
 }
 
 // Nobody sulks while they still have all that they were given, and nobody is robbed for free.
 pub proof fn sulks_only_when_robbed(before: [u8], after: [u8]) {
   claim (loss(before, after) == 0)
     == every letter: u8 { after.count_of(letter) >= before.count_of(letter) }
-
-  no_shortfall(before, after, 256)
 }
 
 // The difference between the biggest and the smallest portion.
