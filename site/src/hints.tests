@@ -33,3 +33,12 @@ test "a hint goes away when its round is undone" {
   tab.click("Undo")
   expect tab.count(css(".wish")) == 0
 }
+
+test "a hint doesn't follow the player to another cake" {
+  tab = open_tab("/")
+  tab.click("Hint")
+  expect tab.count(css(".wish")) == 2
+  tab.click("Birthday")
+  tab.click(css("#pick-winter"))
+  expect tab.count(css(".wish")) == 0
+}

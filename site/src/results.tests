@@ -69,6 +69,7 @@ test "a finished party stays put, and its last round can be taken back" {
   tab.press("delete")
   expect portions(tab) == ["lot", "stem", "core", "rash", "ace"] and tab.is_disabled("Hint")
   expect tab.texts(css(".scorecard b")) == ["0", "9", "6", "3", "18"]
+  expect tab.texts(css(".place-card"))[0] == "Bruno had locate 3 lost"
   tab.click("Results")
   expect tab.is_visible("Next cake")
   tab.press("escape")
