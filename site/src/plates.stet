@@ -20,6 +20,14 @@ pub type Plates {
   }
   claim every tile in @tiles { exists(tile.place, @guests) }
 
+  // Each position on the cake has one tile, with the letter that's iced there. A save keeps only
+  // ids.
+  claim @tiles.size == @letters.size and @tiles.all_distinct(tile => tile.id)
+  claim every id in 0..@letters.size { @tiles.any(tile => tile.id == id) }
+  claim every tile in @tiles {
+    0 <= tile.id < @letters.size and tile.letter == @letters[tile.id]
+  }
+
 fn exists(place: Place, guests: Int) -> Bool {
   match place {
     :stand => true
@@ -29,6 +37,7 @@ fn exists(place: Place, guests: Int) -> Bool {
 
 pub fn Plates.new(letters: Str) -> Plates {
   claim result.letters == letters and result.guests == fewest_guests
+  claim every at, tile in result.tiles { tile.id == at and tile.place == :stand }
 
   var tiles = List<Tile>()
   for id, letter in letters.bytes { tiles.push(Tile { id, letter, place: :stand }) }
@@ -44,7 +53,12 @@ pub fn Plates.with_one_more(take self) -> Plates {
 
 pub fn Plates.on(self, place: Place) -> List<Tile> { @tiles.filter(tile => tile.place == place) }
 
-pub fn Plates.tile(self, id: Int) -> Tile? { @tiles.first_where(tile => tile.id == id) }
+pub fn Plates.tile(self, id: Int) -> Tile? {
+  claim (result is not none) == (0 <= id < @letters.size)
+  claim every tile in @tiles { (result == tile) == (tile.id == id) }
+
+  @tiles.first_where(tile => tile.id == id)
+}
 
 // How many tiles are to the left of this one.
 pub fn Plates.index_of(self, tile: Tile) -> Int? {
