@@ -1,7 +1,7 @@
 // One game: a cake that's served to two guests, and then to three, four and five.
 import ./cakes { Cake }
 import ./division { fewest_guests, is_division, most_guests }
-import ./plates { Place, Plates }
+import ./plates { Place, Plates, is_moved }
 import ./scoring
 import ./words
 
@@ -21,7 +21,26 @@ pub type Party {
       and is_ready(plates)
   }
 
-pub fn Party.new(cake: Cake) -> Party { Party { cake, served: [], plates: Plates(cake.letters()) } }
+  // Once the party is over, the plates stay as they were served.
+  claim if @served.size == round_count { @is_at_start_of_round() }
+
+  // Nothing changes a party's cake, or a round that has been served.
+  claim every method { @cake == old @cake and (old @served).is_prefix_of(@served) }
+
+pub fn Party.new(cake: Cake) -> Party {
+  claim result.cake == cake and result.served.is_empty() and result.is_at_start_of_round()
+
+  Party { cake, served: [], plates: Plates(cake.letters()) }
+}
+
+// A party begins with an uncut cake, and each later round with the plates that were last served.
+pub spec fn Party.is_at_start_of_round(self) -> Bool {
+  if @served.last() is some(last) {
+    @plates.tiles == last.tiles
+  } else {
+    every at, tile in @plates.tiles { tile.id == at and tile.place == :stand }
+  }
+}
 
 fn is_ready(plates: Plates) -> Bool {
   plates.is_stand_empty() and plates.portions().all(portion => words.is_word(portion))
@@ -67,15 +86,29 @@ pub fn Party.last_words(self) -> List<Text> { @words_before(@served.size) }
 
 pub fn Party.move(edit self, id: Int, place: Place, index: Int) {
   claim @served == old @served
+  claim if @served.size == round_count {
+    identical(self, old self)
+  } else {
+    is_moved(old @plates, @plates, id, place, index)
+  }
 
   if not @is_over() { @plates.move(id, place, index) }
 }
 
-pub fn Party.move_to_end(edit self, id: Int, place: Place) { @move(id, place, @plates.tiles.size) }
+pub fn Party.move_to_end(edit self, id: Int, place: Place) {
+  claim @served == old @served
+  claim if @served.size == round_count {
+    identical(self, old self)
+  } else {
+    is_moved(old @plates, @plates, id, place, @plates.tiles.size)
+  }
+
+  @move(id, place, @plates.tiles.size)
+}
 
 // Puts every letter back where it was when this round began.
 pub fn Party.reset_round(edit self) {
-  claim @served == old @served
+  claim @served == old @served and @is_at_start_of_round()
 
   if @is_over() { return }
   @plates = if @served.last() is some(last) {

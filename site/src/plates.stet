@@ -2,6 +2,8 @@
 import ./cakes { GuestCount }
 import ./division { fewest_guests, most_guests, shares_out }
 
+part proofs/plates
+
 // Letters start on the cake stand, and can be set down there while the player thinks.
 pub type Place = stand | plate(guest: Int)
 
@@ -29,6 +31,8 @@ pub type Plates {
   }
 
 fn exists(place: Place, guests: Int) -> Bool {
+  claim result == (place == :stand or any guest in 0..guests { place == :plate(guest) })
+
   match place {
     :stand => true
     :plate(guest) => 0 <= guest < guests
@@ -51,7 +55,11 @@ pub fn Plates.with_one_more(take self) -> Plates {
   Plates { ..self, guests: @guests + 1 }
 }
 
-pub fn Plates.on(self, place: Place) -> List<Tile> { @tiles.filter(tile => tile.place == place) }
+pub fn Plates.on(self, place: Place) -> List<Tile> {
+  claim result == row(@tiles, place)
+
+  @tiles.filter(tile => tile.place == place)
+}
 
 pub fn Plates.tile(self, id: Int) -> Tile? {
   claim (result is not none) == (0 <= id < @letters.size)
@@ -76,11 +84,15 @@ pub fn Plates.portion(self, guest: Int) -> Text {
   portion
 }
 
-spec fn letters_on(tiles: [Tile], place: Place) -> [u8] {
-  tiles.filter(tile => tile.place == place).map(tile => tile.letter)
+pub spec fn letters_on(tiles: [Tile], place: Place) -> [u8] {
+  row(tiles, place).map(tile => tile.letter)
 }
 
-pub fn Plates.is_stand_empty(self) -> Bool { @tiles.all(tile => tile.place != :stand) }
+pub fn Plates.is_stand_empty(self) -> Bool {
+  claim result == row(@tiles, :stand).is_empty()
+
+  @tiles.all(tile => tile.place != :stand)
+}
 
 pub fn Plates.portions(self) -> List<Text> {
   claim result.size == @guests
@@ -125,20 +137,54 @@ proof fn one_more_plate(tiles: [Tile], guest: Int, letter: u8) {
 // Puts a tile in a place, with `index` tiles to its left, or last if there aren't that many.
 // Nothing happens if there's no such tile or plate.
 pub fn Plates.move(edit self, id: Int, place: Place, index: Int) {
-  claim @letters == old @letters and @guests == old @guests
+  claim is_moved(old self, self, id, place, index)
 
   // The other letters stay where they are, and in the same order.
-  claim @tiles.filter(tile => tile.id != id) == old @tiles.filter(tile => tile.id != id)
-  claim if exists(place, @guests) and old @tiles.any(tile => tile.id == id) {
-    any tile in @tiles { tile.id == id and tile.place == place }
-  }
+  claim all_but(@tiles, id) == all_but(old @tiles, id)
 
   from = @tiles.find_where(tile => tile.id == id) else return
-  if not exists(place, @guests) or @is_at(@tiles[from], place, index) { return }
+  if not exists(place, @guests) { return }
+  if @is_at(@tiles[from], place, index) {
+    proof stays_put(@tiles, @tiles[from], index)
+    return
+  }
+
+  proof taken_out(@tiles, from)
   tile = @tiles.remove(from)
-  prove @tiles.filter(other => other.id != id) == old @tiles.filter(other => other.id != id)
-  @tiles.insert(position(@tiles, place, index), Tile { ..tile, place })
+  at = position(@tiles, place, index)
+  proof put_back(old @tiles, @tiles, at, Tile { ..tile, place }, index)
+  @tiles.insert(at, Tile { ..tile, place })
 }
+
+// What a move does, in terms of the rows of letters that the player sees.
+pub spec fn is_moved(before: Plates, after: Plates, id: Int, to: Place, index: Int) -> Bool {
+  if 0 <= id < before.letters.size and exists(to, before.guests) {
+    after.letters == before.letters
+      and after.guests == before.guests
+      and lands(
+        before.tiles,
+        after.tiles,
+        Tile { id, letter: before.letters[id], place: to },
+        index,
+      )
+  } else {
+    identical(after, before)
+  }
+}
+
+// The tile is in its place with `index` tiles to its left, and every row is otherwise as it was.
+pub spec fn lands(before: [Tile], after: [Tile], tile: Tile, index: Int) -> Bool {
+  every place: Place {
+    others = all_but(row(before, place), tile.id)
+    at = max(0, min(index, others.size))
+    row(after, place)
+      == if place == tile.place { others[..at] + [tile] + others[at..] } else { others }
+  }
+}
+
+pub spec fn row(tiles: [Tile], place: Place) -> [Tile] { tiles.filter(tile => tile.place == place) }
+
+pub spec fn all_but(tiles: [Tile], id: Int) -> [Tile] { tiles.filter(tile => tile.id != id) }
 
 fn Plates.is_at(self, tile: Tile, place: Place, index: Int) -> Bool {
   tile.place == place and @index_of(tile) == min(index, @on(place).size - 1)
@@ -147,6 +193,7 @@ fn Plates.is_at(self, tile: Tile, place: Place, index: Int) -> Bool {
 // Where in `tiles` a new one has to go, to have `index` tiles to its left in its place.
 fn position(tiles: [Tile], place: Place, index: Int) -> Int {
   claim 0 <= result <= tiles.size
+  claim row(tiles[..result], place).size == max(0, min(index, row(tiles, place).size))
 
   var passed = 0
   for at, tile in tiles {
@@ -159,7 +206,7 @@ fn position(tiles: [Tile], place: Place, index: Int) -> Int {
 }
 
 pub fn Plates.move_to_end(edit self, id: Int, place: Place) {
-  claim @letters == old @letters and @guests == old @guests
+  claim is_moved(old self, self, id, place, @tiles.size)
 
   @move(id, place, @tiles.size)
 }
