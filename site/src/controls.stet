@@ -69,7 +69,7 @@ fn advice(party: Party) -> Text {
 
 fn price_of_serving(party: Party) -> Text {
   portions = party.plates.portions()
-  cost = scoring.grumbles(party.last_words(), portions)
+  cost = party.price_of_serving()
   if cost == 0 { return "Everyone has a word. Serve when you're ready!" }
   reason = if scoring.argument(portions) > 0 { ", counting the argument" } else { "" }
   "Everyone has a word. Serving now costs {cost} grumbles{reason}."

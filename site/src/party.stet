@@ -58,6 +58,9 @@ pub fn Party.serve(edit self) -> ignorable Bool {
       and every portion in old @plates.portions() { words.is_word(portion) })
   claim if result { @served == old @served + [old @plates] } else { identical(self, old self) }
 
+  // A round costs just what the player was told that it would.
+  claim if result { @grumbles_in(@served.size - 1) == old @price_of_serving() }
+
   // The doorbell itself takes nothing from anyone.
   claim @plates.tiles == old @plates.tiles
 
@@ -78,6 +81,7 @@ pub fn Party.words_served(self, round: Int) -> List<Text> {
 // What the guests had as a round began.
 pub fn Party.words_before(self, round: Int) -> List<Text> {
   require 0 <= round <= @served.size
+  claim if round == 0 { result.is_empty() } else { result == @served[round - 1].portions() }
 
   if round == 0 { [] } else { @words_served(round - 1) }
 }
@@ -118,8 +122,25 @@ pub fn Party.reset_round(edit self) {
   }
 }
 
+// A round is scored against the one just before it. In the first, nobody has anything to lose.
+spec fn cost_after(earlier: [Plates], plates: Plates) -> Int {
+  if earlier.last() is some(last) {
+    scoring.grumbles(last.portions(), plates.portions())
+  } else {
+    scoring.argument(plates.portions())
+  }
+}
+
+// What this round would cost, if it were served as it stands.
+pub fn Party.price_of_serving(self) -> Int {
+  claim result == cost_after(@served, @plates)
+
+  scoring.grumbles(@last_words(), @plates.portions())
+}
+
 pub fn Party.grumbles_in(self, round: Int) -> Int {
   require 0 <= round < @served.size
+  claim result == cost_after(@served[..round], @served[round])
 
   scoring.grumbles(@words_before(round), @words_served(round))
 }
@@ -134,5 +155,7 @@ pub fn Party.grumbles(self) -> Int {
 }
 
 pub fn Party.had_argument(self) -> Bool {
+  claim result == any plates in @served { scoring.gap(plates.portions()) >= 3 }
+
   @served.any(plates => scoring.argument(plates.portions()) > 0)
 }

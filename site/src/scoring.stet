@@ -9,8 +9,14 @@ pub const argument_gap = 3
 pub fn unmatched(word: [u8], other: [u8]) -> List<Bool> {
   claim result.size == word.size
 
+  // The letters that are struck out on the page are just as many as are scored.
+  claim result.count(is_lost => is_lost) == total_shortfall(word, other, 256)
+
   var marks = List<Bool>()
   for at, letter in word {
+    invariant marks.count(is_lost => is_lost) == total_shortfall(word[..at], other, 256)
+
+    proof one_more_letter(word, at, other, 256)
     marks.push(copies(word[..at], letter) >= copies(other, letter))
   }
 
@@ -101,6 +107,13 @@ pub fn sulks(before: [Text], after: [Text]) -> Int {
 
 pub fn grumbles(before: [Text], after: [Text]) -> Int {
   require before.size <= after.size
+  spec lost = range_list(0, before.size).sum(guest => loss(before[guest], after[guest]))
+  claim result == if gap(after) >= 3 { lost + gap(after) } else { lost }
+
+  // No round pays anything back, and it's free only if nobody is robbed and the portions are close.
+  claim result >= 0
+  claim (result == 0)
+    == (gap(after) < 3 and every guest, had in before { loss(had, after[guest]) == 0 })
 
   sulks(before, after) + argument(after)
 }
