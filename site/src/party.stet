@@ -5,6 +5,8 @@ import ./plates { Place, Plates, is_moved }
 import ./scoring
 import ./words
 
+part proofs/party
+
 pub const round_count = most_guests - fewest_guests + 1
 
 pub type Party {
@@ -158,4 +160,51 @@ pub fn Party.had_argument(self) -> Bool {
   claim result == any plates in @served { scoring.gap(plates.portions()) >= 3 }
 
   @served.any(plates => scoring.argument(plates.portions()) > 0)
+}
+
+// A claim can't make a move, so these two make the player's moves and claim that the rule held.
+pub fn sliding_along_a_plate_is_free(party: Party, id: Int, index: Int) -> Bool {
+  claim result
+
+  tile = party.plates.tile(id) else return true
+  var after = party
+  after.move(id, tile.place, index)
+  proof if not party.is_over() {
+    plates.slide_keeps_letters(party.plates, after.plates, tile, index)
+  }
+
+  costs_the_same(party, after)
+}
+
+pub fn swapping_identical_letters_is_free(
+  party: Party,
+  ids: (Int, Int),
+  indexes: (Int, Int),
+) -> Bool {
+  claim result
+
+  first = party.plates.tile(ids.0) else return true
+  second = party.plates.tile(ids.1) else return true
+  if first.letter != second.letter { return true }
+  var after = party
+  after.move(first.id, second.place, indexes.0)
+  spec halfway = after.plates
+  after.move(second.id, first.place, indexes.1)
+  proof if not party.is_over() {
+    plates.swap_keeps_letters(
+      party.plates, halfway, after.plates, first, second, indexes.0, indexes.1,
+    )
+  }
+
+  costs_the_same(party, after)
+}
+
+// However the tiles were moved, the price depends only on which letters each guest has.
+fn costs_the_same(one: Party, other: Party) -> Bool {
+  proved require identical(one.served, other.served),
+    plates.has_same_letters(one.plates, other.plates)
+  claim result
+
+  proof same_letters_same_grumbles(one.last_words(), one.plates.portions(), other.plates.portions())
+  one.price_of_serving() == other.price_of_serving()
 }

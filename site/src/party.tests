@@ -54,3 +54,17 @@ test "every cake can be played to the end in the baker's way, for the baker's sc
     expect party.is_over() and party.grumbles() == cake.par()
   }
 }
+
+test "swapping two Es is free, and swapping an E for an A costs each guest a letter" {
+  // The E of CHOCOLATE is tile 2. STREAMERS has an E in tile 13 and an A in tile 11.
+  start = party_after(:birthday, ["chocolate streamers"])
+  for (id, sulks) in [(13, 0), (11, 2)] {
+    var party = copy start
+    party.move(2, :plate(1), 0)
+    expect party.price_of_serving() == 1 + 10
+    party.move(id, :plate(0), 0)
+
+    // The newcomer's plate is empty, so there's a gap of nine as well.
+    expect party.price_of_serving() == sulks + 9
+  }
+}

@@ -97,6 +97,7 @@ pub fn Plates.is_stand_empty(self) -> Bool {
 pub fn Plates.portions(self) -> List<Text> {
   claim result.size == @guests
   claim every guest, portion in result { portion == @portion(guest) }
+  claim every guest, portion in result { portion.bytes == letters_on(@tiles, :plate(guest)) }
 
   // Once the stand is empty, every letter of the cake is on exactly one plate.
   claim if @is_stand_empty() { shares_out(@letters, result) }
@@ -179,6 +180,13 @@ pub spec fn lands(before: [Tile], after: [Tile], tile: Tile, index: Int) -> Bool
     at = max(0, min(index, others.size))
     row(after, place)
       == if place == tile.place { others[..at] + [tile] + others[at..] } else { others }
+  }
+}
+
+// Everyone has the letters that they had, though they may be other tiles, or in another order.
+pub spec fn has_same_letters(one: Plates, other: Plates) -> Bool {
+  one.guests == other.guests and every place: Place {
+    is_permutation(letters_on(one.tiles, place), letters_on(other.tiles, place))
   }
 }
 

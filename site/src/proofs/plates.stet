@@ -66,3 +66,85 @@ proof fn stays_put(tiles: [Tile], tile: Tile, index: Int) {
     filter_all(row(tiles, place), other => other.id != tile.id)
   }
 }
+
+// A move takes one copy of its letter from where it was, and adds one where it lands.
+proof fn carries_one_letter(
+  before: Plates,
+  after: Plates,
+  tile: Tile,
+  to: Place,
+  index: Int,
+  place: Place,
+  letter: u8,
+) {
+  require before.tiles.has(tile),
+    exists(to, before.guests),
+    is_moved(before, after, tile.id, to, index)
+  claim letters_on(after.tiles, place).count_of(letter)
+    == letters_on(before.tiles, place).count_of(letter)
+      - Int(tile.letter == letter and tile.place == place)
+      + Int(tile.letter == letter and to == place)
+
+  spec own = row(before.tiles, place)
+  spec others = all_but(own, tile.id)
+  spec at = max(0, min(index, others.size))
+  prove own.has(tile) == (tile.place == place)
+  prove every other in own { (other.id == tile.id) == (other == tile) }
+  prove others.count(other => other.letter == letter)
+      == own.count(other => other.letter == letter)
+        - Int(tile.letter == letter and tile.place == place) by {
+    row_is_distinct(before.tiles, place)
+    if own.find(tile) is some(from) {
+      taken_out(own, from)
+    } else {
+      filter_all(own, other => other.id != tile.id)
+    }
+  }
+
+  prove row(after.tiles, place)
+    == if place == to { others[..at] + [Tile { ..tile, place: to }] + others[at..] } else { others }
+  prove row(after.tiles, place).count(other => other.letter == letter)
+    == others.count(other => other.letter == letter) + Int(tile.letter == letter and to == place)
+}
+
+pub proof fn slide_keeps_letters(before: Plates, after: Plates, tile: Tile, index: Int) {
+  require before.tiles.has(tile), is_moved(before, after, tile.id, tile.place, index)
+  claim has_same_letters(before, after)
+
+  prove every place: Place {
+    every letter: u8 {
+      letters_on(after.tiles, place).count_of(letter)
+        == letters_on(before.tiles, place).count_of(letter)
+    }
+  } by {
+    carries_one_letter(before, after, tile, tile.place, index, place, letter)
+  }
+}
+
+pub proof fn swap_keeps_letters(
+  before: Plates,
+  halfway: Plates,
+  after: Plates,
+  first: Tile,
+  second: Tile,
+  first_index: Int,
+  second_index: Int,
+) {
+  require before.tiles.has(first), before.tiles.has(second), first.letter == second.letter
+  require is_moved(before, halfway, first.id, second.place, first_index)
+  require is_moved(halfway, after, second.id, first.place, second_index)
+  claim has_same_letters(before, after)
+
+  prove row(before.tiles, second.place).has(second)
+  prove row(halfway.tiles, second.place).has(second)
+  prove halfway.tiles.has(second)
+  prove every place: Place {
+    every letter: u8 {
+      letters_on(after.tiles, place).count_of(letter)
+        == letters_on(before.tiles, place).count_of(letter)
+    }
+  } by {
+    carries_one_letter(before, halfway, first, second.place, first_index, place, letter)
+    carries_one_letter(halfway, after, second, first.place, second_index, place, letter)
+  }
+}
