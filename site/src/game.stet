@@ -10,7 +10,7 @@ import ./plates { Place }
 import ./saves { Saves }
 import ./typing
 
-live slot = storage.slot("one-more-guest", Saves {})
+live slot = storage.slot("one-more-guest", Saves())
 pub live saves = @slot.value
 
 pub var party = @saves.resume(@saves.cake)

@@ -2,7 +2,7 @@
 import json { Json }
 import ./cakes { Cake }
 import ./cherries
-import ./party { Party }
+import ./party { Party, round_count }
 import ./plates { Plates }
 
 // The ids of the tiles on each plate.
@@ -14,22 +14,49 @@ pub data Progress { served: List<Seating> = [], plates: Seating = [], had_hint: 
 pub data Best { grumbles: Int, cherries: Int }
 
 // The maps go by a cake's name.
-pub data Saves {
-  cake: Cake = :birthday,
-  progress: Map<Text, Progress> = Map(),
-  bests: Map<Text, Best> = Map(),
+pub type Saves {
+  pub readonly cake: Cake = :birthday,
+  pub readonly progress: Map<Text, Progress> = Map(),
+  pub readonly bests: Map<Text, Best> = Map(),
 }
+  // However a later party goes, it can't spoil a best.
+  claim every method {
+    every name, best in old @bests {
+      @bests.get(name) is some(now)
+        and now.grumbles <= best.grumbles
+        and now.cherries >= best.cherries
+    }
+  }
 
 Progress is Json
 Best is Json
-Saves is Json
+pub Saves is Json
+
+pub fn Saves.new() -> Saves { Saves {} }
 
 pub fn Saves.remember(edit self, party: Party, had_hint: Bool) {
-  // However a later party goes, it can't spoil a best.
-  claim every name, best in old @bests {
-    @bests.get(name) is some(now)
-      and now.grumbles <= best.grumbles
-      and now.cherries >= best.cherries
+  spec name = party.cake.name
+  spec earned = Best { grumbles: party.grumbles(), cherries: cherries.count_won(party, had_hint) }
+
+  // Only a finished party sets a best, and each half of it is the better of the old and the new.
+  claim if party.served.size < round_count {
+    identical(@bests, old @bests)
+  } else if (old @bests).get(name) is some(was) {
+    @bests.get(name) == Best {
+      grumbles: min(was.grumbles, earned.grumbles),
+      cherries: max(was.cherries, earned.cherries),
+    }
+  } else {
+    @bests.get(name) == earned
+  }
+
+  // It's this party that's open next time, and no other cake's party or best is touched.
+  claim @cake == party.cake and @had_hint(party.cake) == had_hint
+  claim every other: Text {
+    if other != name {
+      @bests.get(other) == (old @bests).get(other)
+        and @progress.get(other) == (old @progress).get(other)
+    }
   }
 
   @cake = party.cake

@@ -30,6 +30,17 @@ test "only a better party changes a best" {
   expect saves.bests.get("birthday") == Best { grumbles: 12, cherries: 2 }
 }
 
+test "a save from the first release still opens" {
+  text = `{"cake":"birthday","progress":{"birthday":{"served":[[[5,6,7,8,9,10,11,12,13],[14,15,16,17,0,1,2,3,4]]],"plates":[[10,7,8,11,12,13],[14,15,16,17,0,1,4],[5,6]],"had_hint":true}},"bests":{"winter":{"grumbles":14,"cherries":2}}}`
+  saves = json.decode<Saves>(text)
+  resumed = saves.resume(saves.cake)
+  expect resumed.last_words() == ["chocolate", "streamers"]
+  expect resumed.plates.portions() == ["locate", "streams", "ch"]
+  expect saves.had_hint(:birthday)
+  expect saves.bests.get("winter") == Best { grumbles: 14, cherries: 2 }
+  expect json.encode(saves) == text
+}
+
 test "a save that's been tampered with still gives a whole cake" (progress: Progress) {
   var saves = Saves {}
   saves.progress["birthday"] = progress
