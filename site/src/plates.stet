@@ -192,6 +192,10 @@ pub spec fn has_same_letters(one: Plates, other: Plates) -> Bool {
 
 pub spec fn row(tiles: [Tile], place: Place) -> [Tile] { tiles.filter(tile => tile.place == place) }
 
+pub spec fn ids_on(tiles: [Tile], guest: Int) -> [Int] {
+  row(tiles, :plate(guest)).map(tile => tile.id)
+}
+
 pub spec fn all_but(tiles: [Tile], id: Int) -> [Tile] { tiles.filter(tile => tile.id != id) }
 
 fn Plates.is_at(self, tile: Tile, place: Place, index: Int) -> Bool {

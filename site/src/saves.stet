@@ -3,7 +3,9 @@ import json { Json }
 import ./cakes { Cake }
 import ./cherries
 import ./party { Party, round_count }
-import ./plates { Plates }
+import ./plates { Plates, ids_on, row }
+
+part proofs/saves
 
 // The ids of the tiles on each plate.
 type Seating = List<List<Int>>
@@ -51,6 +53,7 @@ pub fn Saves.remember(edit self, party: Party, had_hint: Bool) {
   }
 
   // It's this party that's open next time, and no other cake's party or best is touched.
+  claim @progress.get(name) is some(progress) and records(progress, party)
   claim @cake == party.cake and @had_hint(party.cake) == had_hint
   claim every other: Text {
     if other != name {
@@ -73,7 +76,28 @@ pub fn Saves.remember(edit self, party: Party, had_hint: Bool) {
   best.cherries = max(best.cherries, latest.cherries)
 }
 
+// What a save has to say, to stand for this party.
+spec fn records(progress: Progress, party: Party) -> Bool {
+  progress.served.size == party.served.size
+    and (every round, plates in party.served { seats(progress.served[round], plates) })
+    and seats(progress.plates, party.plates)
+}
+
+spec fn seats(seating: [List<Int>], plates: Plates) -> Bool {
+  seating.size == plates.guests
+    and every guest, ids in seating { ids == ids_on(plates.tiles, guest) }
+}
+
+// The same tiles are on each plate in the same order. The order of those on the stand isn't saved.
+spec fn looks_like(one: Plates, other: Plates) -> Bool {
+  one.guests == other.guests and one.letters == other.letters and every guest in 0..one.guests {
+    row(one.tiles, :plate(guest)) == row(other.tiles, :plate(guest))
+  }
+}
+
 fn seating(plates: Plates) -> Seating {
+  claim seats(result, plates)
+
   List.filled_by(plates.guests, guest => plates.on(:plate(guest)).map(tile => tile.id))
 }
 
@@ -82,10 +106,37 @@ pub fn Saves.had_hint(self, cake: Cake) -> Bool { @progress.get(cake.name)?.had_
 // The saved rounds are played again by the rules, so no save can hold a party that breaks them. It
 // stops at the first round that's refused.
 pub fn Saves.resume(self, cake: Cake) -> Party {
+  claim result.cake == cake
+  claim if not @progress.has(cake.name) {
+    result.served.is_empty() and result.is_at_start_of_round()
+  }
+
+  // A party that was remembered comes back as it was left.
+  claim every left: Party {
+    if left.cake == cake and @progress.get(cake.name) is some(saved) and records(saved, left) {
+      result.served.size == left.served.size
+        and follows(result, left)
+        and looks_like(result.plates, left.plates)
+    }
+  }
+
   var party = Party(cake)
   progress = @progress.get(cake.name) else return party
-  for round in progress.served {
-    seat(edit party, round)
+  for round, plates in progress.served {
+    invariant party.cake == cake and party.served.size == round
+    invariant every left: Party {
+      if left.cake == cake and records(progress, left) { follows(party, left) }
+    }
+
+    seat(edit party, plates)
+    prove every left: Party {
+      if left.cake == cake and records(progress, left) {
+        looks_like(party.plates, left.served[round]) and party.plates.is_stand_empty()
+      }
+    } by {
+      stand_is_alike(party.plates, left.served[round])
+    }
+
     if not party.serve() { return party }
   }
 
@@ -93,9 +144,51 @@ pub fn Saves.resume(self, cake: Cake) -> Party {
   party
 }
 
+// Each round that `party` has served looks like the same round of `other`.
+spec fn follows(party: Party, other: Party) -> Bool {
+  every round, plates in party.served {
+    round < other.served.size and looks_like(plates, other.served[round])
+  }
+}
+
 fn seat(edit party: Party, plates: Seating) {
-  for id in 0..party.plates.tiles.size { party.move_to_end(id, :stand) }
+  spec is_open = old party.served.size < round_count
+  claim party.cake == old party.cake and identical(party.served, old party.served)
+  claim every saved: Plates {
+    if is_open
+        and saved.letters == party.plates.letters
+        and saved.guests == party.plates.guests
+        and seats(plates, saved) {
+      looks_like(party.plates, saved)
+    }
+  } by {
+    has_no_repeats(plates, saved)
+    ids_decide(party.plates, saved)
+  }
+
+  spec is_sound = is_open and fits(plates, party.plates.guests, party.plates.letters.size)
+  for id in 0..party.plates.tiles.size {
+    invariant party.cake == old party.cake and identical(party.served, old party.served)
+    invariant if is_open {
+      every guest in 0..party.plates.guests {
+        every tile in row(party.plates.tiles, :plate(guest)) { tile.id >= id }
+      }
+    }
+
+    party.move_to_end(id, :stand)
+  }
+
   for guest, ids in plates {
-    for id in ids { party.move_to_end(id, :plate(guest)) }
+    invariant party.cake == old party.cake and identical(party.served, old party.served)
+    invariant if is_sound { is_seated_up_to(party.plates, plates, guest, 0) }
+
+    for at, id in ids {
+      invariant party.cake == old party.cake and identical(party.served, old party.served)
+      invariant if is_sound { is_seated_up_to(party.plates, plates, guest, at) }
+
+      spec before = party.plates
+      party.move_to_end(id, :plate(guest))
+      proof if is_sound { one_more_seated(before, party.plates, plates, guest, at) }
+    }
   }
 }

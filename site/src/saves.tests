@@ -13,6 +13,48 @@ test "a party comes back as it was left, and each cake has its own" {
   expect saves.resume(:circus) == Party(:circus) and saves.bests.size == 0
 }
 
+type Rounds = Int where 0 <= it <= 4
+type TileId = Int where 0 <= it < 18
+type Move = (TileId, Rounds?, TileId)
+
+// The proof that a party comes back stops short of the JSON.
+test "any party comes back through the saved text" (
+  cake: Cake,
+  rounds: Rounds,
+  moves: List<Move>,
+  had_hint: Bool,
+) {
+  var party = Party(cake)
+  for round in 0..rounds {
+    arrange(edit party, cake.known_division(round + 2).join(" "))
+    expect party.serve()
+  }
+
+  for (id, guest, index) in moves {
+    party.move(id, if guest is some(seat) { :plate(seat) } else { :stand }, index)
+  }
+
+  var saves = Saves {}
+  saves.remember(party, had_hint)
+  loaded = json.decode<Saves>(json.encode(saves))
+  expect loaded == saves
+  resumed = loaded.resume(loaded.cake)
+  expect resumed.served.size == rounds and resumed.grumbles() == party.grumbles()
+  for guest in 0..5 {
+    expect resumed.plates.on(:plate(guest)) == party.plates.on(:plate(guest))
+  }
+}
+
+test "a saved round that breaks the rules is refused, and so is all that follows it" {
+  var saves = Saves {}
+  saves.remember(perfect_party(), false)
+
+  // The newcomer's word in the second round is CHORE, which this makes EROHC.
+  saves.progress["birthday"].served[1][2].reverse()
+  resumed = saves.resume(:birthday)
+  expect resumed.served.size == 1 and resumed.plates.portions() == ["locate", "streams", "erohc"]
+}
+
 test "only a better party changes a best" {
   // This costs 0, 9, 6 and 3, and has an argument in its second round.
   rowdy = party_after(:birthday, [
