@@ -1,3 +1,4 @@
+import random
 import ./cakes { Cake }
 
 fn advice_after(cake: Cake, before: [Text]) -> List<Text> {
@@ -8,6 +9,14 @@ test "no everyday words beat the recipe in any one round, so hints that follow i
   for cake in Cake.all {
     for guests in 2..=4 {
       expect advice_after(cake, cake.known_division(guests)) == cake.known_division(guests + 1)
+    }
+  }
+}
+
+test "after the first round, a recipe has only everyday words, so a hint never needs a rare one" {
+  for cake in Cake.all {
+    for guests in 3..=5 {
+      expect cake.known_division(guests).all(word => words.everyday_words.has(word))
     }
   }
 }
@@ -47,4 +56,86 @@ test "the search finds the cheapest division" {
   before: List<Text> = [letters[..split], letters[split..]]
   found = improve(letters, before, vocabulary, ["startlestone", "", ""])
   expect cheapest_of_all(letters, before, vocabulary) == scoring.grumbles(before, found)
+}
+
+// This shares nothing with the scoring, so that a slip there can't hide one in the search.
+fn plain_cost(before: [Text], after: [Text]) -> Int {
+  var cost = 0
+  for guest, had in before {
+    var lost: List<u8> = had.bytes
+    for letter in after[guest].bytes {
+      if lost.find(letter) is some(at) { _ = lost.remove(at) }
+    }
+
+    cost += lost.size
+  }
+
+  sizes = after.map(word => Int(word.size)).sorted()
+  gap = sizes[sizes.size - 1] - sizes[0]
+  if gap >= 3 { cost + gap } else { cost }
+}
+
+// Every way to make `left` into this many words, in every order, whatever it costs.
+fn all_divisions(left: [u8], guests: Int, vocabulary: [Text]) -> List<List<Text>> {
+  if guests == 0 {
+    return if left.is_empty() { [[]] } else { [] }
+  }
+
+  possible = vocabulary.filter(
+    word => word.bytes.all(
+      letter => word.bytes.count(other => other == letter) <= left.count(other => other == letter)
+    )
+  )
+  var found = List<List<Text>>()
+  for word in possible {
+    var rest: List<u8> = left
+    for letter in word.bytes {
+      _ = rest.remove(rest.find(letter) else panic("it was there"))
+    }
+
+    for others in all_divisions(rest, guests - 1, possible) { found.push([word] + others) }
+  }
+
+  found
+}
+
+// Shuffles the letters, and cuts them into made-up words of three letters or more.
+fn random_division(edit rng: random.Rng, letters: Str, guests: Int) -> List<Text> {
+  var shuffled: List<u8> = letters.bytes
+  rng.shuffle(edit shuffled)
+  var portions = List.filled(guests, Text())
+  for at, letter in shuffled {
+    portions[if at < 3 * guests { at % guests } else { rng.below(guests) }].push(letter)
+  }
+
+  portions
+}
+
+type Guests = Int where 3 <= it <= 5
+
+test "the search agrees with trying everything, for any cake and size of party" (
+  cake: Cake,
+  guests: Guests,
+  seed: u64,
+) {
+  set_time_limit(120s)
+  var rng = random.new(seed)
+  letters = cake.letters()
+  before = random_division(edit rng, letters, guests - 1)
+  var vocabulary = List<Text>()
+  for _ in 0..5 {
+    vocabulary.append(random_division(edit rng, letters, guests))
+  }
+
+  divisions = all_divisions(letters, guests, vocabulary)
+  lowest = divisions.map(portions => plain_cost(before, portions)).min()
+    else panic("there are five at least")
+
+  // The pruning bites hardest when the division to beat is the second best.
+  by_cost = divisions.sorted_by(portions => plain_cost(before, portions))
+  runner_up = by_cost.first_where(portions => plain_cost(before, portions) > lowest) else by_cost[0]
+  for start in [runner_up, by_cost[by_cost.size - 1]] {
+    found = improve(letters, before, vocabulary, start)
+    expect divisions.has(found) and plain_cost(before, found) == lowest
+  }
 }
