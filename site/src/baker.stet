@@ -1,7 +1,9 @@
 // The baker looks for a good division of the next round, starting from whatever was really served.
-import ./division { is_division }
-import ./scoring
+import ./division { is_division, shares_out }
+import ./scoring { cost, losses, lost }
 import ./words
+
+part proofs/baker
 
 // `known` is the cake's own division for this many guests. It's kept unless everyday words can do
 // better, so a player who has followed the recipe so far stays on it.
@@ -10,6 +12,13 @@ pub fn advise(letters: Str, before: [Text], known: [Text]) -> List<Text> {
   claim result.size == known.size
   claim result == known or is_division(letters, result)
   claim scoring.grumbles(before, result) <= scoring.grumbles(before, known)
+
+  // The pruning never throws away a cheaper division into everyday words.
+  claim every rival: List<Text> {
+    if is_rival(letters, before, words.everyday_words, rival) {
+      cost(before, result) <= cost(before, rival)
+    }
+  }
 
   reseated = improve(letters, before, known, known)
   found = improve(letters, before, words.everyday_words, reseated)
@@ -20,10 +29,21 @@ pub fn advise(letters: Str, before: [Text], known: [Text]) -> List<Text> {
   found
 }
 
+// Another way to share the letters that were shared as `before`, with one more guest.
+pub spec fn is_rival(letters: [u8], before: [Text], vocabulary: [Text], rival: [Text]) -> Bool {
+  shares_out(letters, before)
+    and shares_out(letters, rival)
+    and rival.size == before.size + 1
+    and every word in rival { vocabulary.has(word) and word.size >= 3 }
+}
+
 // `gain` counts the letters of the word that the guest doesn't have yet.
 data Choice { word: Text, loss: Int, gain: Int }
 
 type Search {
+  // What the guests had, and the words that the cake can spell.
+  before: [Text],
+  possible: [Text],
   // The words that each seated guest could have, with the cheapest first.
   choices: List<List<Choice>>,
   // The newcomer gets what's left, so their word is looked up by its sorted letters.
@@ -31,22 +51,48 @@ type Search {
   best: List<Text>,
   best_cost: Int,
 }
+  claim @best.size == @before.size + 1 and @best_cost == cost(@before, @best)
+  claim @choices.size == @before.size
+  claim every guest, had in @before { are_choices_for(had, @possible, @choices[guest]) }
+  claim every word in @possible {
+    @anagrams.get(word.bytes.sorted()) is some(other) and other.size == word.size
+  }
 
 // The cheapest division into words from `vocabulary`, or `best` if none is cheaper than that.
 fn improve(letters: Str, before: [Text], vocabulary: [Text], best: [Text]) -> List<Text> {
+  proved require best.size == before.size + 1
+  claim result.size == best.size
+  claim every rival: List<Text> {
+    if is_rival(letters, before, vocabulary, rival) { cost(before, result) <= cost(before, rival) }
+  }
+
   possible = vocabulary.filter(word => without(letters, word) is not none)
   var search = Search {
+    before,
+    possible,
     choices: before.map(had => choices_for(had, possible)),
     anagrams: Map.of(possible, word => (word.bytes.sorted(), word)),
     best,
     best_cost: scoring.grumbles(before, best),
   }
 
-  search.explore(letters.bytes.sorted(), [], 0, 0)
+  sorted = letters.bytes.sorted()
+  prove every rival: List<Text> {
+    if is_rival(letters, before, vocabulary, rival) {
+      can_reach(before, possible, sorted, [], rival)
+    }
+  } by {
+    prove every word in rival { possible.has(word) } by { portion_fits(letters, rival, word) }
+    gains_are_losses(letters, before, rival)
+  }
+
+  search.explore(sorted, [], 0, 0)
   search.best
 }
 
 fn choices_for(had: Str, possible: [Text]) -> List<Choice> {
+  claim are_choices_for(had, possible, result)
+
   possible
     .map(word => Choice { word, loss: scoring.loss(had, word), gain: scoring.loss(word, had) })
     .sorted_by(choice => choice.loss)
@@ -54,9 +100,39 @@ fn choices_for(had: Str, possible: [Text]) -> List<Choice> {
 
 // Tries each way to go on from `chosen`, which has cost `sulks` and left the sorted letters `left`.
 fn Search.explore(edit self, left: [u8], chosen: [Text], sulks: Int, gains: Int) {
+  proved require chosen.size <= @before.size
+  proved require sulks == losses(@before, chosen, chosen.size)
+    and gains == losses(chosen, @before, chosen.size)
+  claim identical(self, Search { ..old self, best: @best, best_cost: @best_cost })
+    and @best_cost <= old @best_cost
+  claim every rival: List<Text> {
+    if can_reach(@before, @possible, left, chosen, rival) { @best_cost <= cost(@before, rival) }
+  }
+
   guest = chosen.size
   if guest == @choices.size {
-    if @anagrams.get(left.sorted()) is some(word) { @consider(chosen + [word], sulks) }
+    prove every rival: List<Text> {
+      if can_reach(@before, @possible, left, chosen, rival) {
+        left.sorted() == rival[guest].bytes.sorted()
+      }
+    } by {
+      last_word_is_left(left, rival, guest)
+    }
+
+    if @anagrams.get(left.sorted()) is some(word) {
+      portions = chosen + [word]
+      proof same_losses(@before, chosen, portions, guest)
+      @consider(portions, sulks)
+      prove every rival: List<Text> {
+        if can_reach(@before, @possible, left, chosen, rival) {
+          cost(@before, portions) <= cost(@before, rival)
+        }
+      } by {
+        same_losses(@before, chosen, rival, guest)
+        gap_only_widens(portions, rival)
+      }
+    }
+
     return
   }
 
@@ -64,27 +140,77 @@ fn Search.explore(edit self, left: [u8], chosen: [Text], sulks: Int, gains: Int)
   argument = scoring.argument(chosen)
   most_letters = left.size - (@choices.size - guest) * words.shortest_word
   for at in 0..@choices[guest].size {
+    invariant identical(self, Search { ..old self, best: @best, best_cost: @best_cost })
+      and @best_cost <= old @best_cost
+    invariant every rival: List<Text> {
+      if can_reach(@before, @possible, left, chosen, rival) {
+        @best_cost <= cost(@before, rival)
+          or any later in at..@choices[guest].size { @choices[guest][later].word == rival[guest] }
+      }
+    }
+
     choice = @choices[guest][at]
+    prove every rival: List<Text> {
+      if can_reach(@before, @possible, left, chosen, rival) {
+        is_bounded(@before, left, chosen, rival)
+      }
+    } by {
+      pruning_is_safe(@before, @possible, left, chosen, rival)
+    }
+
     if argument + sulks + choice.loss >= @best_cost { return }
 
     // Whatever one guest gains another loses, and that includes the whole of the newcomer's word.
     if argument + gains + choice.gain + words.shortest_word >= @best_cost { continue }
     if choice.word.size > most_letters { continue }
     rest = without(left, choice.word) else continue
-    @explore(rest, chosen + [choice.word], sulks + choice.loss, gains + choice.gain)
+    extended = chosen + [choice.word]
+    proof same_losses(@before, chosen, extended, guest)
+    prove every rival: List<Text> {
+      if can_reach(@before, @possible, left, chosen, rival) and rival[guest] == choice.word {
+        can_reach(@before, @possible, rest, extended, rival)
+      }
+    } by {
+      one_word_on(left, rest, rival, guest)
+    }
+
+    @explore(rest, extended, sulks + choice.loss, gains + choice.gain)
   }
 }
 
 fn Search.consider(edit self, portions: [Text], sulks: Int) {
-  cost = sulks + scoring.argument(portions)
-  if cost >= @best_cost { return }
+  proved require portions.size == @before.size + 1
+    and sulks == losses(@before, portions, @before.size)
+  claim identical(self, Search {
+    ..old self,
+    best: @best,
+    best_cost: min(old @best_cost, cost(@before, portions)),
+  })
+
+  total = sulks + scoring.argument(portions)
+  if total >= @best_cost { return }
   @best = portions
-  @best_cost = cost
+  @best_cost = total
 }
 
 // It's none if `letters` can't spell the word.
 fn without(letters: [u8], word: [u8]) -> List<u8>? {
+  claim if result is some(rest) {
+    every letter: u8 {
+      rest.count_of(letter) == letters.count_of(letter) - word.count_of(letter)
+    }
+  } else {
+    any letter in word { word.count_of(letter) > letters.count_of(letter) }
+  }
+
   var rest: List<u8> = letters
-  for letter in word { _ = rest.remove(try rest.find(letter)) }
+  for at, letter in word {
+    invariant every other: u8 {
+      rest.count_of(other) == letters.count_of(other) - word[..at].count_of(other)
+    }
+
+    _ = rest.remove(try rest.find(letter))
+  }
+
   rest
 }

@@ -1,8 +1,9 @@
 // The baker's advice for one round, given away a little at a time.
 import ./baker
-import ./division { fewest_guests }
+import ./division { fewest_guests, is_division }
 import ./party { Party }
 import ./scoring
+import ./words
 
 // A wish first shows only its length and its first letter.
 pub data Wish { word: Text, is_revealed: Bool = false }
@@ -15,6 +16,27 @@ pub type Hint {
 }
 
 pub fn Hint.new(party: Party) -> Hint {
+  require not party.is_over()
+  spec had = party.last_words()
+  spec advice = result.words()
+  claim result.before == had and result.wishes.all(wish => not wish.is_revealed)
+
+  // The price that's quoted is that of the words that are shown.
+  claim result.grumbles == scoring.grumbles(had, advice)
+
+  // After the first round, they're a real division, and no everyday words would cost less.
+  claim if not party.served.is_empty() {
+    advice == party.cake.known_division(party.plates.guests)
+      or (advice.size == party.plates.guests and is_division(party.plates.letters, advice))
+  }
+
+  claim every rival: List<Text> {
+    if not party.served.is_empty()
+        and baker.is_rival(party.plates.letters, had, words.everyday_words, rival) {
+      result.grumbles <= scoring.cost(had, rival)
+    }
+  }
+
   before = party.last_words()
   plan = if before.is_empty() {
     opening(party)
@@ -22,8 +44,13 @@ pub fn Hint.new(party: Party) -> Hint {
     baker.advise(party.plates.letters, before, party.cake.known_division(party.plates.guests))
   }
 
-  Hint { before, wishes: plan.map(word => Wish { word }), grumbles: scoring.grumbles(before, plan) }
+  wishes = plan.map(word => Wish { word })
+  prove wishes.map(wish => wish.word) == plan
+  prove if not party.served.is_empty() { before.size + 1 == plan.size }
+  Hint { before, wishes, grumbles: scoring.grumbles(before, plan) }
 }
+
+fn Hint.words(self) -> List<Text> { @wishes.map(wish => wish.word) }
 
 // Either guest can have either of the first two words, so go along with what's been started.
 fn opening(party: Party) -> List<Text> {

@@ -40,7 +40,7 @@ pub fn loss(before: [u8], after: [u8]) -> Int {
 }
 
 // How many copies `after` is short of, added up over the first `kinds` kinds of letter.
-spec fn total_shortfall(before: [u8], after: [u8], kinds: Int) -> Int {
+pub spec fn total_shortfall(before: [u8], after: [u8], kinds: Int) -> Int {
   require 0 <= kinds <= 256
   claim result >= 0
   claim if before.is_empty() { result == 0 }
@@ -107,8 +107,7 @@ pub fn sulks(before: [Text], after: [Text]) -> Int {
 
 pub fn grumbles(before: [Text], after: [Text]) -> Int {
   require before.size <= after.size
-  spec lost = range_list(0, before.size).sum(guest => loss(before[guest], after[guest]))
-  claim result == if gap(after) >= 3 { lost + gap(after) } else { lost }
+  claim result == cost(before, after)
 
   // No round pays anything back, and it's free only if nobody is robbed and the portions are close.
   claim result >= 0
@@ -117,3 +116,20 @@ pub fn grumbles(before: [Text], after: [Text]) -> Int {
 
   sulks(before, after) + argument(after)
 }
+
+// The rule for a round's cost, as claims state it.
+pub spec fn cost(before: [Text], after: [Text]) -> Int {
+  require before.size <= after.size
+
+  losses(before, after, before.size) + if gap(after) >= 3 { gap(after) } else { 0 }
+}
+
+// What the first few guests have lost. With the rounds swapped, it's what they've gained.
+pub spec fn losses(before: [Text], after: [Text], guests: Int) -> Int {
+  require 0 <= guests <= min(before.size, after.size)
+  claim result >= 0
+
+  range_list(0, guests).sum(guest => lost(before[guest], after[guest]))
+}
+
+pub spec fn lost(had: [u8], has: [u8]) -> Int { total_shortfall(had, has, 256) }
