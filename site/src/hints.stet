@@ -46,7 +46,6 @@ pub fn Hint.new(party: Party) -> Hint {
 
   wishes = plan.map(word => Wish { word })
   prove wishes.map(wish => wish.word) == plan
-  prove if not party.served.is_empty() { before.size + 1 == plan.size }
   Hint { before, wishes, grumbles: scoring.grumbles(before, plan) }
 }
 

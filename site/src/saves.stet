@@ -168,7 +168,6 @@ fn seat(edit party: Party, plates: Seating) {
 
   spec is_sound = is_open and fits(plates, party.plates.guests, party.plates.letters.size)
   for id in 0..party.plates.tiles.size {
-    invariant party.cake == old party.cake and identical(party.served, old party.served)
     invariant if is_open {
       every guest in 0..party.plates.guests {
         every tile in row(party.plates.tiles, :plate(guest)) { tile.id >= id }
@@ -179,11 +178,9 @@ fn seat(edit party: Party, plates: Seating) {
   }
 
   for guest, ids in plates {
-    invariant party.cake == old party.cake and identical(party.served, old party.served)
     invariant if is_sound { is_seated_up_to(party.plates, plates, guest, 0) }
 
     for at, id in ids {
-      invariant party.cake == old party.cake and identical(party.served, old party.served)
       invariant if is_sound { is_seated_up_to(party.plates, plates, guest, at) }
 
       spec before = party.plates

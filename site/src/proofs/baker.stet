@@ -58,7 +58,6 @@ proof fn pruning_is_safe(
   losses_only_grow(rival, before, guest + 1, before.size)
   portion_fits(left, rival[guest..], rival[guest])
   sizes_add_up(left, rival[guest..], 256)
-  prove rival[guest + 1..].sum(word => Int(word.size)) >= 3 * (before.size - guest)
 }
 
 proof fn same_losses(before: [Text], one: [Text], other: [Text], guests: Int) {
@@ -99,8 +98,6 @@ proof fn one_word_on(left: [u8], rest: [u8], rival: [Text], guest: Int) {
 proof fn last_word_is_left(left: [u8], rival: [Text], guest: Int) {
   require rival.size == guest + 1, guest >= 0, shares_out(left, rival[guest..])
   claim is_permutation(left, rival[guest].bytes)
-
-  prove rival[guest..] == [rival[guest]]
 }
 
 // How many of the letters are among the first `kinds` kinds.
@@ -122,11 +119,6 @@ proof fn sizes_add_up(letters: [u8], portions: [Text], kinds: Int) {
     spec kind = u8(kinds - 1)
     sizes_add_up(letters, portions, kinds - 1)
     one_more_kind(letters, kind)
-    prove every word in portions {
-      size_up_to(word, kinds) == size_up_to(word, kinds - 1) + word.bytes.count_of(kind)
-    } by {
-      one_more_kind(word, kind)
-    }
   }
 }
 
@@ -138,7 +130,6 @@ proof fn net_loss(had: [u8], has: [u8], kinds: Int) {
   if kinds > 0 {
     net_loss(had, has, kinds - 1)
     one_more_kind(had, u8(kinds - 1))
-    one_more_kind(has, u8(kinds - 1))
   }
 }
 

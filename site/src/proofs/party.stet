@@ -4,10 +4,6 @@ proof fn same_letters_same_gap(one: [Text], other: [Text]) {
   require one.size == other.size
   require every guest in 0..one.size { is_permutation(one[guest].bytes, other[guest].bytes) }
   claim scoring.gap(one) == scoring.gap(other)
-
-  prove every guest in 0..one.size { one[guest].size == other[guest].size } by {
-    permutation_size(one[guest].bytes, other[guest].bytes)
-  }
 }
 
 proof fn same_letters_same_grumbles(before: [Text], one: [Text], other: [Text]) {
@@ -18,7 +14,5 @@ proof fn same_letters_same_grumbles(before: [Text], one: [Text], other: [Text]) 
   same_letters_same_gap(one, other)
   prove every guest in 0..before.size {
     scoring.loss(before[guest], one[guest]) == scoring.loss(before[guest], other[guest])
-  } by {
-    scoring.rearranging_is_free(before[guest], one[guest], other[guest])
   }
 }

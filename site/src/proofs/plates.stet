@@ -4,8 +4,6 @@ part of plates
 proof fn taken_out(tiles: [Tile], at: Int) {
   require tiles.all_distinct(tile => tile.id), 0 <= at < tiles.size
   claim all_but(tiles, tiles[at].id) == tiles.without(at)
-
-  distinct_without(tiles, at, tile => tile.id)
 }
 
 proof fn filters_commute(tiles: [Tile], place: Place, id: Int) {
@@ -34,14 +32,6 @@ proof fn put_back(before: [Tile], rest: [Tile], at: Int, tile: Tile, index: Int)
     all_but(row(before, place), tile.id) == row(rest[..at], place) + row(rest[at..], place)
   } by {
     filters_commute(before, place, tile.id)
-    prove rest == rest[..at] + rest[at..]
-  }
-
-  prove every place: Place {
-    row(after, place)
-      == row(rest[..at], place)
-        + (if place == tile.place { [tile] } else { [] })
-        + row(rest[at..], place)
   }
 }
 
@@ -55,16 +45,7 @@ proof fn stays_put(tiles: [Tile], tile: Tile, index: Int) {
 
   claim lands(tiles, tiles, tile, index)
 
-  row_is_distinct(tiles, tile.place)
   taken_out(own, at)
-  prove own[at] == tile
-  prove own == own.without(at)[..at] + [tile] + own.without(at)[at..]
-  prove every place: Place {
-    if place != tile.place { all_but(row(tiles, place), tile.id) == row(tiles, place) }
-  } by {
-    prove every other in row(tiles, place) { other.id != tile.id }
-    filter_all(row(tiles, place), other => other.id != tile.id)
-  }
 }
 
 // A move takes one copy of its letter from where it was, and adds one where it lands.

@@ -43,29 +43,13 @@ proof fn one_more_seated(before: Plates, after: Plates, seating: [List<Int>], gu
       == ids_on(before.tiles, other) + if other == guest { [id] } else { [] }
   } by {
     spec own = row(before.tiles, :plate(other))
-    prove not ids_on(before.tiles, other).has(id)
-    prove every i, tile in own { ids_on(before.tiles, other)[i] == tile.id }
     filter_all(own, tile => tile.id != id)
-    prove own.size <= before.tiles.size
-    prove row(after.tiles, :plate(other))
-      == own
-        + if other == guest {
-          [plates.Tile { id, letter: before.letters[id], place: :plate(guest) }]
-        } else {
-          []
-        }
   }
 }
 
 proof fn has_no_repeats(seating: [List<Int>], saved: Plates) {
   require seats(seating, saved)
   claim fits(seating, saved.guests, saved.letters.size)
-
-  prove every guest in 0..saved.guests {
-    row(saved.tiles, :plate(guest)).all_distinct(tile => tile.id)
-  } by {
-    plates.row_is_distinct(saved.tiles, :plate(guest))
-  }
 
   prove every guest, ids in seating {
     every at, id in ids {
@@ -85,15 +69,7 @@ proof fn ids_decide(one: Plates, other: Plates) {
   prove every guest in 0..one.guests {
     row(one.tiles, :plate(guest)) == row(other.tiles, :plate(guest))
   } by {
-    spec ours = row(one.tiles, :plate(guest))
-    spec theirs = row(other.tiles, :plate(guest))
     prove ids_on(one.tiles, guest) == ids_on(other.tiles, guest)
-    prove ours.size == theirs.size
-    prove every at, tile in ours {
-      tile.id == ids_on(one.tiles, guest)[at] and theirs[at].id == ids_on(other.tiles, guest)[at]
-    }
-
-    prove every at, tile in ours { tile == theirs[at] }
   }
 }
 
