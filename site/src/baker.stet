@@ -77,15 +77,7 @@ fn improve(letters: Str, before: [Text], vocabulary: [Text], best: [Text]) -> Li
   }
 
   sorted = letters.bytes.sorted()
-  prove every rival: List<Text> {
-    if is_rival(letters, before, vocabulary, rival) {
-      can_reach(before, possible, sorted, [], rival)
-    }
-  } by {
-    prove every word in rival { possible.has(word) } by { portion_fits(letters, rival, word) }
-    gains_are_losses(letters, before, rival)
-  }
-
+  proof all_are_in_reach(letters, sorted, before, vocabulary, possible)
   search.explore(sorted, [], 0, 0)
   search.best
 }
@@ -111,26 +103,11 @@ fn Search.explore(edit self, left: [u8], chosen: [Text], sulks: Int, gains: Int)
 
   guest = chosen.size
   if guest == @choices.size {
-    prove every rival: List<Text> {
-      if can_reach(@before, @possible, left, chosen, rival) {
-        left.sorted() == rival[guest].bytes.sorted()
-      }
-    } by {
-      last_word_is_left(left, rival, guest)
-    }
-
+    proof newcomer_gets_the_rest(@before, @possible, left, chosen)
     if @anagrams.get(left.sorted()) is some(word) {
       portions = chosen + [word]
-      proof same_losses(@before, chosen, portions, guest)
+      proof any_anagram_will_do(@before, @possible, left, chosen, portions)
       @consider(portions, sulks)
-      prove every rival: List<Text> {
-        if can_reach(@before, @possible, left, chosen, rival) {
-          cost(@before, portions) <= cost(@before, rival)
-        }
-      } by {
-        same_losses(@before, chosen, rival, guest)
-        gap_only_widens(portions, rival)
-      }
     }
 
     return
@@ -150,14 +127,7 @@ fn Search.explore(edit self, left: [u8], chosen: [Text], sulks: Int, gains: Int)
     }
 
     choice = @choices[guest][at]
-    prove every rival: List<Text> {
-      if can_reach(@before, @possible, left, chosen, rival) {
-        is_bounded(@before, left, chosen, rival)
-      }
-    } by {
-      pruning_is_safe(@before, @possible, left, chosen, rival)
-    }
-
+    proof pruning_is_safe(@before, @possible, left, chosen)
     if argument + sulks + choice.loss >= @best_cost { return }
 
     // Whatever one guest gains another loses, and that includes the whole of the newcomer's word.
@@ -165,15 +135,7 @@ fn Search.explore(edit self, left: [u8], chosen: [Text], sulks: Int, gains: Int)
     if choice.word.size > most_letters { continue }
     rest = without(left, choice.word) else continue
     extended = chosen + [choice.word]
-    proof same_losses(@before, chosen, extended, guest)
-    prove every rival: List<Text> {
-      if can_reach(@before, @possible, left, chosen, rival) and rival[guest] == choice.word {
-        can_reach(@before, @possible, rest, extended, rival)
-      }
-    } by {
-      one_word_on(left, rest, rival, guest)
-    }
-
+    proof stays_in_reach(@before, @possible, left, chosen, rest, extended)
     @explore(rest, extended, sulks + choice.loss, gains + choice.gain)
   }
 }

@@ -1,5 +1,8 @@
 part of baker
 
+// For any rival division, the search either tries that rival or skips it
+// for a reason which shows that the rival costs no less than the best so far.
+
 spec fn are_choices_for(had: [u8], possible: [Text], choices: [Choice]) -> Bool {
   (every word in possible {
     any choice in choices { choice.word == word }
@@ -28,7 +31,7 @@ spec fn can_reach(
     and losses(rival, before, before.size) + 3 <= losses(before, rival, before.size)
 }
 
-// The four reasons that the search has to skip a word.
+// A rival's next word passes all four of the search's tests, unless the rival is too costly.
 spec fn is_bounded(before: [Text], left: [u8], chosen: [Text], rival: [Text]) -> Bool {
   require chosen.size < before.size < rival.size
 
@@ -41,23 +44,108 @@ spec fn is_bounded(before: [Text], left: [u8], chosen: [Text], rival: [Text]) ->
     and every letter: u8 { word.bytes.count_of(letter) <= left.count_of(letter) }
 }
 
-proof fn pruning_is_safe(
+proof fn all_are_in_reach(
+  letters: [u8],
+  sorted: [u8],
+  before: [Text],
+  vocabulary: [Text],
+  possible: [Text],
+) {
+  require is_permutation(sorted, letters)
+  require every word in vocabulary {
+    possible.has(word)
+      or any letter in word.bytes { word.bytes.count_of(letter) > letters.count_of(letter) }
+  }
+
+  claim every rival: List<Text> {
+    if is_rival(letters, before, vocabulary, rival) {
+      can_reach(before, possible, sorted, [], rival)
+    }
+  } by {
+    prove every word in rival { possible.has(word) } by { portion_fits(letters, rival, word) }
+    gains_are_losses(letters, before, rival)
+  }
+}
+
+proof fn pruning_is_safe(before: [Text], possible: [Text], left: [u8], chosen: [Text]) {
+  require chosen.size < before.size
+
+  spec guest = chosen.size
+  claim every rival: List<Text> {
+    if can_reach(before, possible, left, chosen, rival) { is_bounded(before, left, chosen, rival) }
+  } by {
+    same_losses(before, chosen, rival, guest)
+    gap_only_widens(chosen, rival)
+    losses_only_grow(before, rival, guest + 1, before.size)
+    losses_only_grow(rival, before, guest + 1, before.size)
+    portion_fits(left, rival[guest..], rival[guest])
+    sizes_add_up(left, rival[guest..], 256)
+  }
+}
+
+// Choosing a rival's next word keeps that rival in reach.
+proof fn stays_in_reach(
   before: [Text],
   possible: [Text],
   left: [u8],
   chosen: [Text],
-  rival: [Text],
+  rest: [u8],
+  extended: [Text],
 ) {
-  require can_reach(before, possible, left, chosen, rival), chosen.size < before.size
-  claim is_bounded(before, left, chosen, rival)
-
   spec guest = chosen.size
-  same_losses(before, chosen, rival, guest)
-  gap_only_widens(chosen, rival)
-  losses_only_grow(before, rival, guest + 1, before.size)
-  losses_only_grow(rival, before, guest + 1, before.size)
-  portion_fits(left, rival[guest..], rival[guest])
-  sizes_add_up(left, rival[guest..], 256)
+
+  require guest < before.size, extended.size == guest + 1, extended[..guest] == chosen
+  require every letter: u8 {
+    rest.count_of(letter) == left.count_of(letter) - extended[guest].bytes.count_of(letter)
+  }
+
+  claim losses(before, extended, guest) == losses(before, chosen, guest)
+    and losses(extended, before, guest) == losses(chosen, before, guest)
+  claim every rival: List<Text> {
+    if can_reach(before, possible, left, chosen, rival) and rival[guest] == extended[guest] {
+      can_reach(before, possible, rest, extended, rival)
+    }
+  } by {
+    one_word_on(left, rest, rival, guest)
+  }
+
+  same_losses(before, chosen, extended, guest)
+}
+
+proof fn newcomer_gets_the_rest(before: [Text], possible: [Text], left: [u8], chosen: [Text]) {
+  require chosen.size == before.size
+  claim every rival: List<Text> {
+    if can_reach(before, possible, left, chosen, rival) {
+      is_permutation(left, rival[chosen.size].bytes)
+    }
+  }
+}
+
+// The newcomer has nothing to lose, so only the length of their word affects the cost.
+proof fn any_anagram_will_do(
+  before: [Text],
+  possible: [Text],
+  left: [u8],
+  chosen: [Text],
+  portions: [Text],
+) {
+  spec guest = chosen.size
+
+  require guest == before.size, portions.size == guest + 1, portions[..guest] == chosen
+
+  claim losses(before, portions, guest) == losses(before, chosen, guest)
+  claim every rival: List<Text> {
+    if can_reach(before, possible, left, chosen, rival)
+        and portions[guest].size == rival[guest].size {
+      cost(before, portions) <= cost(before, rival)
+    }
+  } by {
+    same_losses(before, chosen, rival, guest)
+    same_losses(before, chosen, portions, guest)
+    gap_only_widens(portions, rival)
+  }
+
+  same_losses(before, chosen, portions, guest)
 }
 
 proof fn same_losses(before: [Text], one: [Text], other: [Text], guests: Int) {
@@ -93,11 +181,6 @@ proof fn one_word_on(left: [u8], rest: [u8], rival: [Text], guest: Int) {
   }
 
   claim shares_out(rest, rival[guest + 1..])
-}
-
-proof fn last_word_is_left(left: [u8], rival: [Text], guest: Int) {
-  require rival.size == guest + 1, guest >= 0, shares_out(left, rival[guest..])
-  claim is_permutation(left, rival[guest].bytes)
 }
 
 // How many of the letters are among the first `kinds` kinds.

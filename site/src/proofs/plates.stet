@@ -12,7 +12,7 @@ proof fn filters_commute(tiles: [Tile], place: Place, id: Int) {
   if tiles.size > 0 { filters_commute(tiles[..tiles.size - 1], place, id) }
 }
 
-pub proof fn row_is_distinct(tiles: [Tile], place: Place) {
+proof fn row_is_distinct(tiles: [Tile], place: Place) {
   require tiles.all_distinct(tile => tile.id)
   claim row(tiles, place).all_distinct(tile => tile.id)
 }
