@@ -1,5 +1,6 @@
 import random
 import ./cakes { Cake }
+import ./helpers { plain_cost }
 
 fn advice_after(cake: Cake, before: [Text]) -> List<Text> {
   advise(cake.letters(), before, cake.known_division(before.size + 1))
@@ -56,23 +57,6 @@ test "the search finds the cheapest division" {
   before: List<Text> = [letters[..split], letters[split..]]
   found = improve(letters, before, vocabulary, ["startlestone", "", ""])
   expect cheapest_of_all(letters, before, vocabulary) == scoring.grumbles(before, found)
-}
-
-// This shares nothing with the scoring, so that a slip there can't hide one in the search.
-fn plain_cost(before: [Text], after: [Text]) -> Int {
-  var cost = 0
-  for guest, had in before {
-    var lost: List<u8> = had.bytes
-    for letter in after[guest].bytes {
-      if lost.find(letter) is some(at) { _ = lost.remove(at) }
-    }
-
-    cost += lost.size
-  }
-
-  sizes = after.map(word => Int(word.size)).sorted()
-  gap = sizes[sizes.size - 1] - sizes[0]
-  if gap >= 3 { cost + gap } else { cost }
 }
 
 // Every way to make `left` into this many words, in every order, whatever it costs.

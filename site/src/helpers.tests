@@ -32,3 +32,24 @@ pub fn perfect_party() -> Party {
     "lot stem core rash ace",
   ])
 }
+
+// These two share nothing with scoring.stet, so that a slip there can't hide from the tests.
+pub fn plain_sulks(before: [Text], after: [Text]) -> Int {
+  var sulks = 0
+  for guest, had in before {
+    var lost: List<u8> = had.bytes
+    for letter in after[guest].bytes {
+      if lost.find(letter) is some(at) { _ = lost.remove(at) }
+    }
+
+    sulks += lost.size
+  }
+
+  sulks
+}
+
+pub fn plain_cost(before: [Text], after: [Text]) -> Int {
+  sizes = after.map(word => Int(word.size)).sorted()
+  gap = sizes[sizes.size - 1] - sizes[0]
+  plain_sulks(before, after) + if gap >= 3 { gap } else { 0 }
+}
