@@ -28,6 +28,11 @@ pub live hint = if @latest_hint?.before == @party.last_words() { @latest_hint } 
 pub live has_more_hints = not @party.is_over()
   and (@hint is none or @hint?.next_secret(@party.plates.portions()) is not none)
 
+tested claim 0 <= @chosen_guest < @party.plates.guests
+
+// Nobody sees a hint without losing its cherry, or sees one that's for another number of guests.
+tested claim if @hint is some(shown) { @had_hint and shown.wishes.size == @party.plates.guests }
+
 fn first_choice(party: Party) -> Int {
   if party.served.is_empty() { 0 } else { party.plates.guests - 1 }
 }

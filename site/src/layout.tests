@@ -18,6 +18,26 @@ test "letters stay on their plate and never overlap, however many it holds" {
   }
 }
 
+test "every plate and the stand are in the room, and a letter that's dropped on one goes there" {
+  for shape in Shape.all {
+    var plates = Plates("amerschocolatestre")
+    for guests in 2..=5 {
+      layout = Layout { shape, guests }
+      room = Area(shape.width / 2.0, shape.height / 2.0, shape.width, shape.height)
+      places = [Place.stand] + List.filled_by(guests, guest => Place.plate(guest))
+      for place in places {
+        for id in 0..18 { plates.move_to_end(id, place) }
+        for tile in plates.tiles {
+          center = layout.tile(plates, tile).center
+          expect room.has(center) and layout.landing(plates, tile.id, center)?.place == place
+        }
+      }
+
+      if guests < 5 { plates = plates.with_one_more() }
+    }
+  }
+}
+
 test "the icing runs clockwise from the top, with room for each letter" (shape: Shape) {
   plates = Plates("amerschocolatestre")
   layout = Layout { shape, guests: 2 }

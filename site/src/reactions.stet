@@ -10,6 +10,14 @@ pub data Reaction { mood: Mood, remark: Text, loss: Int, is_word: Bool }
 
 // `before` has the last round's words, so it has none for a guest who has only just come.
 pub fn react(before: [Text], plates: Plates, guest: Int) -> Reaction {
+  spec has = plates.portion(guest)
+  claim result.loss == if 0 <= guest < before.size { scoring.lost(before[guest], has) } else { 0 }
+  claim result.is_word == words.is_word(has)
+
+  // Nobody sulks without a loss, or looks happy with one.
+  claim if result.mood == :sulking { result.loss > 0 }
+  claim if result.mood == :happy { result.loss == 0 and result.is_word }
+
   portion = plates.portion(guest)
   loss = if before.get(guest) is some(word) { scoring.loss(word, portion) } else { 0 }
   is_word = words.is_word(portion)
@@ -38,6 +46,10 @@ table mood_of(is_arguing: Bool, is_robbed: Bool, has_word: Bool, has_little: Boo
 
 // What the argument would cost. Nobody starts one while the plates are still being filled.
 pub fn argument_brewing(plates: Plates) -> Int {
+  spec is_filled = plates.is_stand_empty()
+    and every portion in plates.portions() { portion.size >= 3 }
+  claim result == if is_filled { scoring.argument(plates.portions()) } else { 0 }
+
   portions = plates.portions()
   is_shared_out =
     plates.is_stand_empty() and portions.all(portion => portion.size >= words.shortest_word)

@@ -13,6 +13,14 @@ fn finish_rowdy_party(tab: BrowserTab) {
   wait(1s)
 }
 
+expect [-1, 0, 1, 5, 6].map(verdict) == [
+  "You beat the baker!",
+  "A perfect host!",
+  "A lovely party!",
+  "A lovely party!",
+  "Well, everyone got cake.",
+]
+
 test "the results read back the words, the costs and the letters that moved" {
   set_time_limit(120s)
   tab = open_tab("/")

@@ -4,6 +4,20 @@ import ./plates { Place, Plates, Tile }
 // The stand is tried first, since its letters cost nothing more, and then the fullest plate. It's
 // none if the guest already has every copy.
 pub fn tile_for(plates: Plates, guest: Int, letter: u8) -> Tile? {
+  spec is_elsewhere = any tile in plates.tiles {
+    tile.letter == letter and tile.place != :plate(guest)
+  }
+
+  claim (result is not none) == is_elsewhere
+  claim if result is some(found) {
+    plates.tiles.has(found) and found.letter == letter and found.place != :plate(guest)
+  }
+
+  // Typing never robs a guest of a letter that's waiting on the stand.
+  claim if any tile in plates.tiles { tile.letter == letter and tile.place == :stand } {
+    result?.place == :stand
+  }
+
   own_plate = Place.plate(guest)
   copies = plates.tiles.filter(tile => tile.letter == letter and tile.place != own_plate)
 
