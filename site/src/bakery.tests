@@ -22,6 +22,17 @@ test "a party survives a reload and a visit to another cake" {
   expect tab.texts(css(".total b")) == ["2"]
 }
 
+test "picking the cake that's already out leaves its hint and its Undo alone" {
+  tab = open_tab("/")
+  type_letters(tab, "ch")
+  tab.click("Hint")
+  tab.click("Birthday")
+  tab.click(css("#pick-birthday"))
+  expect tab.count(css(".wish")) == 2
+  tab.click("Undo")
+  expect portions(tab) == ["c", "empty"]
+}
+
 test "starting over brings back the whole cake, and keeps the best score" {
   set_time_limit(120s)
   tab = open_tab("/")

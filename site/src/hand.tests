@@ -1,5 +1,5 @@
 import test_tabs { BrowserTab, css, open_blank_tab, open_tab, wait }
-import ./player { cut_birthday_cake, portions }
+import ./player { cut_birthday_cake, portions, serve_rounds }
 
 with test_tabs
 
@@ -62,6 +62,32 @@ test "a letter that's put down where it was isn't tapped as well" {
   tab.point_at(css("#tile-5"), 22.0, 15.0)
   tab.pointer_up()
   expect portions(tab) == ["chocolate", "streamers", "empty"]
+}
+
+test "keys don't move other letters while one is held" {
+  tab = open_tab("/")
+  with_three_guests(tab)
+  hold_over(tab, 6, 2)
+  tab.press("m")
+  tab.pointer_up()
+  expect portions(tab) == ["cocolate", "streamers", "h"]
+  tab.press("m")
+  expect portions(tab) == ["cocolate", "streaers", "hm"]
+}
+
+test "a letter can't be picked up once the party is over" {
+  set_time_limit(120s)
+  tab = open_tab("/")
+  serve_rounds(tab, [
+    "chocolate streamers",
+    "locate streams chore",
+    "locate stem core rash",
+    "lot stem core rash ace",
+  ])
+  wait(3s)
+  tab.press("escape")
+  hold_over(tab, 6, 0)
+  expect portions(tab) == ["lot", "stem", "core", "rash", "ace"] and tab.count(css(".in-hand")) == 0
 }
 
 test "a finger taps and drags on a phone" {
