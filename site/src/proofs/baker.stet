@@ -62,6 +62,7 @@ proof fn all_are_in_reach(
       can_reach(before, possible, sorted, [], rival)
     }
   } by {
+    // The cake can spell each of a rival's words, so none of them was filtered out.
     prove every word in rival { possible.has(word) } by { portion_fits(letters, rival, word) }
     gains_are_losses(letters, before, rival)
   }
@@ -105,11 +106,7 @@ proof fn stays_in_reach(
     if can_reach(before, possible, left, chosen, rival) and rival[guest] == extended[guest] {
       can_reach(before, possible, rest, extended, rival)
     }
-  } by {
-    one_word_on(left, rest, rival, guest)
   }
-
-  same_losses(before, chosen, extended, guest)
 }
 
 proof fn newcomer_gets_the_rest(before: [Text], possible: [Text], left: [u8], chosen: [Text]) {
@@ -140,12 +137,9 @@ proof fn any_anagram_will_do(
       cost(before, portions) <= cost(before, rival)
     }
   } by {
-    same_losses(before, chosen, rival, guest)
-    same_losses(before, chosen, portions, guest)
+    // The two have portions of the same sizes, so they have the same argument.
     gap_only_widens(portions, rival)
   }
-
-  same_losses(before, chosen, portions, guest)
 }
 
 proof fn same_losses(before: [Text], one: [Text], other: [Text], guests: Int) {
@@ -172,15 +166,6 @@ proof fn gap_only_widens(few: [Text], more: [Text]) {
 proof fn portion_fits(letters: [u8], portions: [Text], word: Text) {
   require shares_out(letters, portions), portions.has(word)
   claim every letter: u8 { word.bytes.count_of(letter) <= letters.count_of(letter) }
-}
-
-proof fn one_word_on(left: [u8], rest: [u8], rival: [Text], guest: Int) {
-  require 0 <= guest < rival.size, shares_out(left, rival[guest..])
-  require every letter: u8 {
-    rest.count_of(letter) == left.count_of(letter) - rival[guest].bytes.count_of(letter)
-  }
-
-  claim shares_out(rest, rival[guest + 1..])
 }
 
 // How many of the letters are among the first `kinds` kinds.

@@ -68,8 +68,6 @@ proof fn ids_decide(one: Plates, other: Plates) {
 
   prove every guest in 0..one.guests {
     row(one.tiles, :plate(guest)) == row(other.tiles, :plate(guest))
-  } by {
-    prove ids_on(one.tiles, guest) == ids_on(other.tiles, guest)
   }
 }
 
