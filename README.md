@@ -25,24 +25,49 @@ The brief left these open, and this is what was decided.
 - Letters can wait on the cake stand while the player thinks.
 - A finished party wins up to three cherries: for no arguments, for matching the baker, and for no hints. Undo doesn't take back a hint, but starting the cake over does.
 - A hint is the cheapest division of this round into everyday words, given what was really served last. It doesn't look further ahead. The baker's score is a good one, and isn't known to be the lowest possible.
-- Undo can take back a whole round, but doesn't outlast a reload or a change of cake. If two tabs play the same cake, the last to move is the one that's saved.
+- Undo can take back a whole round, but doesn't outlast a reload or a change of cake. If two tabs play the same cake, the last to move is the one that's saved. Letters that were left on the stand come back in the cake's order.
 
 ## What's proved
 
-- However letters are moved, none is lost, copied or changed, and moving one leaves the others in order.
-- A round is accepted exactly when the party isn't over, the stand is empty and every plate has a listed word. Every served round uses each of the cake's letters once, and has one more guest than the last.
-- A guest's loss is the number of copies of each letter that they're short of. So rearranging never changes it, and it's zero exactly when they still have everything.
-- An argument costs the gap when that's three or more, and otherwise nothing.
-- A later party never makes a saved best worse.
+**Letters**
+- Each position on the cake has exactly one tile, with the letter that's iced there, and it's on the stand or on a plate that exists.
+- A move puts its tile at the spot that was asked for, and leaves every other tile where it was and in order. A move of a tile or to a plate that isn't there changes nothing, and nor does any move once the party is over.
+- Reset puts back the plates that were last served, or the uncut cake in the first round.
+- A typed letter picks a tile with that letter whenever there's one off the chosen plate, and takes it from the stand if it can.
 
-These hold for calls that finish without a panic. Each hint after the first round is checked, on every call, to be a real division that costs no more than the known one.
+**Rounds and the score**
+- A round is accepted exactly when the party isn't over, the stand is empty and every plate has a listed word. Every served round uses each of the cake's letters once, and has one more guest than the last. Only Undo or starting over, which put back another party, can take one away.
+- A guest's loss is the number of copies of each letter that they're short of, so it's zero exactly when they still have everything. Just that many letters are marked to be struck out.
+- A round costs its guests' losses since the round just before it, plus the gap when that's three or more. That's the price that was quoted before it was served, and a party's score is the sum of its rounds.
+- Sliding a letter along its plate, or swapping two identical letters between any two places, leaves the round's price as it was.
+- No guest sulks without a loss, or looks happy with one.
+- Each cherry is won exactly when the party is finished and its condition is met.
+
+**Hints**
+- After the first round, no division into everyday words costs less than the hint, for any number of guests and whatever was served.
+- The price that a hint quotes is that of its words.
+
+**Saves**
+- A party that's remembered and then resumed has the same tiles on each plate in the same order, in every round. Remembering one cake changes no other cake's party or best.
+- Only a finished party sets a best. It then has the fewest grumbles and the most cherries of the old best and that party, so it never gets worse.
+
+These hold for calls that finish without a panic. They're about the rules' functions, and stop where the page calls them or draws their answers. They take the word list, the cakes' letters and recipes, and the baker's scores as given. The proof about saves stops short of the JSON and the browser's storage. A save that's edited by hand can hold any best, though its rounds still have to pass the rules.
+
+## What's checked as it runs
+
+Each hint after the first round is checked, on every call, to be a real division that costs no more than the known one.
 
 ## What's only tested
 
-- That each cake's known divisions are real and start no argument. The test tries all 48.
-- That a round is scored against the right earlier round, that a moved letter lands at the right spot on its plate, and which cherries are won.
-- That the search for a hint finds the cheapest division. It's compared with trying everything, on a small word list.
-- Saving and resuming, and all that the page shows and does: tapping, dragging, touch, typing, the scorecard and the final chart.
+- That each cake has eighteen letters, that its known divisions are real and start no argument, and the baker's scores. The tests try all twelve cakes and all 48 divisions.
+- Looking a word up, and that every listed word has three letters or more, which the proof about hints takes as given.
+- That the page's controls call the rules as they should. Sessions of tapping, clearing, serving, undoing, asking for hints, reloading and changing cakes are played beside a plain model, and the plates, the scorecard and the save are compared after each step.
+- That the chosen plate exists, and that no hint shows without costing its cherry. Both are tried after every event of every page test.
+- The first round's hint, and the order in which a hint's words are given away.
+- That a save comes back through its JSON, and that one from the first release still opens.
+- The rest of what the page shows and does: dragging, touch, typing, the layout, the guests' remarks and the final chart.
+
+The hint's search is also compared with trying everything, for three to five guests on made-up words.
 
 Nothing checks how the doorbell sounds, and the page hasn't been tried with a screen reader.
 
@@ -54,6 +79,7 @@ It's all in site/src.
 |-|-|
 | words, division, scoring, cakes, plates, party, cherries | The rules |
 | baker, hints, typing, reactions, journey, layout, saves | Other plain logic, with no page in it |
+| proofs/ | The lemmas for the files of the same names |
 | game, hand, keyboard, screen, doorbell | The state, and the input that changes it |
 | app, stage, seat, portrait, scenery and the rest | The views |
 

@@ -88,7 +88,11 @@ pub fn Party.words_before(self, round: Int) -> List<Text> {
   if round == 0 { [] } else { @words_served(round - 1) }
 }
 
-pub fn Party.last_words(self) -> List<Text> { @words_before(@served.size) }
+pub fn Party.last_words(self) -> List<Text> {
+  claim if @served.last() is some(last) { result == last.portions() } else { result.is_empty() }
+
+  @words_before(@served.size)
+}
 
 pub fn Party.move(edit self, id: Int, place: Place, index: Int) {
   claim @served == old @served
