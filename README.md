@@ -36,7 +36,7 @@ The brief left these open, and this is what was decided.
 - A typed letter picks a tile with that letter whenever there's one off the chosen plate, and takes it from the stand if it can.
 
 **Rounds and the score**
-- A round is accepted exactly when the party isn't over, the stand is empty and every plate has a listed word. Every served round uses each of the cake's letters once, and has one more guest than the last. Only Undo or starting over, which put back another party, can take one away.
+- A round is accepted exactly when the party isn't over, the stand is empty and every plate has a listed word. Every served round uses each of the cake's letters once, and has one more guest than the last. No later move, reset or serving changes it.
 - A guest's loss is the number of copies of each letter that they're short of, so it's zero exactly when they still have everything. Just that many letters are marked to be struck out.
 - A round costs its guests' losses since the round just before it, plus the gap when that's three or more. That's the price that was quoted before it was served, and a party's score is the sum of its rounds.
 - Sliding a letter along its plate, or swapping two identical letters between any two places, leaves the round's price as it was.

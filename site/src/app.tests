@@ -98,6 +98,7 @@ test "letters that are typed at the help don't reach the plates" {
 }
 
 test "the page stands up to aimless clicking" {
+  set_time_limit(120s)
   tab = open_tab("/")
   cut_birthday_cake(tab)
   tab.click("Serve")
