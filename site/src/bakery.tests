@@ -75,3 +75,12 @@ test "a save that can't be read gives a fresh cake" {
   type_letters(tab, "cat")
   expect portions(tab) == ["cat", "empty"]
 }
+
+test "a tab that was left open doesn't wipe out the rounds that were served in another" {
+  forgotten = open_tab("/")
+  tab = open_tab("/")
+  serve_rounds(tab, ["chocolate streamers", "locate streams chore"])
+  forgotten.press("ctrl+z")
+  tab.reload()
+  expect portions(tab) == ["locate", "streams", "chore", "empty"]
+}
