@@ -1,7 +1,7 @@
 // The page is played beside a plain model of the rules, which keeps a list of tiles for each plate.
 import json
 import random
-import test_tabs { BrowserTab, css, open_blank_tab }
+import test_tabs { BrowserTab, css, open_blank_tab, open_tab }
 import ./helpers { arrange, party_after, plain_cost, plain_sulks }
 import ./player { portions }
 import ./saves { Saves }
@@ -141,23 +141,27 @@ fn open_at(round: Int) -> (BrowserTab, Model) {
   (tab, model)
 }
 
+fn expect_agreement(tab: BrowserTab, model: Model) {
+  table = model.now
+  expect portions(tab)
+    == spelled(table.plates).map(word => if word.is_empty() { Text("empty") } else { copy word })
+  expect tab.texts(css(".scorecard b")) == table.scorecard()
+  expect tab.attribute(css("#plate-{model.chosen}"), "aria-pressed") == "true"
+  expect tab.is_disabled("Undo") == model.earlier.is_empty()
+  expect table.is_over() or tab.is_disabled("Serve") != table.can_serve()
+
+  // Every step is saved at once.
+  saved = json.decode<Saves>(tab.stored(:local, "one-more-guest") else "").progress["birthday"]
+  expect Table { served: saved.served, plates: saved.plates } == table
+  expect saved.had_hint == model.had_hint
+}
+
 fn play_both(round: Int, steps: [Step]) {
   var (tab, model) = open_at(round)
   for step in steps {
     play(tab, step)
     model.play(step)
-    table = model.now
-    expect portions(tab)
-      == spelled(table.plates).map(word => if word.is_empty() { Text("empty") } else { copy word })
-    expect tab.texts(css(".scorecard b")) == table.scorecard()
-    expect tab.attribute(css("#plate-{model.chosen}"), "aria-pressed") == "true"
-    expect tab.is_disabled("Undo") == model.earlier.is_empty()
-    expect table.is_over() or tab.is_disabled("Serve") != table.can_serve()
-
-    // Every step is saved at once.
-    saved = json.decode<Saves>(tab.stored(:local, "one-more-guest") else "").progress["birthday"]
-    expect Table { served: saved.served, plates: saved.plates } == table
-    expect saved.had_hint == model.had_hint
+    expect_agreement(tab, model)
   }
 }
 
@@ -190,4 +194,28 @@ test "the page agrees with a plain model, when a round is served, taken back and
     :backspace, :serve, :undo, :serve, :tap(3), :undo, :undo, :undo, :serve, :hint, :look_away,
     :tap(3), :reset, :reload,
   ])
+}
+
+// A cake has one party, however many tabs show it. Each tab has its own Undo and chosen plate,
+// which start afresh when the other tab changes the party, and only then.
+test "two tabs play one party between them, whichever of them takes each step" {
+  set_time_limit(120s)
+  round = each(0..3)
+  var rng = random.new(10 + round)
+  (first, start) = open_at(round)
+  tabs = [first, open_tab("/")]
+  var models = [start, start]
+  for step in [Step.serve] + List.filled_by(30, _ => random_step(edit rng)) {
+    busy = rng.below(2)
+    play(tabs[busy], step)
+    models[busy].play(step)
+    Model { now, had_hint, .. } = copy models[busy]
+    edit idle = models[1 - busy]
+    if (idle.now, idle.had_hint) != (now, had_hint) {
+      idle = Model { now, had_hint }
+      idle.choose_newcomer()
+    }
+
+    for at, tab in tabs { expect_agreement(tab, models[at]) }
+  }
 }
