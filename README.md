@@ -25,7 +25,8 @@ The brief left these open, and this is what was decided.
 - Letters can wait on the cake stand while the player thinks.
 - A finished party wins up to three cherries: for no arguments, for matching the baker, and for no hints. Undo doesn't take back a hint, but starting the cake over does.
 - A hint is the cheapest division of this round into everyday words, given what was really served last. It doesn't look further ahead. The baker's score is a good one, and isn't known to be the lowest possible.
-- Undo can take back a whole round, but doesn't outlast a reload or a change of cake. If two tabs play the same cake, the last to move is the one that's saved. Letters that were left on the stand come back in the cake's order.
+- Undo can take back a whole round, but doesn't outlast a reload or a change of cake. Letters that were left on the stand come back in the cake's order.
+- Tabs that show the same cake show the same party. A move or a hint in one clears the other's Undo and its hint cards.
 
 ## What's proved
 
@@ -61,7 +62,7 @@ Each hint after the first round is checked, on every call, to be a real division
 
 - That each cake has eighteen letters, that its known divisions are real and start no argument, and the baker's scores. The tests try all twelve cakes and all 48 divisions.
 - Looking a word up, and that every listed word has three letters or more, which the proof about hints takes as given.
-- That the page's controls call the rules as they should. Sessions of tapping, clearing, serving, undoing, asking for hints, reloading and changing cakes are played beside a plain model, and the plates, the scorecard and the save are compared after each step.
+- That the page's controls call the rules as they should. Sessions of tapping, clearing, serving, undoing, asking for hints, reloading and changing cakes are played beside a plain model, and the plates, the scorecard and the save are compared after each step. Some sessions share their steps between two tabs.
 - That the chosen plate exists, and that no hint shows without costing its cherry. Both are tried after every event of every page test.
 - The first round's hint, and the order in which a hint's words are given away.
 - That a save comes back through its JSON, and that one from the first release still opens.

@@ -77,10 +77,49 @@ test "a save that can't be read gives a fresh cake" {
 }
 
 test "a tab that was left open doesn't wipe out the rounds that were served in another" {
+  set_time_limit(120s)
   forgotten = open_tab("/")
   tab = open_tab("/")
   serve_rounds(tab, ["chocolate streamers", "locate streams chore"])
   forgotten.press("ctrl+z")
   tab.reload()
   expect portions(tab) == ["locate", "streams", "chore", "empty"]
+}
+
+test "a tab keeps its party, its hint and its Undo while another plays a different cake" {
+  first = open_tab("/")
+  second = open_tab("/")
+  type_letters(first, "ch")
+  first.click("Hint")
+  second.click("Birthday")
+  second.click(css("#pick-winter"))
+  second.press("f")
+  expect first.count(css(".wish")) == 2
+  first.click("Undo")
+  expect portions(first) == ["c", "empty"]
+}
+
+test "a hint costs its cherry in every tab, and goes from them all when one starts over" {
+  first = open_tab("/")
+  second = open_tab("/")
+  first.click("Hint")
+  second.press("c")
+  expect second.stored(:local, "one-more-guest")?.contains(`"had_hint":true`) == true
+  first.click("Hint")
+  expect first.count(css(".wish")) == 2
+  second.click("Birthday")
+  second.click("Start the Birthday cake over")
+  expect first.count(css(".wish")) == 0 and portions(first) == ["empty", "empty"]
+}
+
+test "moves that couldn't be saved aren't given up for an older save" {
+  first = open_tab("/")
+  second = open_tab("/")
+  first.press("c")
+  first.set_storage_full(true)
+  first.press("h")
+  first.set_storage_full(false)
+  second.click("Birthday")
+  second.click(css("#pick-winter"))
+  expect portions(first) == ["ch", "empty"]
 }

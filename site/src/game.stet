@@ -10,7 +10,7 @@ import ./plates { Place }
 import ./saves { Saves }
 import ./typing
 
-live slot = storage.slot("one-more-guest", Saves())
+live slot = storage.slot("one-more-guest", Saves(), on.outside_change: follow_other_tab())
 pub live saves = @slot.value
 
 pub var party = @saves.resume(@saves.cake)
@@ -48,13 +48,23 @@ pub fn open(cake: Cake) {
 
 pub fn start_over() { begin(Party(@party.cake), false) }
 
+// Otherwise this tab's next save would wipe out what was played in the other.
+fn follow_other_tab() {
+  if not @saves.has_another(@party, @had_hint) { return }
+  show(@saves.resume(@party.cake), @saves.had_hint(@party.cake))
+}
+
 fn begin(take next: Party, is_helped: Bool) {
+  show(next, is_helped)
+  save()
+}
+
+fn show(take next: Party, is_helped: Bool) {
   @party = next
   @had_hint = is_helped
   @chosen_guest = first_choice(@party)
   @latest_hint = none
   @history.clear()
-  save()
 }
 
 // Makes a change that can be undone.

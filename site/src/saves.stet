@@ -63,17 +63,23 @@ pub fn Saves.remember(edit self, party: Party, had_hint: Bool) {
   }
 
   @cake = party.cake
-  @progress[party.cake.name] = Progress {
-    served: party.served.map(seating),
-    plates: seating(party.plates),
-    had_hint,
-  }
-
+  @progress[party.cake.name] = progress_of(party, had_hint)
   if not party.is_over() { return }
   latest = Best { grumbles: party.grumbles(), cherries: cherries.count_won(party, had_hint) }
   edit best = @bests.get_or_insert(party.cake.name, latest)
   best.grumbles = min(best.grumbles, latest.grumbles)
   best.cherries = max(best.cherries, latest.cherries)
+}
+
+// Whether what's saved for this party's cake is some other party, or this one at another point.
+pub fn Saves.has_another(self, party: Party, had_hint: Bool) -> Bool {
+  @progress.get(party.cake.name) is some(saved) and saved != progress_of(party, had_hint)
+}
+
+fn progress_of(party: Party, had_hint: Bool) -> Progress {
+  claim records(result, party) and result.had_hint == had_hint
+
+  Progress { served: party.served.map(seating), plates: seating(party.plates), had_hint }
 }
 
 // What a save has to say, to stand for this party.
