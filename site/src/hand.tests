@@ -1,5 +1,5 @@
 import test_tabs { BrowserTab, css, open_blank_tab, open_tab, wait }
-import ./player { cut_birthday_cake, portions, serve_rounds }
+import ./player { cut_birthday_cake, portions, serve_rounds, tap_tiles }
 
 with test_tabs
 
@@ -102,4 +102,18 @@ test "a finger taps and drags on a phone" {
   tab.finger_up()
   expect portions(tab) == ["ac", "empty"]
   expect not tab.overflows_horizontally(css("html"))
+}
+
+test "letters that were lined up on the stand are still in line after a reload" {
+  set_time_limit(120s)
+  tab = open_tab("/")
+  with_three_guests(tab)
+
+  // The M, A and E of STREAMERS are tiles 1, 0 and 2.
+  tab.click(css("#plate-1"))
+  tap_tiles(tab, [1, 0, 2])
+  tab.reload()
+  wait(3s)
+  expect [0, 1, 2].sorted_by(id => tab.bounding_box(css("#tile-{id}")).x.to_int_clamped(0, 9999))
+    == [1, 0, 2]
 }
