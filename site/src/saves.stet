@@ -3,7 +3,7 @@ import json { Json }
 import ./cakes { Cake }
 import ./cherries
 import ./party { Party, round_count }
-import ./plates { Plates, ids_on, row }
+import ./plates { Place, Plates, ids_on, row }
 
 part proofs/saves
 
@@ -123,6 +123,9 @@ pub fn Saves.resume(self, cake: Cake) -> Party {
       result.served.size == left.served.size
         and follows(result, left)
         and looks_like(result.plates, left.plates)
+        and every place: Place {
+          row(result.plates.tiles, place) == row(left.plates.tiles, place)
+        }
     }
   }
 

@@ -40,6 +40,7 @@ test "any party comes back through the saved text" (
   expect loaded == saves
   resumed = loaded.resume(loaded.cake)
   expect resumed.served.size == rounds and resumed.grumbles() == party.grumbles()
+  expect resumed.plates.on(:stand) == party.plates.on(:stand)
   for guest in 0..5 {
     expect resumed.plates.on(:plate(guest)) == party.plates.on(:plate(guest))
   }
