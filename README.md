@@ -25,7 +25,7 @@ The brief left these open, and this is what was decided.
 - Letters can wait on the cake stand while the player thinks.
 - A finished party wins up to three cherries: for no arguments, for matching the baker, and for no hints. Undo doesn't take back a hint, but starting the cake over does.
 - A hint is the cheapest division of this round into everyday words, given what was really served last. It doesn't look further ahead. The baker's score is a good one, and isn't known to be the lowest possible.
-- Undo can take back a whole round, but doesn't outlast a reload or a change of cake. Letters that were left on the stand come back in the cake's order.
+- Undo can take back a whole round, but doesn't outlast a reload or a change of cake.
 - Tabs that show the same cake show the same party. A move or a hint in one clears the other's Undo and its hint cards.
 
 ## What's proved
@@ -49,7 +49,7 @@ The brief left these open, and this is what was decided.
 - The price that a hint quotes is that of its words.
 
 **Saves**
-- A party that's remembered and then resumed has the same tiles on each plate in the same order, in every round. Remembering one cake changes no other cake's party or best.
+- A party that's remembered and then resumed has the same tiles in the same order, on the stand and on each plate, in every round. Remembering one cake changes no other cake's party or best.
 - Only a finished party sets a best. It then has the fewest grumbles and the most cherries of the old best and that party, so it never gets worse.
 
 These hold for calls that finish without a panic. They're about the rules' functions, and stop where the page calls them or draws their answers. They take the word list, the cakes' letters and recipes, and the baker's scores as given. The proof about saves stops short of the JSON and the browser's storage. A save that's edited by hand can hold any best, though its rounds still have to pass the rules.

@@ -10,7 +10,12 @@ part proofs/saves
 // The ids of the tiles on each plate.
 type Seating = List<List<Int>>
 
-pub data Progress { served: List<Seating> = [], plates: Seating = [], had_hint: Bool = false }
+pub data Progress {
+  served: List<Seating> = [],
+  plates: Seating = [],
+  stand: List<Int> = [],
+  had_hint: Bool = false,
+}
 
 // The two bests may come from different parties.
 pub data Best { grumbles: Int, cherries: Int }
@@ -79,7 +84,12 @@ pub fn Saves.has_another(self, party: Party, had_hint: Bool) -> Bool {
 fn progress_of(party: Party, had_hint: Bool) -> Progress {
   claim records(result, party) and result.had_hint == had_hint
 
-  Progress { served: party.served.map(seating), plates: seating(party.plates), had_hint }
+  Progress {
+    served: party.served.map(seating),
+    plates: seating(party.plates),
+    stand: party.plates.on(:stand).map(tile => tile.id),
+    had_hint,
+  }
 }
 
 // What a save has to say, to stand for this party.
@@ -87,6 +97,7 @@ spec fn records(progress: Progress, party: Party) -> Bool {
   progress.served.size == party.served.size
     and (every round, plates in party.served { seats(progress.served[round], plates) })
     and seats(progress.plates, party.plates)
+    and progress.stand == row(party.plates.tiles, :stand).map(tile => tile.id)
 }
 
 spec fn seats(seating: [List<Int>], plates: Plates) -> Bool {
@@ -94,7 +105,7 @@ spec fn seats(seating: [List<Int>], plates: Plates) -> Bool {
     and every guest, ids in seating { ids == ids_on(plates.tiles, guest) }
 }
 
-// The same tiles are on each plate in the same order. The order of those on the stand isn't saved.
+// The same tiles are on each plate in the same order.
 spec fn looks_like(one: Plates, other: Plates) -> Bool {
   one.guests == other.guests and one.letters == other.letters and every guest in 0..one.guests {
     row(one.tiles, :plate(guest)) == row(other.tiles, :plate(guest))
@@ -127,6 +138,8 @@ pub fn Saves.resume(self, cake: Cake) -> Party {
           row(result.plates.tiles, place) == row(left.plates.tiles, place)
         }
     }
+  } by {
+    every_row_is_alike(result.plates, left.plates)
   }
 
   var party = Party(cake)
@@ -146,10 +159,15 @@ pub fn Saves.resume(self, cake: Cake) -> Party {
       stand_is_alike(party.plates, left.served[round])
     }
 
-    if not party.serve() { return party }
+    if not party.serve() {
+      // A round that was really served is never refused.
+      prove every left: Party { not (left.cake == cake and records(progress, left)) }
+      return party
+    }
   }
 
   seat(edit party, progress.plates)
+  line_up(edit party, progress.stand)
   party
 }
 
@@ -195,6 +213,40 @@ fn seat(edit party: Party, plates: Seating) {
       spec before = party.plates
       party.move_to_end(id, :plate(guest))
       proof if is_sound { one_more_seated(before, party.plates, plates, guest, at) }
+    }
+  }
+}
+
+// Puts the letters that are left on the stand in order. An older save names none of them.
+fn line_up(edit party: Party, ids: [Int]) {
+  spec is_open = old party.served.size < round_count
+  spec seated = old party.plates
+  claim party.cake == old party.cake and identical(party.served, old party.served)
+  claim every saved: Plates {
+    if has_stand(saved, seated, ids) {
+      looks_like(party.plates, saved)
+        and row(party.plates.tiles, :stand) == row(saved.tiles, :stand)
+    }
+  } by {
+    if is_open {
+      nothing_else_on_stand(party.plates, saved)
+    } else {
+      stand_is_alike(saved, party.plates)
+    }
+  }
+
+  for at, id in ids {
+    invariant if not is_open { identical(party, old party) }
+    invariant every saved: Plates {
+      if is_open and has_stand(saved, seated, ids) { is_lined_up_to(party.plates, saved, at) }
+    }
+
+    spec before = party.plates
+    party.move(id, :stand, at)
+    prove every saved: Plates {
+      if is_open and has_stand(saved, seated, ids) { is_lined_up_to(party.plates, saved, at + 1) }
+    } by {
+      one_more_in_line(before, party.plates, saved, at)
     }
   }
 }

@@ -81,7 +81,8 @@ test "a save from the first release still opens" {
   expect resumed.plates.portions() == ["locate", "streams", "ch"]
   expect saves.had_hint(:birthday)
   expect saves.bests.get("winter") == Best { grumbles: 14, cherries: 2 }
-  expect json.encode(saves) == text
+  expect resumed.plates.on(:stand).map(tile => tile.id) == [2, 3, 9]
+  expect json.encode(saves) == text.replace(`"had_hint"`, `"stand":[],"had_hint"`)
 }
 
 test "a save that's been tampered with still gives a whole cake" (progress: Progress) {

@@ -87,3 +87,69 @@ proof fn stand_is_alike(one: Plates, other: Plates) {
     any twin in other.tiles { twin.id == tile.id }
   }
 }
+
+// `saved` has the same plates as `seated`, and these tiles on its stand.
+spec fn has_stand(saved: Plates, seated: Plates, ids: [Int]) -> Bool {
+  looks_like(seated, saved) and ids == row(saved.tiles, :stand).map(tile => tile.id)
+}
+
+// The plates are as they were saved, and so are the first `count` tiles on the stand.
+spec fn is_lined_up_to(now: Plates, saved: Plates, count: Int) -> Bool {
+  (has, had) = (row(now.tiles, :stand), row(saved.tiles, :stand))
+  looks_like(now, saved) and 0 <= count <= min(has.size, had.size) and has[..count] == had[..count]
+}
+
+proof fn one_more_in_line(before: Plates, after: Plates, saved: Plates, at: Int) {
+  require is_lined_up_to(before, saved, at), at < row(saved.tiles, :stand).size
+
+  spec next = row(saved.tiles, :stand)[at]
+
+  require plates.is_moved(before, after, next.id, :stand, at)
+
+  claim is_lined_up_to(after, saved, at + 1)
+
+  spec has = row(before.tiles, :stand)
+  prove saved.tiles.has(next) and next.place == :stand
+  prove every guest in 0..saved.guests {
+    row(after.tiles, :plate(guest)) == row(saved.tiles, :plate(guest))
+  } by {
+    filter_all(row(saved.tiles, :plate(guest)), tile => tile.id != next.id)
+  }
+
+  prove row(saved.tiles, :stand).all_distinct(tile => tile.id)
+  filter_all(has[..at], tile => tile.id != next.id)
+  prove has == has[..at] + has[at..]
+  prove plates.all_but(has, next.id) == has[..at] + plates.all_but(has[at..], next.id)
+}
+
+// Any further tile on the stand would be on the saved one too, and so be here twice.
+proof fn nothing_else_on_stand(now: Plates, saved: Plates) {
+  spec has = row(now.tiles, :stand)
+  spec had = row(saved.tiles, :stand)
+
+  require is_lined_up_to(now, saved, had.size)
+
+  claim has == had
+
+  if has.size > had.size {
+    spec extra = has[had.size]
+    prove now.tiles.has(extra) and extra.place == :stand
+    prove every twin in saved.tiles {
+      if twin.id == extra.id { twin == extra }
+    } by {
+      if twin.place is :plate(guest) {
+        prove row(saved.tiles, :plate(guest)).has(twin)
+        prove row(now.tiles, :plate(guest)).has(twin)
+      }
+    }
+
+    prove had.has(extra)
+    prove has.all_distinct(tile => tile.id)
+  }
+}
+
+// A plate that isn't there has no tiles.
+proof fn every_row_is_alike(one: Plates, other: Plates) {
+  require looks_like(one, other), row(one.tiles, :stand) == row(other.tiles, :stand)
+  claim every place: Place { row(one.tiles, place) == row(other.tiles, place) }
+}
