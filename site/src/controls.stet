@@ -3,6 +3,7 @@ import icons { Icon }
 import ./game
 import ./guests { name_of }
 import ./party { Party }
+import ./plates { Plates }
 import ./scoring
 import ./words
 
@@ -50,7 +51,7 @@ fn advice(party: Party) -> Text {
   }
 
   if party.served.is_empty() and not plates.is_stand_empty() {
-    return opening_advice(portions, game.chosen_guest)
+    return opening_advice(plates, game.chosen_guest)
   }
 
   if plates.is_stand_empty() and portions[newcomer].is_empty() {
@@ -75,7 +76,8 @@ fn price_of_serving(party: Party) -> Text {
   "Everyone has a word. Serving now costs {cost} grumbles{reason}."
 }
 
-fn opening_advice(portions: [Text], chosen: Int) -> Text {
+fn opening_advice(plates: Plates, chosen: Int) -> Text {
+  portions = plates.portions()
   other = 1 - chosen
   if portions[chosen].size >= 8 and words.is_word(portions[chosen]) and portions[other].is_empty() {
     return "That's one! Now tap {name_of(other)}'s plate, and spell the other word."

@@ -1,4 +1,6 @@
 import test_tabs { css, open_tab }
+import ./cakes { Cake }
+import ./helpers { arrange }
 import ./player { type_letters }
 
 test "the player isn't sent looking for a second word that isn't there" with test_tabs {
@@ -13,4 +15,30 @@ test "the player isn't sent looking for a second word that isn't there" with tes
   tab.press("backspace")
   expect tab.texts(css(".controls p"))
     == ["That's one! Now tap Fern's plate, and spell the other word."]
+}
+
+const everyday_text: Str = embed "words/everyday.txt"
+const rarer_text: Str = embed "words/rarer.txt"
+
+fn can_spell(letters: [u8], word: [u8]) -> Bool {
+  word.all(letter => word.count(it => it == letter) <= letters.count(it => it == letter))
+}
+
+test "a long first word is called one of the two just when the round can be finished from it" {
+  set_time_limit(120s)
+  cake = each(Cake.all)
+  letters = cake.letters()
+  text = "{everyday_text} {rarer_text}"
+  listed = text.words().list().filter(word => can_spell(letters, word))
+  whole_cake = letters.bytes.sorted()
+  for at, word in listed.filter(word => word.size >= 8) {
+    can_finish = listed.any(
+      other => word.size + other.size == 18 and "{word}{other}".bytes.sorted() == whole_cake
+    )
+    guest = at % 2
+    var party = Party(cake)
+    arrange(edit party, if guest == 0 { "{word} " } else { " {word}" })
+    expect (word, opening_advice(party.plates, guest).starts_with("That's one!"))
+      == (word, can_finish)
+  }
 }
