@@ -64,6 +64,7 @@ Each hint after the first round is checked, on every call, to be a real division
 - Looking a word up, and that every listed word has three letters or more, which the proof about hints takes as given.
 - That the page's controls call the rules as they should. Sessions of tapping, clearing, serving, undoing, asking for hints, reloading and changing cakes are played beside a plain model, and the plates, the scorecard and the save are compared after each step. Some sessions share their steps between two tabs.
 - That the chosen plate exists, and that no hint shows without costing its cherry. Both are tried after every event of every page test.
+- That the advice in the first round says whether a long word leaves another. Every such word is tried on every cake.
 - The first round's hint, and the order in which a hint's words are given away.
 - That a save comes back through its JSON, and that one from the first release still opens.
 - The rest of what the page shows and does: dragging, touch, typing, the layout, the guests' remarks and the final chart.

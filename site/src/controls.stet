@@ -80,6 +80,10 @@ fn opening_advice(plates: Plates, chosen: Int) -> Text {
   portions = plates.portions()
   other = 1 - chosen
   if portions[chosen].size >= 8 and words.is_word(portions[chosen]) and portions[other].is_empty() {
+    if not words.has_anagram(plates.on(:stand).map(tile => tile.letter)) {
+      return "That's a word, but the letters that are left don't make one. Try another."
+    }
+
     return "That's one! Now tap {name_of(other)}'s plate, and spell the other word."
   }
 

@@ -17,7 +17,12 @@ fn list_words(text: Str) -> List<Text> {
 
 pub fn is_word(letters: Str) -> Bool { all_words.has(letters) }
 
+pub fn has_anagram(letters: [u8]) -> Bool { all_words.any(word => is_anagram(word, letters)) }
+
 pub fn has_everyday_anagram(letters: Str) -> Bool {
-  sorted = letters.bytes.sorted()
-  everyday_words.any(word => word.size == letters.size and word.bytes.sorted() == sorted)
+  everyday_words.any(word => is_anagram(word, letters))
+}
+
+fn is_anagram(word: [u8], letters: [u8]) -> Bool {
+  word.size == letters.size and word.sorted() == letters.sorted()
 }
