@@ -117,3 +117,9 @@ test "letters that were lined up on the stand are still in line after a reload" 
   expect [0, 1, 2].sorted_by(id => tab.bounding_box(css("#tile-{id}")).x.to_int_clamped(0, 9999))
     == [1, 0, 2]
 }
+
+test "a letter that's lifted off the uncut cake and put back leaves nothing to undo" {
+  tab = open_tab("/")
+  tab.drag(css("#tile-1"), css("#tile-8"))
+  expect portions(tab) == ["empty", "empty"] and tab.is_disabled("Undo")
+}
