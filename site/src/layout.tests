@@ -61,3 +61,30 @@ test "a letter lands in the gap that it's held over" (shape: Shape) {
   expect layout.landing(plates, 3, layout.stand().center)?.place == :stand
   expect layout.landing(plates, 3, Point { x: -50.0, y: 10.0 }) is none
 }
+
+type Seats = Int where 2 <= it <= 5
+type TileId = Int where 0 <= it < 18
+
+// Undo has a step for each change to the plates, so one that can't be seen would waste a press.
+test "a drop changes the plates just when it moves a letter on the screen" (
+  shape: Shape,
+  guests: Seats,
+  plated: List<(TileId, Seats)>,
+  held: TileId,
+) {
+  var plates = Plates("amerschocolatestre")
+  for _ in 2..guests { plates = plates.with_one_more() }
+  for (id, seat) in plated { plates.move_to_end(id, :plate(seat % guests)) }
+  layout = Layout { shape, guests }
+  spots = spots_by_id(layout, plates)
+  for spot in spots {
+    landing = layout.landing(plates, held, spot.center) else panic("a letter is out of reach")
+    var dropped = copy plates
+    dropped.move(held, landing.place, landing.index)
+    expect (dropped == plates) == (spots_by_id(layout, dropped) == spots)
+  }
+}
+
+fn spots_by_id(layout: Layout, plates: Plates) -> List<Area> {
+  plates.tiles.sorted_by(tile => tile.id).map(tile => layout.tile(plates, tile))
+}
