@@ -119,6 +119,14 @@ pub data Landing { place: Place, index: Int }
 // doesn't depend on where the held letter is being shown, so it can't flicker.
 pub fn Layout.landing(self, plates: Plates, held: Int, pointer: Point) -> Landing? {
   place = try @place_under(pointer)
+
+  // A letter on the cake is drawn on its own slice, so there's nowhere else on it to go.
+  if place == :stand and @has_cake() {
+    if plates.on(:stand).find_where(tile => tile.id == held) is some(index) {
+      return Landing { place, index }
+    }
+  }
+
   count = plates.on(place).count(tile => tile.id != held) + 1
   indexes = List.filled_by(count, index => index)
   index = try indexes.min_by(
