@@ -1,4 +1,4 @@
-import test_tabs { css, open_tab, wait }
+import test_tabs { BrowserTab, css, open_tab, wait }
 import ./player { cut_birthday_cake, portions, tap_tiles }
 
 with test_tabs
@@ -114,4 +114,17 @@ test "the page fits a small phone, even on the cake with the longest name" {
   wait(2s)
   expect not tab.overflows_horizontally(css("header"))
   expect not tab.overflows_horizontally(css(".controls"))
+}
+
+fn shows_its_heading(tab: BrowserTab) -> Bool {
+  (sheet, heading) = (tab.bounding_box(css("dialog")), tab.bounding_box(css("dialog h2")))
+  sheet.y <= heading.y and heading.y + heading.height <= sheet.y + sheet.height
+}
+
+test "the help opens at its rules on a phone that's held sideways" {
+  tab = open_tab("/")
+  tab.resize(844, 390)
+  tab.click("How to play")
+  wait(1s)
+  expect shows_its_heading(tab)
 }
