@@ -1,5 +1,8 @@
-import test_tabs { BrowserTab, css, open_tab, wait }
+import json
+import test_tabs { BrowserTab, css, open_blank_tab, open_tab, wait }
+import ./helpers { perfect_party }
 import ./player { cut_birthday_cake, portions, tap_tiles }
+import ./saves { Saves }
 
 with test_tabs
 
@@ -127,4 +130,29 @@ test "the help opens at its rules on a phone that's held sideways" {
   tab.click("How to play")
   wait(1s)
   expect shows_its_heading(tab)
+}
+
+table opener(sheet: Sheet) -> Str {
+  :bakery  => "Birthday"
+  :help    => "How to play"
+  :results => "Results"
+}
+
+test "every dialog opens at its top, however small the window is" {
+  set_time_limit(120s)
+  var finished = Saves()
+  finished.remember(perfect_party(), false)
+  tab = open_blank_tab()
+  tab.store(:local, "one-more-guest", json.encode(finished))
+  tab.visit("/")
+  wait(1s)
+  for (width, height) in [(1366, 620), (844, 390), (320, 480)] {
+    tab.resize(width, height)
+    for sheet in Sheet.all {
+      tab.press("escape")
+      tab.click(opener(sheet))
+      wait(1s)
+      expect (sheet, width, shows_its_heading(tab)) == (sheet, width, true)
+    }
+  }
 }
