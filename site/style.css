@@ -102,6 +102,8 @@ main {
 dialog { color: var(--ink); background: #fffdf9 }
 dialog.roomy { width: min(44rem, 100vw - 16px); max-width: none }
 dialog h2 { color: var(--cherry); font: italic 700 1.6rem Georgia, "Liberation Serif", serif }
+/* A dialog whose buttons are all at its end gives its heading the focus, so that it opens at the top. */
+dialog h2:focus-visible { outline: none }
 dialog footer { display: flex; flex-wrap: wrap; justify-content: end; gap: 8px }
 
 .cherry { display: inline-flex; color: #3d262b55 }

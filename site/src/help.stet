@@ -5,7 +5,7 @@ import ./keyboard
 
 pub view Help(on.close) {
   <dialog.Dialog class="roomy" aria-label="How to play" on.close={on.close()}>
-    <h2>"How to play"</h2>
+    <h2 tabindex="-1" autofocus>"How to play"</h2>
     <p>
       "Share the cake's eighteen letters so that every guest has a word of three letters or more. "
       "Each time you serve, the doorbell rings, until the same letters have to feed five."

@@ -18,7 +18,7 @@ pub view Results(on.close) {
         <Portrait guest={guest} mood={:happy} loss={0}/>
       }
     </div>
-    <h2>{verdict(@party.grumbles() - @party.cake.par())}</h2>
+    <h2 tabindex="-1" autofocus>{verdict(@party.grumbles() - @party.cake.par())}</h2>
     <p class="score">
       "Five guests fed, with "
       <b>"{@party.grumbles()} grumbles"</b>
