@@ -1,4 +1,4 @@
-import test_tabs { css, open_tab }
+import test_tabs { css, open_tab, wait }
 import ./player { portions, serve_rounds, type_letters }
 
 with test_tabs
@@ -40,4 +40,19 @@ test "Enter on a button presses that button, and doesn't serve" {
   tab.press("s")
   tab.press("enter")
   expect portions(tab) == ["chocolate", "streamers", "empty"]
+}
+
+test "the help lists the keys in a narrow window too" {
+  tab = open_tab("/")
+  tab.resize(680, 800)
+  tab.press_in("How to play", "enter")
+  expect tab.is_visible("Set down the last letter")
+}
+
+test "what Reset does is shown to the keyboard as well as to the mouse" {
+  tab = open_tab("/")
+  tab.press("c")
+  for _ in 0..3 { tab.press("tab") }
+  wait(1s)
+  expect tab.is_focused("Reset") and tab.is_visible("Put the letters back as this round began")
 }
