@@ -56,3 +56,12 @@ test "what Reset does is shown to the keyboard as well as to the mouse" {
   wait(1s)
   expect tab.is_focused("Reset") and tab.is_visible("Put the letters back as this round began")
 }
+
+// A `title` shows only under a mouse.
+test "at any width, the help lists every key and no button's tip needs a mouse" {
+  tab = open_tab("/")
+  tab.resize(each(320, 680, 1280), 800)
+  tab.press_in("How to play", "enter")
+  for command in commands { expect tab.is_visible(command.label) }
+  expect tab.count(css("button[title]")) == 0
+}
