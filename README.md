@@ -87,4 +87,4 @@ It's all in site/src.
 
 The word list is in site/src/words. It's the American words of Vim's English spelling dictionary, less names and the abbreviations and slurs that were spotted, and cut down to what these cakes can spell. The everyday words were picked by hand. So a new cake needs its words added there, as well as its rows in cakes.stet and its colors in style.css.
 
-The page uses Stet's look, icons, dialogs, toasts, shortcuts and undo, and the drag gesture from extra/sortable. It leaves that package's `Sortable` and `board`, which lay out their own lists: here a letter sits in a ring or on a plate, slides between them, and has its own meaning for a tap.
+The page uses Stet's look, icons, dialogs, toasts, tooltips, shortcuts and undo, and the drag gesture from extra/sortable. It leaves that package's `Sortable` and `board`, which lay out their own lists: here a letter sits in a ring or on a plate, slides between them, and has its own meaning for a tap.

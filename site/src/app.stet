@@ -1,5 +1,6 @@
 import icons { Icon }
 import widgets/toasts
+import widgets/tooltips
 import ./bakery { Bakery }
 import ./controls { Controls }
 import ./doorbell { MuteButton }
@@ -35,14 +36,14 @@ view Page() {
     <header>
       <h1>"One More Guest"</h1>
       <p class="tagline">"One cake, eighteen letters, and a doorbell that keeps ringing."</p>
-      <button class="ghost" title="Pick a cake" on.click={@sheet = :bakery}>
+      <button class="ghost" data-tip="Pick a cake" on.click={@sheet = :bakery}>
         <Icon name={icons.cake}/>{game.party.cake.title}
       </button>
       <MuteButton/>
       <button
         class="ghost icon"
         aria-label="How to play"
-        title="How to play"
+        data-tip="How to play"
         on.click={@sheet = :help}
       >
         <Icon name={icons.circle_help}/>
@@ -63,5 +64,6 @@ view Page() {
       <Results on.close={@sheet = none}/>
     }
     <toasts.ToastList/>
+    <tooltips.Tooltips/>
   </div>
 }

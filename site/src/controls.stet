@@ -15,7 +15,7 @@ pub view Controls(on.results) {
         <Icon name={icons.undo_2}/>"Undo"
       </button>
       <button
-        title="Put the letters back as this round began"
+        data-tip="Put the letters back as this round began"
         disabled={not game.can_reset}
         on.click={game.reset_round()}
       >

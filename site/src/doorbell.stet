@@ -48,7 +48,7 @@ pub view MuteButton() {
   <button
     class="ghost icon"
     aria-label={@label}
-    title={@label}
+    data-tip={@label}
     on.click={@muted.set(not @muted.value)}
   >
     <Icon name={if @muted.value { icons.bell_off } else { icons.bell }}/>

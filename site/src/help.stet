@@ -29,7 +29,7 @@ pub view Help(on.close) {
       "Drag a letter anywhere on any plate. Or pick a plate, and tap or type letters to add them to it. "
       "Tapping a letter that's on that plate already sets it down on the cake stand."
     </p>
-    <shortcuts.Sheet class="wide-only keys" commands={keyboard.commands}/>
+    <shortcuts.Sheet class="keys" commands={keyboard.commands}/>
     <footer>
       <button class="primary" on.click={on.close()}>"Back to the party"</button>
     </footer>
