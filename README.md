@@ -38,18 +38,18 @@ The brief left these open, and this is what was decided.
 
 **Rounds and the score**
 - A round is accepted exactly when the party isn't over, the stand is empty and every plate has a listed word. Every served round uses each of the cake's letters once, and has one more guest than the last. No later move, reset or serving changes it.
-- A guest's loss is the number of copies of each letter that they're short of, so it's zero exactly when they still have everything. Just that many letters are marked to be struck out.
+- A guest's loss is the number of copies of each letter that they're short of, so it's zero exactly when they still have everything. Just that many letters are marked to be struck out, and only ones that they're short of.
 - A round costs its guests' losses since the round just before it, plus the gap when that's three or more. That's the price that was quoted before it was served, and a party's score is the sum of its rounds.
 - Sliding a letter along its plate, or swapping two identical letters between any two places, leaves the round's price as it was.
-- No guest sulks without a loss, or looks happy with one.
+- No guest sulks without a loss. One who has a loss sulks or argues, and nobody argues over a gap of less than three.
 - Each cherry is won exactly when the party is finished and its condition is met.
 
 **Hints**
 - After the first round, no division into everyday words costs less than the hint, for any number of guests and whatever was served.
-- The price that a hint quotes is that of its words.
+- The price that a hint quotes is that of its words, and giving them away changes neither.
 
 **Saves**
-- A party that's remembered and then resumed has the same tiles in the same order, on the stand and on each plate, in every round. Remembering one cake changes no other cake's party or best.
+- A party that's remembered and then resumed has the same tiles in the same order, on the stand and on each plate, in every round. Remembering one cake changes no other cake's party, hint or best.
 - Only a finished party sets a best. It then has the fewest grumbles and the most cherries of the old best and that party, so it never gets worse.
 
 These hold for calls that finish without a panic. They're about the rules' functions, and stop where the page calls them or draws their answers. They take the word list, the cakes' letters and recipes, and the baker's scores as given. The proof about saves stops short of the JSON and the browser's storage. A save that's edited by hand can hold any best, though its rounds still have to pass the rules.
@@ -67,7 +67,7 @@ Each hint after the first round is checked, on every call, to be a real division
 - That the advice in the first round says whether a long word leaves another. Every such word is tried on every cake.
 - The first round's hint, and the order in which a hint's words are given away.
 - That a save comes back through its JSON, and that one from the first release still opens.
-- The rest of what the page shows and does: dragging, touch, typing, the layout, the guests' remarks and the final chart.
+- The rest of what the page shows and does: dragging, touch, typing, the layout, the guests' remarks, which of them argue, and the final chart.
 
 The hint's search is also compared with trying everything, for three to five guests on made-up words.
 

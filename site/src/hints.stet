@@ -14,6 +14,10 @@ pub type Hint {
   pub readonly wishes: List<Wish>,
   pub readonly grumbles: Int,
 }
+  // Giving the advice away doesn't change it, or its price.
+  claim every method {
+    @words() == old @words() and @grumbles == old @grumbles and @before == old @before
+  }
 
 pub fn Hint.new(party: Party) -> Hint {
   require not party.is_over()

@@ -18,6 +18,11 @@ pub fn react(before: [Text], plates: Plates, guest: Int) -> Reaction {
   claim if result.mood == :sulking { result.loss > 0 }
   claim if result.mood == :happy { result.loss == 0 and result.is_word }
 
+  // A guest who has lost a letter sulks, unless they're arguing, and nobody argues over a small
+  // gap.
+  claim if result.loss > 0 { result.mood == :sulking or result.mood == :arguing }
+  claim if result.mood == :arguing { scoring.gap(plates.portions()) >= 3 }
+
   portion = plates.portion(guest)
   loss = if before.get(guest) is some(word) { scoring.loss(word, portion) } else { 0 }
   is_word = words.is_word(portion)

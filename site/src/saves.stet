@@ -118,7 +118,12 @@ fn seating(plates: Plates) -> Seating {
   List.filled_by(plates.guests, guest => plates.on(:plate(guest)).map(tile => tile.id))
 }
 
-pub fn Saves.had_hint(self, cake: Cake) -> Bool { @progress.get(cake.name)?.had_hint else false }
+pub fn Saves.had_hint(self, cake: Cake) -> Bool {
+  // A hint counts against its own cake, and no other.
+  claim result == (@progress.get(cake.name) is some(saved) and saved.had_hint)
+
+  @progress.get(cake.name)?.had_hint else false
+}
 
 // The saved rounds are played again by the rules, so no save can hold a party that breaks them. It
 // stops at the first round that's refused.

@@ -12,6 +12,12 @@ pub fn unmatched(word: [u8], other: [u8]) -> List<Bool> {
   // The letters that are struck out on the page are just as many as are scored.
   claim result.count(is_lost => is_lost) == total_shortfall(word, other, 256)
 
+  // They're the right letters too. Each is marked only if `other` has too few of it, and a letter
+  // that's gone altogether is always marked.
+  claim every at, letter in word {
+    if result[at] { other.count_of(letter) < word.count_of(letter) } else { other.has(letter) }
+  }
+
   var marks = List<Bool>()
   for at, letter in word {
     invariant marks.count(is_lost => is_lost) == total_shortfall(word[..at], other, 256)
