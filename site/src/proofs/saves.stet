@@ -65,10 +65,6 @@ proof fn ids_decide(one: Plates, other: Plates) {
   require one.guests == other.guests, one.letters == other.letters
   require every guest in 0..one.guests { ids_on(one.tiles, guest) == ids_on(other.tiles, guest) }
   claim looks_like(one, other)
-
-  prove every guest in 0..one.guests {
-    row(one.tiles, :plate(guest)) == row(other.tiles, :plate(guest))
-  }
 }
 
 // Every tile is somewhere, so if the plates are alike and one stand is empty, the other is too.
@@ -116,10 +112,7 @@ proof fn one_more_in_line(before: Plates, after: Plates, saved: Plates, at: Int)
     filter_all(row(saved.tiles, :plate(guest)), tile => tile.id != next.id)
   }
 
-  prove row(saved.tiles, :stand).all_distinct(tile => tile.id)
   filter_all(has[..at], tile => tile.id != next.id)
-  prove has == has[..at] + has[at..]
-  prove plates.all_but(has, next.id) == has[..at] + plates.all_but(has[at..], next.id)
 }
 
 // Any further tile on the stand would be on the saved one too, and so be here twice.
@@ -143,7 +136,6 @@ proof fn nothing_else_on_stand(now: Plates, saved: Plates) {
       }
     }
 
-    prove had.has(extra)
     prove has.all_distinct(tile => tile.id)
   }
 }
