@@ -11,6 +11,15 @@ It's written in Stet, whose pages are experimental. It has only been tried in Ch
     stet prove
     stet release        # writes the site to site/dist
 
+## Questions for the owner
+
+1. **May the word list be shipped?** It comes from Vim's spelling dictionary, whose license hasn't been checked, and the page carries no notice.
+2. **Should its coarser words go?** "Paleface", "cretin" and some sexual words are accepted, though no hint offers them. Removing a word sends any saved party that served it back to that round.
+3. **Should starting over ask first?** One click clears the party and its Undo, and keeps only the best. It could ask, or be a step that Undo takes back.
+4. **Should Undo outlast a reload or a change of cake?** It doesn't, so a served round can then be changed only by starting over. There's no Redo either. The history could be saved, or the last round could always be reopened.
+5. **Should a hint cost its cherry for good?** A player can read every hint, start over, and win all three cherries with those words. The alternative is that one hint puts that cake's third cherry out of reach.
+6. **Should the baker be beatable?** No party can cost less than 11, and every cake can be done in 11 with rarer words. The baker scores 12 on six of them.
+
 ## The rules
 
 - A round is served only when every letter is on a plate, and every plate has a word from the list.
@@ -24,7 +33,7 @@ The brief left these open, and this is what was decided.
 - The first two words run clockwise round the cake, since eighteen scrambled letters would be too hard a start. Any two words are accepted.
 - Letters can wait on the cake stand while the player thinks.
 - A finished party wins up to three cherries: for no arguments, for matching the baker, and for no hints. Undo doesn't take back a hint, but starting the cake over does.
-- A hint is the cheapest division of this round into everyday words, given what was really served last. It doesn't look further ahead. The baker's score is a good one, and isn't known to be the lowest possible.
+- A hint is the cheapest division of this round into everyday words, given what was really served last. It doesn't look further ahead. The baker's score isn't always the lowest possible.
 - Undo can take back a whole round, but doesn't outlast a reload or a change of cake.
 - Tabs that show the same cake show the same party. A move or a hint in one clears the other's Undo and its hint cards.
 
@@ -67,6 +76,7 @@ Each hint after the first round is checked, on every call, to be a real division
 - That the advice in the first round says whether a long word leaves another. Every such word is tried on every cake.
 - The first round's hint, and the order in which a hint's words are given away.
 - That a save comes back through its JSON, and that one from the first release still opens.
+- That each dialog opens at its top in a small window, and that the help lists the keys at any width, except on a phone.
 - The rest of what the page shows and does: dragging, touch, typing, the layout, the guests' remarks, which of them argue, and the final chart.
 
 The hint's search is also compared with trying everything, for three to five guests on made-up words.
