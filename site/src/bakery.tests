@@ -123,3 +123,13 @@ test "moves that couldn't be saved aren't given up for an older save" {
   second.click(css("#pick-winter"))
   expect portions(first) == ["ch", "empty"]
 }
+
+test "one click doesn't wipe out the rounds that have been served" {
+  set_time_limit(120s)
+  tab = open_tab("/")
+  serve_rounds(tab, ["chocolate streamers", "locate streams chore"])
+  tab.click("Birthday")
+  tab.click("Start the Birthday cake over")
+  tab.reload()
+  expect portions(tab) == ["locate", "streams", "chore", "empty"]
+}
