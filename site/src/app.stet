@@ -1,4 +1,5 @@
 import icons { Icon }
+import widgets/dialog
 import widgets/toasts
 import widgets/tooltips
 import ./bakery { Bakery }
@@ -12,6 +13,10 @@ import ./results { Results }
 import ./scorecard { Scorecard }
 import ./screen
 import ./stage { Stage }
+
+// Whichever control starts a cake over, no round is lost unless the player has said yes.
+claim before game.discard_party(agreed) { agreed == 0 or dialog.confirm returned true }
+claim never uses game.begin except [game.open, game.discard_party]
 
 type Sheet = bakery | help | results
 

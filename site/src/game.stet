@@ -46,7 +46,14 @@ pub fn open(cake: Cake) {
   if cake != @party.cake { begin(@saves.resume(cake), @saves.had_hint(cake)) }
 }
 
-pub fn start_over() { begin(Party(@party.cake), false) }
+pub fn start_over() { discard_party(0) }
+
+// `agreed` is how many served rounds the player is willing to lose.
+fn discard_party(agreed: Int) {
+  proved require @party.rounds_at_stake() <= agreed
+
+  begin(Party(@party.cake), false)
+}
 
 // Otherwise this tab's next save would wipe out what was played in the other.
 fn follow_other_tab() {

@@ -22,6 +22,10 @@ type Step =
   | hint
   | reload
   | look_away
+  | start_over(Answer)
+
+// What the player says, if they're asked.
+type Answer = agree | decline | escape
 
 data Table { served: List<List<List<Int>>>, plates: List<List<Int>> }
 data Model { now: Table, earlier: List<Table> = [], chosen: Int = 0, had_hint: Bool = false }
@@ -93,6 +97,13 @@ fn Model.play(edit self, step: Step) {
       @earlier.clear()
       @choose_newcomer()
     }
+    :start_over(answer) => {
+      if answer == :agree or @now.served.is_empty() or @now.is_over() {
+        self = Model { now: Table { served: [], plates: [[], []] } }
+      }
+
+      return
+    }
   }
 
   if next == @now or @now.is_over() { return }
@@ -115,6 +126,18 @@ fn play(tab: BrowserTab, step: Step) {
       tab.click(css("#pick-winter"))
       tab.click("Winter")
       tab.click(css("#pick-birthday"))
+    }
+    :start_over(answer) => {
+      tab.click("Birthday")
+      tab.click("Start the Birthday cake over")
+      if tab.count(css("dialog.confirm")) == 0 { return }
+      match answer {
+        :agree => tab.click("Start over")
+        :decline => tab.click("Keep playing")
+        :escape => tab.press("escape")
+      }
+
+      if answer != :agree { tab.click("Back to the party") }
     }
   }
 }
@@ -193,6 +216,14 @@ test "the page agrees with a plain model, when a round is served, taken back and
   play_both(each(0..4), [
     :backspace, :serve, :undo, :serve, :tap(3), :undo, :undo, :undo, :serve, :hint, :look_away,
     :tap(3), :reset, :reload,
+  ])
+}
+
+test "the page agrees with a plain model, however the player answers on starting over" {
+  set_time_limit(120s)
+  play_both(each(0..4), [
+    :hint, :serve, :tap(3), :start_over(:decline), :undo, :start_over(:escape), :undo,
+    :start_over(:decline), :start_over(:agree), :undo, :reload,
   ])
 }
 

@@ -50,6 +50,13 @@ fn is_ready(plates: Plates) -> Bool {
 
 pub fn Party.is_over(self) -> Bool { @served.size == round_count }
 
+// The rounds that starting over would lose. A finished party has already counted toward its best.
+pub fn Party.rounds_at_stake(self) -> Int {
+  claim result == if @served.size < round_count { @served.size } else { 0 }
+
+  if @is_over() { 0 } else { @served.size }
+}
+
 pub fn Party.can_serve(self) -> Bool { not @is_over() and is_ready(@plates) }
 
 // Serves the round if it's ready, and lets the next guest in.
