@@ -15,10 +15,9 @@ It's written in Stet, whose pages are experimental. It has only been tried in Ch
 
 1. **May the word list be shipped?** It comes from Vim's spelling dictionary, whose license hasn't been checked, and the page carries no notice.
 2. **Should its coarser words go?** "Paleface", "cretin" and some sexual words are accepted, though no hint offers them. Removing a word sends any saved party that served it back to that round.
-3. **Should starting over ask first?** One click clears the party and its Undo, and keeps only the best. It could ask, or be a step that Undo takes back.
-4. **Should Undo outlast a reload or a change of cake?** It doesn't, so a served round can then be changed only by starting over. There's no Redo either. The history could be saved, or the last round could always be reopened.
-5. **Should a hint cost its cherry for good?** A player can read every hint, start over, and win all three cherries with those words. The alternative is that one hint puts that cake's third cherry out of reach.
-6. **Should the baker be beatable?** No party can cost less than 11, and every cake can be done in 11 with rarer words. The baker scores 12 on six of them.
+3. **Should Undo outlast a reload or a change of cake?** It doesn't, so a served round can then be changed only by starting over. There's no Redo either. The history could be saved, or the last round could always be reopened.
+4. **Should a hint cost its cherry for good?** A player can read every hint, start over, and win all three cherries with those words. The alternative is that one hint puts that cake's third cherry out of reach.
+5. **Should the baker be beatable?** No party can cost less than 11, and every cake can be done in 11 with rarer words. The baker scores 12 on six of them.
 
 ## The rules
 
@@ -35,6 +34,7 @@ The brief left these open, and this is what was decided.
 - A finished party wins up to three cherries: for no arguments, for matching the baker, and for no hints. Undo doesn't take back a hint, but starting the cake over does.
 - A hint is the cheapest division of this round into everyday words, given what was really served last. It doesn't look further ahead. The baker's score isn't always the lowest possible.
 - Undo can take back a whole round, but doesn't outlast a reload or a change of cake.
+- Starting over asks first if the party is unfinished and has a served round, and says how many would be lost. It asks again if another tab serves more meanwhile.
 - Tabs that show the same cake show the same party. A move or a hint in one clears the other's Undo and its hint cards.
 
 ## What's proved

@@ -15,7 +15,10 @@ import ./screen
 import ./stage { Stage }
 
 // Whichever control starts a cake over, no round is lost unless the player has said yes.
-claim before game.discard_party(agreed) { agreed == 0 or dialog.confirm returned true }
+claim before game.discard_party(agreed) {
+  agreed == 0 or (dialog.confirm returned true and game.agrees_to_lose(agreed) returned true)
+}
+
 claim never uses game.begin except [game.open, game.discard_party]
 
 type Sheet = bakery | help | results
@@ -68,6 +71,7 @@ view Page() {
     if @sheet == :results and game.party.is_over() {
       <Results on.close={@sheet = none}/>
     }
+    <dialog.ConfirmDialog/>
     <toasts.ToastList/>
     <tooltips.Tooltips/>
   </div>

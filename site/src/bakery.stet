@@ -23,12 +23,7 @@ pub view Bakery(on.close) {
       }
     </div>
     <footer>
-      <button
-        on.click={
-          game.start_over()
-          on.close()
-        }
-      >
+      <button on.click={if await game.start_over() { await on.close() }}>
         "Start the {game.party.cake.title} cake over"
       </button>
       <button class="primary" on.click={on.close()}>"Back to the party"</button>

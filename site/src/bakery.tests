@@ -1,5 +1,8 @@
-import test_tabs { css, open_tab }
-import ./player { portions, serve_rounds, type_letters }
+import json
+import test_tabs { BrowserTab, css, open_tab, wait }
+import ./helpers { party_after }
+import ./player { open_saved, portions, serve_rounds, type_letters }
+import ./saves { Saves }
 
 with test_tabs
 
@@ -132,4 +135,103 @@ test "one click doesn't wipe out the rounds that have been served" {
   tab.click("Start the Birthday cake over")
   tab.reload()
   expect portions(tab) == ["locate", "streams", "chore", "empty"]
+}
+
+const bakers_rounds: List<Text> = [
+  "chocolate streamers",
+  "locate streams chore",
+  "locate stem core rash",
+  "lot stem core rash ace",
+]
+
+// Opens the bakery on a party that has served the baker's first two rounds, and has had a hint.
+fn open_with_two_rounds() -> BrowserTab {
+  var saves = Saves()
+  saves.remember(party_after(:birthday, ["chocolate streamers", "locate streams chore"]), true)
+  tab = open_saved(json.encode(saves))
+  tab.click("Birthday")
+  tab
+}
+
+fn question(tab: BrowserTab) -> List<Text> { tab.texts(css("dialog.confirm :is(h2, p)")) }
+
+test "declining to start over leaves the party, its hint, its Undo and its save alone" {
+  set_time_limit(120s)
+  tab = open_tab("/")
+  serve_rounds(tab, ["chocolate streamers", "locate streams chore"])
+  tab.click("Hint")
+  saved = tab.stored(:local, "one-more-guest")
+  tab.click("Birthday")
+  for is_escaping in [false, true] {
+    tab.click("Start the Birthday cake over")
+    expect question(tab)
+      == ["Start the Birthday cake over?", "You'll lose the 2 rounds that you've served."]
+    if is_escaping { tab.press("escape") } else { tab.click("Keep playing") }
+    expect question(tab).is_empty() and tab.stored(:local, "one-more-guest") == saved
+  }
+
+  tab.click("Back to the party")
+  expect portions(tab) == ["locate", "streams", "chore", "empty"]
+  expect tab.texts(css(".total b")) == ["5"] and tab.count(css(".wish")) == 4
+  tab.click("Undo")
+  expect portions(tab) == ["locate", "streams", "chore"]
+}
+
+test "a double click or a second Enter doesn't agree to start over" {
+  set_time_limit(120s)
+  tab = open_with_two_rounds()
+  saved = tab.stored(:local, "one-more-guest")
+
+  // In a low window, the question opens close to the pointer.
+  for (width, height) in [(1280, 800), (360, 640), (844, 390), (360, 200)] {
+    tab.resize(width, height)
+    tab.double_click("Start the Birthday cake over")
+    expect tab.is_focused("Keep playing")
+    wait(1s)
+    tab.press("escape")
+  }
+
+  tab.focus("Start the Birthday cake over")
+  for _ in 0..4 { tab.press("enter") }
+  expect tab.stored(:local, "one-more-guest") == saved
+}
+
+test "agreeing to start over makes a new party, which can win the cherry for no hints" {
+  set_time_limit(120s)
+  tab = open_with_two_rounds()
+  tab.click("Start the Birthday cake over")
+  tab.click("Start over")
+  expect tab.count(css("dialog")) == 0 and portions(tab) == ["empty", "empty"]
+  tab.reload()
+  expect portions(tab) == ["empty", "empty"] and tab.count(css(".iced")) == 18
+  serve_rounds(tab, bakers_rounds)
+  wait(1s)
+  expect tab.count(css(".results .won")) == 3
+
+  // A finished party needs no question.
+  tab.click("Try again")
+  expect tab.count(css("dialog")) == 0 and portions(tab) == ["empty", "empty"]
+  tab.click("Birthday")
+  expect tab.texts(css("#pick-birthday small")) == ["Best 12, baker 12"]
+}
+
+test "a party with nothing served starts over without a question" {
+  tab = open_tab("/")
+  type_letters(tab, "choc")
+  tab.click("Birthday")
+  tab.click("Start the Birthday cake over")
+  expect tab.count(css("dialog")) == 0 and portions(tab) == ["empty", "empty"]
+}
+
+test "agreeing to lose two rounds doesn't cover a third that another tab has served since" {
+  set_time_limit(120s)
+  tab = open_with_two_rounds()
+  tab.click("Start the Birthday cake over")
+  other = open_tab("/")
+  serve_rounds(other, ["locate stem core rash"])
+  tab.click("Start over")
+  expect question(tab).last() == "You'll lose the 3 rounds that you've served."
+  tab.click("Keep playing")
+  other.reload()
+  expect portions(other) == ["locate", "stem", "core", "rash", "empty"]
 }

@@ -1,6 +1,7 @@
 // The party that's being played, and everything that the player can do to it.
 import storage
 import extra/undo
+import widgets/dialog
 import ./cakes { Cake }
 import ./doorbell
 import ./hints { Hint }
@@ -46,7 +47,28 @@ pub fn open(cake: Cake) {
   if cake != @party.cake { begin(@saves.resume(cake), @saves.had_hint(cake)) }
 }
 
-pub fn start_over() { discard_party(0) }
+// Returns false if the player would rather keep their rounds.
+pub fn start_over() -> ignorable Bool {
+  loop {
+    rounds = @party.rounds_at_stake()
+    if rounds > 0 and not await agrees_to_lose(rounds) { return false }
+
+    // Another tab may have served a round while the question was up.
+    if @party.rounds_at_stake() > rounds { continue }
+    discard_party(rounds)
+    return true
+  }
+}
+
+fn agrees_to_lose(rounds: Int) -> Bool {
+  await dialog.confirm(
+    "Start the {@party.cake.title} cake over?",
+    detail: "You'll lose the {rounds.with_noun("round", "rounds")} that you've served.",
+    accept: "Start over",
+    decline: "Keep playing",
+    is_destructive: true,
+  )
+}
 
 // `agreed` is how many served rounds the player is willing to lose.
 fn discard_party(agreed: Int) {

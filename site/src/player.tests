@@ -1,5 +1,13 @@
 // The steps and questions that the page tests share.
-import test_tabs { BrowserTab, css }
+import test_tabs { BrowserTab, css, open_blank_tab }
+
+// Opens the page in a browser that has this save already.
+pub fn open_saved(save: Str) -> BrowserTab {
+  tab = open_blank_tab()
+  tab.store(:local, "one-more-guest", save)
+  tab.visit("/")
+  tab
+}
 
 // The letters on each plate, as a screen reader would give them.
 pub fn portions(tab: BrowserTab) -> List<Text> {

@@ -46,7 +46,7 @@ pub view Results(on.close) {
       <button
         on.click={
           on.close()
-          game.start_over()
+          await game.start_over()
         }
       >
         "Try again"
