@@ -2,7 +2,7 @@ import json
 import test_tabs { BoundingBox, BrowserTab, css, wait }
 import ./cakes { Cake }
 import ./helpers { party_after }
-import ./player { open_saved }
+import ./player { open_saved, portions, serve_rounds }
 import ./saves { Saves }
 
 with test_tabs
@@ -13,6 +13,7 @@ fn open_on_phone(width: Int, height: Int, guests: Int) -> BrowserTab {
   var saves = Saves()
   saves.remember(party_after(:birthday, rounds), false)
   tab = open_saved(json.encode(saves))
+  tab.set_reduced_motion(true)
   tab.resize(width, height)
   tab
 }
@@ -33,4 +34,94 @@ test "the letters on the stand can be seen on a small phone, either way up" {
   for letter in letters {
     expect is_within(letter, width, height) and not letter.overlaps(controls)
   }
+}
+
+const notes = ".remark, .place-card, .wish, .ding-dong"
+
+fn expect_all_in_view(tab: BrowserTab, width: Int, height: Int) {
+  letters = tab.bounding_boxes(css(".tile"))
+  buttons = tab.bounding_boxes(css(".controls button"))
+  plates = tab.bounding_boxes(css(".plate"))
+  written = tab.bounding_boxes(css(notes))
+  faces = tab.bounding_boxes(css(".portrait"))
+  panels = tab.bounding_boxes(css("header, .controls, .scorecard"))
+  expect letters.size == 18 and buttons.size == 4
+  for box in letters + buttons + plates + written + faces { expect is_within(box, width, height) }
+  for box in letters + plates + tab.bounding_boxes(css(".seat > *")) {
+    expect not panels.any(panel => panel.overlaps(box))
+  }
+
+  for at, note in written {
+    expect note.height >= 14.0
+    expect not (written[..at] + letters + buttons + plates + faces).any(box => box.overlaps(note))
+  }
+
+  // Only a plate of more than nine may have smaller letters.
+  small = letters.filter(letter => min(letter.width, letter.height) < 24.0)
+  for letter in small {
+    plate = plates.first_where(plate => plate.overlaps(letter))
+    expect plate is some(crowded) and letters.count(other => crowded.overlaps(other)) > 9
+  }
+}
+
+// The step fails if anything else is at the point.
+fn touch_every_letter(tab: BrowserTab) {
+  for id, box in tab.bounding_boxes(css(".tile")) {
+    tab.point_at(css("#tile-{id}"), box.width / 2.0, box.height / 2.0)
+  }
+
+  tab.hover(css("h1"))
+}
+
+test "a small phone shows everything, with any number of letters on the stand or on a plate" {
+  set_time_limit(120s)
+  (width, height) = each((360, 640), (844, 390))
+  guests = each(2..6)
+  tab = open_on_phone(width, height, guests)
+  tab.press("?")
+  tab.press("?")
+  expect_all_in_view(tab, width, height)
+  touch_every_letter(tab)
+
+  // The letters go to the stand one at a time, and from there to the last guest.
+  for guest, portion in portions(tab) {
+    tab.focus(css("#plate-{guest}"))
+    if portion == "empty" { continue }
+    for _ in portion.bytes {
+      tab.press("backspace")
+      expect_all_in_view(tab, width, height)
+    }
+  }
+
+  touch_every_letter(tab)
+  for letter in "chocolatestreamers".chars {
+    tab.press("{letter}")
+    expect_all_in_view(tab, width, height)
+  }
+
+  expect portions(tab).last() == "chocolatestreamers"
+  touch_every_letter(tab)
+}
+
+test "on a small phone, neither the doorbell nor the longest words cover anything" {
+  set_time_limit(120s)
+  (width, height) = each((360, 640), (844, 390))
+  tab = open_on_phone(width, height, 2)
+  tab.click("Birthday")
+  tab.click(css("#pick-seaside"))
+  for _ in 0..3 { tab.press("?") }
+  expect tab.texts(css(".wish")).join(" ").lower_ascii() == "sandcastle seashore"
+  expect_all_in_view(tab, width, height)
+  serve_rounds(tab, ["sandcastle seashore"])
+  expect tab.is_visible("Ding dong!")
+  expect_all_in_view(tab, width, height)
+
+  // Bruno is left with the longest remark beside the longest loss.
+  for _ in 0..4 { tab.press("?") }
+  tab.focus(css("#plate-0"))
+  tab.press("delete")
+  expect_all_in_view(tab, width, height)
+  for letter in ["t", "a", "c"] { tab.press(letter) }
+  expect tab.is_visible("Rearrange these and it's a word!")
+  expect_all_in_view(tab, width, height)
 }
