@@ -35,6 +35,7 @@ The brief left these open, and this is what was decided.
 - A hint is the cheapest division of this round into everyday words, given what was really served last. It doesn't look further ahead. The baker's score isn't always the lowest possible.
 - Undo can take back a whole round, but doesn't outlast a reload or a change of cake.
 - Starting over asks first if the party is unfinished and has a served round, and says how many would be lost. It asks again if another tab serves more meanwhile.
+- On a phone of 360 by 640, or 844 by 390, every plate and letter and the four buttons are in view without scrolling. Letters are at least 24 pixels across, except on a plate of more than nine, and the scorecard is a scroll away. Smaller windows get smaller letters, and the smallest have to scroll.
 - Tabs that show the same cake show the same party. A move or a hint in one clears the other's Undo and its hint cards.
 
 ## What's proved

@@ -49,8 +49,9 @@
 h1 { margin: 0; color: var(--cherry); font: italic 700 clamp(1.15rem, 4.6vw, 1.7rem) Georgia, "Liberation Serif", serif; white-space: nowrap }
 
 .tagline { flex: 1; margin: 4px 0 0 14px; overflow: hidden; color: var(--soft-ink); text-overflow: ellipsis; white-space: nowrap }
-.shape-tall .tagline { display: none }
-.shape-tall h1 { flex: 1 }
+.in-rows .tagline { display: none }
+.in-rows h1 { flex: 1 }
+.page:is(.shape-short, .shape-sideways) { --header-height: 48px }
 @media (max-width: 370px) { .page > header { gap: 0; padding-inline: 8px 0 } .page > header button { padding-inline: 4px } }
 
 /* The room is as large as the window allows, and --unit is one of the units in layout.stet. */
@@ -64,6 +65,8 @@ main {
 }
 .shape-wide main { --taken-height: var(--header-height); --least-width: 860px }
 .shape-tall main { --taken-height: 295px; --least-width: 400px }
+.shape-short main { --taken-height: 145px; --least-width: 300px }
+.shape-sideways main { --taken-height: var(--header-height); --least-width: 640px }
 
 .placed {
   position: absolute;
@@ -90,10 +93,23 @@ main {
 .shape-wide .scorecard { left: calc(16 * var(--unit)) }
 .shape-wide .controls { right: calc(16 * var(--unit)) }
 
-.shape-tall main { display: flex; flex-direction: column }
-.shape-tall :is(.scorecard, .controls) { padding: 8px 12px; font-size: 14px; box-shadow: 0 -1px 0 #3d262b1f }
-.shape-tall .scorecard { order: 1 }
-.shape-tall .controls { position: sticky; bottom: 0 }
+.in-rows main { display: flex; flex-direction: column }
+.in-rows :is(.scorecard, .controls) { padding: 8px 12px; font-size: 14px; box-shadow: 0 -1px 0 #3d262b1f }
+.in-rows .scorecard { order: 1 }
+.in-rows .controls { position: sticky; bottom: 0 }
+.shape-short .controls { padding: 6px 8px; font-size: 13px }
+
+/* In a sideways room, the controls are in the corner below the stand. */
+.shape-sideways .controls {
+  position: absolute;
+  top: calc(var(--room-height) * var(--unit));
+  right: 0;
+  bottom: auto;
+  width: calc(344 * var(--unit));
+  padding: 0.45em 0.6em;
+  font-size: calc(13 * var(--unit));
+  translate: 0 -100%;
+}
 
 @media (prefers-reduced-motion: reduce) {
   *, ::before, ::after { animation: none !important; transition: none !important }

@@ -37,6 +37,7 @@ view Page() {
 
   <div
     class="page light shape-{screen.shape.name} cake-{game.party.cake.name}"
+    class.in-rows={screen.shape != :wide}
     on.keydown={keyboard.press(event)}
     style.--room-width={screen.shape.width}
     style.--room-height={screen.shape.height}

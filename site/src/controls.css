@@ -4,5 +4,5 @@ button { flex: 1; min-height: 2.7em; padding-inline: 0.5em; font-size: 0.95em }
 button.primary { font-size: 1.1em; font-weight: 700 }
 
 :global(.shape-wide) button.primary { flex-basis: 100%; order: -1 }
-:global(.shape-tall) p { min-height: 2.7em; margin-bottom: 0.4em; font-size: 1em }
-:global(.shape-tall) button { min-height: 44px }
+:global(.in-rows) p { min-height: 2.7em; margin-bottom: 0.4em; font-size: 1em }
+:global(.in-rows) button { min-height: 44px }

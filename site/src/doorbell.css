@@ -20,6 +20,10 @@
 }
 .ding-dong :global(svg) { width: 1em; height: 1em }
 
+/* A small phone has no room to spare, so there it rings over the advice. */
+:global(.shape-short) .ding-dong { top: calc(100% + 20px); font-size: 18px }
+:global(.shape-sideways) .ding-dong { top: 76%; left: 80%; font-size: calc(18 * var(--unit)) }
+
 @keyframes ring {
   0% { scale: 0.3; opacity: 0 }
   8% { scale: 1.1; rotate: -6deg; opacity: 1 }

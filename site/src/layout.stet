@@ -4,10 +4,13 @@ import ./cakes { letter_count }
 import ./division { fewest_guests }
 import ./plates { Place, Plates, Tile }
 
-// In a wide room the guests sit side by side. In a tall one, for phones, each has a row.
-pub table Shape | width: F64 | height: F64 | tile_size: F64 {
-  wide          | 1200.0     | 745.0       | 50.0
-  tall          | 400.0      | 600.0       | 44.0
+// In a wide room the guests sit side by side. In the others, for phones, each has a row. The stand
+// is below the rows, or beside them if the phone is sideways.
+pub table Shape | width: F64 | height: F64 | tile_size: F64 | iced_size: F64 {
+  wide          | 1200.0     | 745.0       | 50.0           | 44.0
+  tall          | 400.0      | 600.0       | 44.0           | 44.0
+  short         | 360.0      | 495.0       | 38.0           | 34.0
+  sideways      | 844.0      | 342.0       | 38.0           | 32.0
 }
 
 pub data Point { x: F64, y: F64 }
@@ -18,13 +21,16 @@ pub data Layout { shape: Shape, guests: Int }
 const seats_left = 15.0
 const seats_width = 1080.0
 
-// In a tall room, the guests' rows leave the rest of the height to the stand.
-const rows_height = 510.0
+// The rows leave at least this much of the height to a stand that's below them.
+const room_for_stand = 90.0
+
+// In a sideways room, they leave the rest of the width to the stand and the controls.
+const rows_width = 500.0
 
 // A plate that would have to draw its letters smaller than this starts a second row.
 const smallest_tile = 26.0
 const plate_rim = 12.0
-const iced_tile = 44.0
+const cake_rim = 12.0
 
 // An area is placed by its center.
 fn Area.new(x: F64, y: F64, width: F64, height: F64) -> Area {
@@ -37,12 +43,18 @@ pub fn Layout.seat(self, guest: Int) -> Area {
   width = seats_width / F64(@guests)
   match @shape {
     :wide => Area(seats_left + middle * width, 200.0, width, 400.0)
-    :tall => Area(200.0, middle * @row_height(), @shape.width, @row_height())
+    :tall | :short => Area(@shape.width / 2.0, middle * @row_height(), @shape.width, @row_height())
+    :sideways => Area(rows_width / 2.0, middle * @row_height(), rows_width, @row_height())
   }
 }
 
 fn Layout.row_height(self) -> F64 {
-  if @has_cake() { 108.0 } else { min(124.0, rows_height / F64(@guests)) }
+  match @shape {
+    :sideways => @shape.height / F64(@guests)
+    :short if @has_cake() => 90.0
+    :tall if @has_cake() => 108.0
+    else => min(124.0, (@shape.height - room_for_stand) / F64(@guests))
+  }
 }
 
 pub fn Layout.plate(self, guest: Int) -> Area {
@@ -50,6 +62,8 @@ pub fn Layout.plate(self, guest: Int) -> Area {
   match @shape {
     :wide => Area(seat.center.x, 322.0, min(seat.width - 12.0, 510.0), 78.0)
     :tall => Area(238.0, seat.center.y - 2.0, 308.0, 54.0)
+    :short => Area(210.0, seat.center.y - 1.0, 288.0, 40.0)
+    :sideways => Area(218.0, seat.center.y + 7.0, 300.0, 44.0)
   }
 }
 
@@ -59,10 +73,13 @@ pub fn Layout.stand(self) -> Area {
     :wide if @has_cake() => Area(600.0, 536.0, 450.0, 256.0)
     :wide => Area(600.0, 552.0, 420.0, 200.0)
     :tall if @has_cake() => Area(200.0, 378.0, 356.0, 296.0)
-    :tall => {
+    :short if @has_cake() => Area(180.0, 308.0, 328.0, 236.0)
+    :sideways if @has_cake() => Area(672.0, 98.0, 310.0, 184.0)
+    :sideways => Area(672.0, 115.0, 328.0, 150.0)
+    :tall | :short => {
       top = F64(@guests) * @row_height() + 8.0
       bottom = @shape.height - 20.0
-      Area(200.0, (top + bottom) / 2.0, 356.0, min(bottom - top, 170.0))
+      Area(@shape.width / 2.0, (top + bottom) / 2.0, @shape.width - 44.0, min(bottom - top, 170.0))
     }
   }
 }
@@ -88,8 +105,9 @@ pub fn Area.shrunk(self, margin: F64) -> Area {
 
 pub fn Layout.tile(self, plates: Plates, tile: Tile) -> Area {
   if tile.place == :stand and @has_cake() {
-    center = @stand().shrunk(34.0).rim(F64(tile.id))
-    return Area { center, width: iced_tile, height: iced_tile }
+    size = @shape.iced_size
+    center = @stand().shrunk(cake_rim + size / 2.0).rim(F64(tile.id))
+    return Area { center, width: size, height: size }
   }
 
   index = plates.index_of(tile) else panic("the tile isn't on these plates")

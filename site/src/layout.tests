@@ -43,7 +43,9 @@ test "the icing runs clockwise from the top, with room for each letter" (shape: 
   layout = Layout { shape, guests: 2 }
   ring = plates.tiles.map(tile => layout.tile(plates, tile).center)
   expect ring[0].y < ring[1].y and ring[0].x < ring[1].x
-  for id in 0..18 { expect distance(ring[id], ring[(id + 1) % 18]) >= iced_tile }
+  for id in 0..18 {
+    expect distance(ring[id], ring[(id + 1) % 18]) >= shape.iced_size
+  }
 }
 
 test "a letter lands in the gap that it's held over" (shape: Shape) {

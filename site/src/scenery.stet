@@ -16,7 +16,7 @@ pub view Scenery(layout: Layout, uncut: [Tile]) {
     }
     if layout.has_cake() {
       <Stand top={lowered(layout.stand().shrunk(-14.0), F64(cake_depth))}/>
-      <Sponge top={layout.stand()} uncut={uncut}/>
+      <Sponge top={layout.stand()} uncut={uncut} iced_size={layout.shape.iced_size}/>
     } else {
       <Stand top={layout.stand()}/>
       if layout.stand().height >= room_for_crumbs { <Crumbs top={layout.stand()}/> }
@@ -88,7 +88,7 @@ view Oval(kind: Literal, area: Area) {
 }
 
 // What's left of the cake, which loses a slice with each letter.
-view Sponge(top: Area, uncut: [Tile]) {
+view Sponge(top: Area, uncut: [Tile], iced_size: F64) {
   live outline = uncut.map(tile => slice(top, tile.id)).join(" ")
 
   for layer in reverse 1..=cake_depth / layer_depth {
@@ -107,7 +107,7 @@ view Sponge(top: Area, uncut: [Tile]) {
         pearl = top.shrunk(5.0).rim(F64(tile.id) + F64(part) / 3.0)
         <circle class="cream" cx={pearl.x} cy={pearl.y} r="4.5"/>
       }
-      berry = top.shrunk(76.0).rim(F64(tile.id))
+      berry = top.shrunk(32.0 + iced_size).rim(F64(tile.id))
       <circle
         class={if tile.id % 2 == 0 { "berry" } else { "cream" }}
         cx={berry.x}

@@ -10,5 +10,5 @@ li[aria-current] b { color: var(--cherry) }
 .tally { min-height: 2.7em; margin: 0.6em 0 0; color: var(--soft-ink); font-size: 0.9em }
 .has-argument { color: var(--anger); font-weight: 700 }
 
-:global(.shape-tall) h2 { margin-bottom: 0.2em; font-size: 1em }
-:global(.shape-tall) .tally { min-height: 0 }
+:global(.in-rows) h2 { margin-bottom: 0.2em; font-size: 1em }
+:global(.in-rows) .tally { min-height: 0 }

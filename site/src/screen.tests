@@ -1,8 +1,8 @@
 import json
-import test_tabs { BoundingBox, BrowserTab, css, wait }
+import test_tabs { BoundingBox, BrowserTab, css, open_blank_tab, wait }
 import ./cakes { Cake }
 import ./helpers { party_after }
-import ./player { open_saved, portions, serve_rounds }
+import ./player { portions, serve_rounds, spell }
 import ./saves { Saves }
 
 with test_tabs
@@ -12,9 +12,12 @@ fn open_on_phone(width: Int, height: Int, guests: Int) -> BrowserTab {
   rounds = List.filled_by(guests - 2, round => Cake.birthday.known_division(round + 2).join(" "))
   var saves = Saves()
   saves.remember(party_after(:birthday, rounds), false)
-  tab = open_saved(json.encode(saves))
+  tab = open_blank_tab()
+  tab.add_touch_screen()
   tab.set_reduced_motion(true)
   tab.resize(width, height)
+  tab.store(:local, "one-more-guest", json.encode(saves))
+  tab.visit("/")
   tab
 }
 
@@ -108,20 +111,18 @@ test "on a small phone, neither the doorbell nor the longest words cover anythin
   (width, height) = each((360, 640), (844, 390))
   tab = open_on_phone(width, height, 2)
   tab.click("Birthday")
-  tab.click(css("#pick-seaside"))
+  tab.click(css("#pick-safari"))
   for _ in 0..3 { tab.press("?") }
-  expect tab.texts(css(".wish")).join(" ").lower_ascii() == "sandcastle seashore"
+  expect tab.texts(css(".wish")).join(" ").lower_ascii() == "rhinoceros anteater"
   expect_all_in_view(tab, width, height)
-  serve_rounds(tab, ["sandcastle seashore"])
+  serve_rounds(tab, ["orchestration ranee"])
   expect tab.is_visible("Ding dong!")
   expect_all_in_view(tab, width, height)
 
   // Bruno is left with the longest remark beside the longest loss.
   for _ in 0..4 { tab.press("?") }
-  tab.focus(css("#plate-0"))
-  tab.press("delete")
-  expect_all_in_view(tab, width, height)
-  for letter in ["t", "a", "c"] { tab.press(letter) }
-  expect tab.is_visible("Rearrange these and it's a word!")
+  spell(tab, "tac ranee orhestrion")
+  expect tab.texts(css("#seat-0 :is(.remark-arguing, .loss)"))
+    == ["Rearrange these and it's a word!", "10 lost"]
   expect_all_in_view(tab, width, height)
 }

@@ -48,12 +48,24 @@ del { text-decoration-thickness: 1px }
   clip-path: polygon(0 0, 100% 0, 0 100%);
 }
 
-/* In a tall one, they sit beside it. */
-:global(.shape-tall) .seat { border-block: 1px solid var(--cloth); background: color-mix(in srgb, var(--wall) 60%, white); font-size: calc(13 * var(--unit)) }
+/* In the others, they sit beside it. */
+:global(.in-rows) .seat { border-block: 1px solid var(--cloth); background: color-mix(in srgb, var(--wall) 60%, white); font-size: calc(13 * var(--unit)) }
+:global(.in-rows) .remark { font-style: italic }
+
 :global(.shape-tall) .guest { top: calc(50% - 42 * var(--unit)); left: calc(15 * var(--unit)); width: calc(64 * var(--unit)) }
-:global(.shape-tall) .remark { top: calc(50% - 48 * var(--unit)); left: calc(102 * var(--unit)); font-style: italic }
+:global(.shape-tall) .remark { top: calc(50% - 48 * var(--unit)); left: calc(102 * var(--unit)) }
 :global(.shape-tall) .wish { top: calc(50% + 30 * var(--unit)); right: calc(14 * var(--unit)) }
 :global(.shape-tall) .place-card { top: calc(50% + 33 * var(--unit)); left: calc(28 * var(--unit)); font-size: 0.92em }
+
+:global(.shape-short) .guest { top: calc(50% - 36 * var(--unit)); left: calc(12 * var(--unit)); width: calc(52 * var(--unit)) }
+:global(.shape-short) .remark { top: calc(50% - 40 * var(--unit)); left: calc(84 * var(--unit)) }
+:global(.shape-short) .wish { top: calc(50% + 23 * var(--unit)); right: calc(8 * var(--unit)); padding-block: 0; rotate: none }
+:global(.shape-short) .place-card { top: calc(50% + 24 * var(--unit)); left: calc(12 * var(--unit)); font-size: 0.92em }
+
+:global(.shape-sideways) .guest { top: calc(50% - 28 * var(--unit)); left: calc(12 * var(--unit)); width: calc(52 * var(--unit)) }
+:global(.shape-sideways) .remark { top: calc(50% - 33 * var(--unit)); right: calc(8 * var(--unit)); font-size: 0.92em }
+:global(.shape-sideways) .wish { top: calc(50% - 4 * var(--unit)); left: calc(374 * var(--unit)) }
+:global(.shape-sideways) .place-card { top: calc(50% - 33 * var(--unit)); left: calc(76 * var(--unit)); font-size: 0.92em }
 
 .plate {
   display: block;
@@ -66,6 +78,7 @@ del { text-decoration-thickness: 1px }
   cursor: pointer;
   transition: background-color 200ms;
 }
+:global(:is(.shape-short, .shape-sideways)) .plate { min-height: 0; border-width: calc(4 * var(--unit)); box-shadow: inset 0 2px 4px #3d262b1f, 0 calc(3 * var(--unit)) 0 #ddd2cb }
 .plate.has-word { background: #c9ebcf }
 .plate[aria-pressed=true] { outline: calc(3 * var(--unit)) solid var(--cherry); outline-offset: -1px }
 .plate:focus-visible { outline-width: calc(5 * var(--unit)) }
@@ -74,7 +87,7 @@ del { text-decoration-thickness: 1px }
 .guest { animation: arrive 900ms ease-out }
 .remark { animation: speak 1100ms }
 :global(.shape-wide) .guest { --from-door: calc((1144 - var(--x)) * var(--unit)) }
-:global(.shape-tall) .guest { --from-door: calc(-90 * var(--unit)) }
+:global(.in-rows) .guest { --from-door: calc(-90 * var(--unit)) }
 
 @keyframes arrive { 0% { translate: var(--from-door); opacity: 0 } 20% { opacity: 1 } }
 @keyframes speak { 0%, 75% { opacity: 0 } }
