@@ -14,10 +14,9 @@ It's written in Stet, whose pages are experimental. It has only been tried in Ch
 ## Questions for the owner
 
 1. **May the word list be shipped?** It comes from Vim's spelling dictionary, whose license hasn't been checked, and the page carries no notice.
-2. **Should its coarser words go?** "Paleface", "cretin" and some sexual words are accepted, though no hint offers them. Removing a word sends any saved party that served it back to that round.
-3. **Should Undo outlast a reload or a change of cake?** It doesn't, so a served round can then be changed only by starting over. There's no Redo either. The history could be saved, or the last round could always be reopened.
-4. **Should a hint cost its cherry for good?** A player can read every hint, start over, and win all three cherries with those words. The alternative is that one hint puts that cake's third cherry out of reach.
-5. **Should the baker be beatable?** No party can cost less than 11, and every cake can be done in 11 with rarer words. The baker scores 12 on six of them.
+2. **Should Undo outlast a reload or a change of cake?** It doesn't, so a served round can then be changed only by starting over. There's no Redo either. The history could be saved, or the last round could always be reopened.
+3. **Should a hint cost its cherry for good?** A player can read every hint, start over, and win all three cherries with those words. The alternative is that one hint puts that cake's third cherry out of reach.
+4. **Should the baker be beatable?** No party can cost less than 11, and every cake can be done in 11 with rarer words. The baker scores 12 on six of them.
 
 ## The rules
 
@@ -29,6 +28,8 @@ The brief left these open, and this is what was decided.
 
 - A gap of three or more letters between the biggest and smallest portions starts an argument. The round can still be served, and costs as many extra grumbles as the gap.
 - A word has at least three letters. Two guests may have the same word.
+- A word whose main use is as a slur isn't listed. That's taken to mean one that demeans people for their race, sexuality, disability or beliefs. Words that are merely coarse or anatomical are accepted, and no hint offers them.
+- A saved party that served a word which has since been removed reopens at the first such round, with that round's letters on their plates. Its best stays.
 - The first two words run clockwise round the cake, since eighteen scrambled letters would be too hard a start. Any two words are accepted.
 - Letters can wait on the cake stand while the player thinks.
 - A finished party wins up to three cherries: for no arguments, for matching the baker, and for no hints. Undo doesn't take back a hint, but starting the cake over does.

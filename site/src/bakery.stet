@@ -34,7 +34,7 @@ pub view Bakery(on.close) {
 view Shelf(cake: Cake, on.pick) {
   live best = game.saves.bests.get(cake.name)
   live won = @best?.cherries else 0
-  live rounds = game.saves.progress.get(cake.name)?.served.size else 0
+  live rounds = game.saves.resume(cake).served.size
 
   <button
     id="pick-{cake.name}"

@@ -235,3 +235,24 @@ test "agreeing to lose two rounds doesn't cover a third that another tab has ser
   other.reload()
   expect portions(other) == ["locate", "stem", "core", "rash", "empty"]
 }
+
+// This served FIREPLACE HIBERNATE, and then PALEFACE BRINE THEIR.
+const older_party = `"progress":{"winter":{"served":[[[13,5,8,3,17,0,1,2,7],[4,14,6,12,15,9,10,11,16]],[[17,1,0,3,13,10,2,7],[6,8,5,9,12],[11,4,16,14,15]]],"plates":[[17,1,0,3],[6,8,5,9,12],[11,4,16,14,15],[13,10]],"stand":[2,7],"had_hint":false}}`
+
+test "a party that served a word which has since been removed reopens at that round" {
+  best = `"bests":{"winter":{"grumbles":12,"cherries":3}}`
+  tab = open_saved("\{\"cake\":\"winter\",{older_party},{best}}")
+  expect portions(tab) == ["paleface", "brine", "their"] and tab.is_disabled("Serve")
+  tab.press("backspace")
+  tab.reload()
+  expect portions(tab) == ["paleface", "brine", "thei"]
+  tab.click("Winter")
+  expect tab.texts(css("#pick-winter small")) == ["Best 12, baker 12"]
+  expect tab.count(css("#pick-winter .won")) == 3
+}
+
+test "the bakery counts only the rounds that such a party reopens with" {
+  tab = open_saved("\{{older_party}}")
+  tab.click("Birthday")
+  expect tab.texts(css("#pick-winter small")) == ["1 round served"]
+}

@@ -146,7 +146,7 @@ compatible compatibles compatriot compatriots compeer compeers compel compels co
 competent competitor competitors compile compiler compilers compiles complain complainer complainers
 complains complaint complaints complaisant completion completions compliant complies compo comport
 comports compos composer composite compote compotes compress compresses comprise comprises comps
-conceit conceits concerto concertos conch conchie conchies conchs concierge concierges concise
+conceit conceits concerto concertos conch conchs concierge concierges concise
 conciser concoct concocted concocts concord concordat concordats concourse concrete concretes concur
 concurred concurs condo condor condors condos conduce conduces conductor conductors coneys conga
 congas conger congeries congers congest congrats conic conics connote connotes consecrate consed
@@ -172,7 +172,7 @@ creamer creamers creamier creamiest creaming creasing creating creation creation
 cred credo credos creed creeds creel creels creeper creepers creepier creepiest creepiness creepy
 cremains cremate cremates cremating cremation cremations crematoria crematories creme cremes
 crenelate crenelated crenelates creole creoles creosote creosotes crescent cress cresting crestless
-cretin cretinism cretins cretonne crewing crewman crewmen crier criers crimp crimps cringe cringes
+cretinism cretonne crewing crewman crewmen crier criers crimp crimps cringe cringes
 cripes crises crisper crispest crispier crispiest crispiness crispness crispy criteria criterion
 crocheter crocheters crocheting crocus crone crones cronies crony cronyism croon crooned crooner
 crooners croons crosier crosiers crosser crossest crossness crotch crotches crotchet crotchets
@@ -279,7 +279,7 @@ gunwale gunwales hadst haft hag hags hairier hairless hairline hairpiece hairpin
 hale haled haler hales halest halfpence halite halon halter haltered halters halve halved halves
 hamstring handcar handcars handcart handcarts handlebar handlebars handler handlers handout handouts
 handover handovers handset handsets hangar hangars hansom hap hapless harass harassed harasser
-harasses hardboard hardcore hardener hardeners hardest hardness hardstand harelip harelips harem
+harasses hardboard hardcore hardener hardeners hardest hardness hardstand harem
 harems haricot haricots haring harlot harlots harming harmless harmonic harmonica harmonicas
 harmonics harmonies harpies harpist harpists harrier harriers harries harrow harrowing harrows hart
 harts harvester hasp hasps hassle hassled hassles hast hastier hastiest hasting hatband hatbands
@@ -381,7 +381,7 @@ moistness molest molestation molester molesters molests molt molten molter molte
 monarchies monarchist monarchs monastic monastical monetarist monger mongers monies monist monists
 mono monocle monocles monorail monorails montage montages moo mooch moocher moochers mooches
 moonscape moos moot moots mope moper mopers mopes mopey mopier mopiest moraine moraines moralist
-morass moreish morel morels morn morns moron moronic morons morose mortaring mortise mortises mosey
+morass moreish morel morels morn morns morose mortaring mortise mortises mosey
 moseys mosh moshes moshing mossier mossiest mossy mot mote motes motet motets mothering motherless
 motile motiles motlier motliest motorcar motorcars motorist mots mottle mottles mottoes mower mowers
 mowing myopic mysteries mystic mystics naan naans nacho nachos nacre nacreous nae nagware nah naif
@@ -410,7 +410,7 @@ operation operational operations operator operators operetta operettas opes opia
 opines ops optic optical optics optima optimal optimist optimists optional orangeness orangeries
 orate orated orates orating oration orations orator oratorical oratories orators orbital orbitals
 orbiter orbiters orc orchestra orchestral orchestras orchestrate orchestrates orchestration orcs
-ordure organism organist orgasm orgasmic orgies oriel oriels oriental orientals orientate orientates
+ordure organism organist orgasm orgasmic orgies oriel oriels oriental orientate orientates
 oriole orioles orison ornerier orneriest ornery orotund orris orrises oscillate oscillates osier
 osiers osmotic osprey ospreys ostler ostlers otherness otherwise otiose ottoman ottomans ouch ours
 oust ousted ouster outdo outdoes outdone outed outrace outraced outraces outran outre outreach outs
@@ -419,7 +419,7 @@ overeats overhand overhanded overhands overhead overheads overhear overheard ove
 overheated overheats overladen overland overran overrate overrated overrates oversea oversee
 overseen overseer overshare overshared overt owed owing owned pacer pacers pacesetter pacesetters
 pacier paciest pacifier paean paeans pager pagers pah palatinate palatinates palatine palatines
-paleface paler palest palish pall pallor palls palmate palmetto palmettos palmier palmiest palmist
+paler palest palish pall pallor palls palmate palmetto palmettos palmier palmiest palmist
 palomino palominos palsies paltrier paltriest panacea panaceas panache panama panamas pancreas
 panelist panorama panoramas panoramic pantie panties panto pantos pantries par para parable parables
 parabola parabolas parabolic paracetamol paracetamols paramecia parametric paranoia paranoiac
@@ -451,7 +451,7 @@ platoon platoons plats pleasant pleb plebe plebeian plebs plectra pleonasm pleth
 plight plights plinth plotter plotters poacher poachers poesy poetaster poetasters poetess poetesses
 poetical poi pointier pointiest pointy poisoner polecat polecats polemic polemics polestar polestars
 policeman polio polios polisher polishers politer politesse politest pollster pollsters polonaise
-pols poltergeist poltergeists pom poms ponce ponces poncy pone pones ponies poo poorest poos
+pols poltergeist poltergeists pom poms pone pones ponies poo poorest poos
 porcelain porcelains porcine porgies portable portables portage portages portent portents portico
 porticoes portiere portieres portlier portliest portrait portraits posher poshest posies posit
 positron posits poss posse posses posterior posterity posthaste postie posties postmen postnatal
@@ -591,7 +591,7 @@ shortlist shortness shouter showering showier showing showman showmen showtime s
 shrillest shrills shroud shun shunt shunted sic sics sienna sightseer sigma signer signet signor
 signora signore silage silt silts sim simony simper simpers simpler simpleton sims sincerer
 sincerest sincerity sine sines sinew singe sinister sinner sire sires sirrah sirree sis sisal sises
-sissier sissy sitar sitars sitcom sitcoms slag slags slanderer slanderers slanderous slash slashed
+sitar sitars sitcom sitcoms slag slags slanderer slanderers slanderous slash slashed
 slasher slashers slashes slat slather slathered slathers slats slattern slave slaved slaver slavered
 slaw sledder sledge sledges sleeper sleepers sleepier sleepiest sleight sleights slenderer
 slenderest slew slewed slews slicer slicers slier sliest slighter slightest slipcase slitter slob
