@@ -27,7 +27,7 @@ It's written in Stet, whose pages are experimental. It has only been tried in Ch
 The brief left these open, and this is what was decided.
 
 - A gap of three or more letters between the biggest and smallest portions starts an argument. The round can still be served, and costs as many extra grumbles as the gap.
-- A word has at least three letters. Two guests may have the same word.
+- A word has at least three letters, and is spelled the American way. Two guests may have the same word.
 - A word whose main use is as a slur isn't listed. That's taken to mean one that demeans people for their race, sexuality, disability or beliefs. Words that are merely coarse or anatomical are accepted, and no hint offers them.
 - A saved party that served a word which has since been removed reopens at the first such round, with that round's letters on their plates. Its best stays.
 - The first two words run clockwise round the cake, since eighteen scrambled letters would be too hard a start. Any two words are accepted.

@@ -100,6 +100,12 @@ test "letters that are typed at the help don't reach the plates" {
   expect portions(tab) == ["h", "empty"]
 }
 
+test "the help says that spellings are American" {
+  tab = open_tab("/")
+  tab.click("How to play")
+  expect tab.has_text(css("dialog"), "feed five. Spellings are American")
+}
+
 test "the page stands up to aimless clicking" {
   set_time_limit(120s)
   tab = open_tab("/")

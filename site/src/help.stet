@@ -8,7 +8,8 @@ pub view Help(on.close) {
     <h2 tabindex="-1" autofocus>"How to play"</h2>
     <p>
       "Share the cake's eighteen letters so that every guest has a word of three letters or more. "
-      "Each time you serve, the doorbell rings, until the same letters have to feed five."
+      "Each time you serve, the doorbell rings, until the same letters have to feed five. "
+      "Spellings are American, so it's THEATER and CENTER."
     </p>
     <ul>
       <li>

@@ -68,3 +68,10 @@ test "swapping two Es is free, and swapping an E for an A costs each guest a let
     expect party.price_of_serving() == sulks + 9
   }
 }
+
+test "RAMEN, CARB and SHORN can be served" {
+  circus = party_after(:circus, ["trampoline acrobats", "ramen acrobat pilots"])
+  expect circus.grumbles_in(1) == 6
+  expect party_after(:circus, ["trampoline acrobats", "pralines tomato carb"]).served.size == 2
+  expect party_after(:seaside, ["sandcastle seashore", "ceased atlases shorn"]).served.size == 2
+}

@@ -7,6 +7,9 @@ expect not has_everyday_anagram("eacol")
 // "Gnu" is accepted, but it's "gun" that makes these letters worth a nudge.
 expect has_everyday_anagram("ngu")
 expect is_word("nth") and not has_everyday_anagram("htn")
+expect ["shorn", "carb", "ramen"].all(word => is_word(word) and not everyday_words.has(word))
+
+expect is_word("theater") and is_word("center") and not is_word("theatre") and not is_word("centre")
 
 test "every word is three or more small letters" {
   for word in all_words {

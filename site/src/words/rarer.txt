@@ -91,7 +91,7 @@ campsite cams canape canapes canard canards canaries canasta cancer cancerous ca
 candlers candor caner caners canine canines canister canneries cannier canniest canoeist canola
 canon canons canopies canst cant cantabile cantata cantatas canted canteen canteens canto canton
 cantons cantor cantors cantos cants caparison capitol capitols caplet caplets capo capon capons
-capos capstan capstone captor captors carafe carat carats carbine carbines carbonate carbonates
+capos capstan capstone captor captors carafe carat carats carb carbine carbines carbonate carbonates
 carbs carcass carcinoma carcinomas carder carders careen careened careens careering careerism
 careerist carefree careless carelessness carer carers caress caressed caresses caret carets careworn
 carfare cargoes carhop carhops caries caring carload carloads carmine carmines carnage carnal
@@ -476,7 +476,7 @@ protege protegee protegees proteges protester protesters protract protraction pr
 psalteries psi psis ptomaine ptomaines pyre pyres pyrite pyrites rabies racegoer racegoers racehorse
 racehorses raceme racemes racial racier raciest racing racism racist racists raconteur raconteurs
 rad radon rads raga ragas ragtime ragweed ragwort rah raiment raincoat raincoats rainier rainstorm
-rainwater raiser rallies rambler ramblers ramie rampant rampart ramparts rancor rancorous rand ranee
+rainwater raiser rallies rambler ramblers ramen ramie rampant rampart ramparts rancor rancorous rand ranee
 ranees rangier rangiest ransomer ranter ranters rapier rapiers rapine rapt rarebit rarebits rareness
 rarer rarest raring rasher rashers rashest rashness rasp raspier raspiest rasps raster ratchet
 ratchets rater raters ratifier rational rationale rationales rationals ratline ratlines rattan
@@ -586,7 +586,7 @@ sharpest sharpie sharpies shaven shaver shearer shearers shearing sheave sheaved
 sheenier sheerer sheerest sheering sheerness sheeting sheila sheilas shellac shellacs sheller shelve
 shelved shew shewing shewn shier shies shiest shill shills shim shiner shire shires shirr shoal
 shoaled shoals shoat shoats shod shoeing shoelace shoelaces shoetree shoetrees shoo shooed shoos
-shooter shooters shootout shoring shortage shortages shortbread shortcut shortest shorties shorting
+shooter shooters shootout shoring shorn shortage shortages shortbread shortcut shortest shorties shorting
 shortlist shortness shouter showering showier showing showman showmen showtime shredder shrill
 shrillest shrills shroud shun shunt shunted sic sics sienna sightseer sigma signer signet signor
 signora signore silage silt silts sim simony simper simpers simpler simpleton sims sincerer
