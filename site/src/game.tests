@@ -1,4 +1,6 @@
 // What becomes of the saves when the browser's storage fills up.
+import json
+import random
 import test_tabs { BrowserTab, css, open_tab }
 import ./player { portions, type_letters }
 
@@ -27,4 +29,51 @@ test "a tab saves again once the storage has room, though another tab has saved 
   expect portions(first) == ["choc", "empty"]
   pick(first, :winter)
   expect portions(first) == ["f", "empty"]
+}
+
+type Step = add_letter | change_cake | fill_or_free_storage
+
+// How many letters Bruno has, on each of the first four cakes.
+fn saved_counts(tab: BrowserTab) -> List<Int> {
+  stored = json.decode<Saves>(tab.stored(:local, "one-more-guest") else "")
+  List.filled_by(4, cake => stored.resume(Cake.all[cake]).plates.portion(0).size)
+}
+
+// The first tab plays cakes 0 and 2, and the second 1 and 3.
+test "whenever the storage has room, a move saves all of its tab's parties and loses no others" {
+  set_time_limit(120s)
+  var rng = random.new(each(0..8))
+  tabs = [open_tab("/"), open_tab("/")]
+  pick(tabs[1], Cake.all[1])
+  var open_cakes = [0, 1], played = [0; 4], is_full = false
+  for _ in 0..50 {
+    before = saved_counts(tabs[0])
+    busy = rng.below(2)
+    match Step.all[rng.below(Step.all.size)] {
+      :fill_or_free_storage => {
+        is_full = not is_full
+        for tab in tabs { tab.set_storage_full(is_full) }
+        continue
+      }
+      :change_cake => {
+        open_cakes[busy] = (open_cakes[busy] + 2) % 4
+        pick(tabs[busy], Cake.all[open_cakes[busy]])
+      }
+      :add_letter => {
+        cake = open_cakes[busy]
+        letter = Cake.all[cake].letters().bytes.get(played[cake]) else continue
+        tabs[busy].press("{Char(letter)}")
+        played[cake] += 1
+      }
+    }
+
+    for cake, saved in saved_counts(tabs[0]) {
+      expect before[cake] <= saved <= played[cake]
+      if cake % 2 == busy and not is_full { expect saved == played[cake] }
+    }
+
+    for at, tab in tabs {
+      expect tab.count(css(`.tile[aria-label$="plate"]`)) == played[open_cakes[at]]
+    }
+  }
 }
