@@ -1,4 +1,5 @@
 // The party that's being played, and everything that the player can do to it.
+import json
 import storage
 import extra/undo
 import widgets/dialog
@@ -11,8 +12,22 @@ import ./plates { Place }
 import ./saves { Saves }
 import ./typing
 
-live slot = storage.slot("one-more-guest", Saves(), on.outside_change: follow_other_tab())
+const save_key = "one-more-guest"
+
+live slot = storage.slot(save_key, Saves(), on.outside_change: follow_other_tab())
 pub live saves = @slot.value
+
+// After a failed save the slot stops hearing other tabs, so this listens in its place.
+live other_tabs = storage.watch(
+  save_key,
+  on.outside_change: if @slot.has_failed {
+    retry_failed_save()
+    follow_other_tab()
+  },
+)
+
+// What the storage held when a save last failed.
+var stored_at_failure = Saves()
 
 pub var party = @saves.resume(@saves.cake)
 pub var had_hint = @saves.had_hint(@saves.cake)
@@ -39,8 +54,25 @@ fn first_choice(party: Party) -> Int {
 }
 
 fn save() {
+  if @slot.has_failed { retry_failed_save() }
   (current, is_helped) = (copy @party, @had_hint)
   @slot.change(it => it.remember(current, is_helped))
+  if @slot.has_failed { @stored_at_failure = read_storage() }
+}
+
+// A slot that has failed refuses every `change` once another tab has saved, so as not to erase
+// that. It has to be `set` to a value that has both tabs' work.
+fn retry_failed_save() {
+  stored = read_storage()
+  var merged = copy @saves
+  merged.merge(stored, @stored_at_failure)
+  @stored_at_failure = stored
+  @slot.set(merged)
+}
+
+fn read_storage() -> Saves {
+  text = Storage.get(:local, save_key) else return Saves()
+  json.try_decode<Saves>(text) else Saves()
 }
 
 pub fn open(cake: Cake) {

@@ -1,8 +1,9 @@
 // What becomes of the saves when the browser's storage fills up.
 import json
 import random
-import test_tabs { BrowserTab, css, open_tab }
-import ./player { portions, type_letters }
+import test_tabs { BrowserTab, css, open_tab, wait }
+import ./helpers { arrange, party_after }
+import ./player { open_saved, portions, serve_rounds, type_letters }
 
 with test_tabs
 
@@ -31,11 +32,85 @@ test "a tab saves again once the storage has room, though another tab has saved 
   expect portions(first) == ["f", "empty"]
 }
 
+test "a tab saves again after the storage has been cleared to make room" {
+  tab = open_tab("/")
+  tab.press("c")
+  tab.set_storage_full(true)
+  tab.click("Hint")
+  tab.store(:local, save_key, none)
+  tab.set_storage_full(false)
+  tab.press("h")
+  tab.reload()
+  expect portions(tab) == ["ch", "empty"]
+}
+
+test "a tab that missed another's save still keeps it" {
+  tab = open_tab("/")
+  tab.set_storage_full(true)
+  tab.press("c")
+  tab.set_storage_full(false)
+  var theirs = Saves()
+  theirs.remember(party_after(:winter, ["fireplace hibernate"]), false)
+  tab.store(:local, save_key, json.encode(theirs), is_heard: false)
+  tab.press("h")
+  tab.reload()
+  expect portions(tab) == ["ch", "empty"]
+  pick(tab, :winter)
+  expect portions(tab) == ["fireplace", "hibernate", "empty"]
+}
+
+test "a best that was set while the storage was full is saved with the next move" {
+  set_time_limit(120s)
+  var nearly =
+    party_after(:birthday, ["chocolate streamers", "locate streams chore", "locate stem core rash"])
+  arrange(edit nearly, "lot stem core rash ace")
+  var start = Saves()
+  start.remember(nearly, false)
+  first = open_saved(json.encode(start))
+  second = open_tab("/")
+  first.set_storage_full(true)
+  first.click("Serve")
+  wait(1s)
+  first.click("Try again")
+  first.set_storage_full(false)
+  pick(second, :winter)
+  first.press("c")
+  second.click("Winter")
+  expect second.texts(css("#pick-birthday small")) == ["Best 12, baker 12"]
+}
+
+test "a round that couldn't be saved isn't lost to a tab that starts over without having seen it" {
+  set_time_limit(120s)
+  first = open_tab("/")
+  second = open_tab("/")
+  first.press("c")
+  first.set_storage_full(true)
+  serve_rounds(first, ["chocolate streamers"])
+  first.set_storage_full(false)
+  second.click("Birthday")
+  second.click("Start the Birthday cake over")
+  for tab in [first, second] { expect portions(tab) == ["chocolate", "streamers", "empty"] }
+}
+
+test "a tab whose save failed follows one that has served more of the same cake" {
+  tab = open_tab("/")
+  tab.set_storage_full(true)
+  tab.press("c")
+  tab.set_storage_full(false)
+  var theirs = Saves()
+  theirs.remember(party_after(:birthday, ["chocolate streamers"]), false)
+  tab.store(:local, save_key, json.encode(theirs))
+  expect portions(tab) == ["chocolate", "streamers", "empty"]
+  tab.click("Birthday")
+  tab.click("Start the Birthday cake over")
+  expect tab.is_visible("You'll lose the 1 round that you've served.")
+}
+
 type Step = add_letter | change_cake | fill_or_free_storage
 
 // How many letters Bruno has, on each of the first four cakes.
 fn saved_counts(tab: BrowserTab) -> List<Int> {
-  stored = json.decode<Saves>(tab.stored(:local, "one-more-guest") else "")
+  stored = json.decode<Saves>(tab.stored(:local, save_key) else "")
   List.filled_by(4, cake => stored.resume(Cake.all[cake]).plates.portion(0).size)
 }
 

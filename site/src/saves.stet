@@ -71,9 +71,64 @@ pub fn Saves.remember(edit self, party: Party, had_hint: Bool) {
   @progress[party.cake.name] = progress_of(party, had_hint)
   if not party.is_over() { return }
   latest = Best { grumbles: party.grumbles(), cherries: cherries.count_won(party, had_hint) }
-  edit best = @bests.get_or_insert(party.cake.name, latest)
-  best.grumbles = min(best.grumbles, latest.grumbles)
-  best.cherries = max(best.cherries, latest.cherries)
+  @bests.get_or_insert(party.cake.name, latest).improve(latest)
+}
+
+fn Best.improve(edit self, other: Best) {
+  @grumbles = min(@grumbles, other.grumbles)
+  @cherries = max(@cherries, other.cherries)
+}
+
+// Takes in what other tabs have saved while this one couldn't. Both sides began from `base`.
+pub fn Saves.merge(edit self, theirs: Saves, base: Saves) {
+  // Their bests are kept, as well as this side's.
+  claim every name, best in theirs.bests {
+    @bests.get(name) is some(now)
+      and now.grumbles <= best.grumbles
+      and now.cherries >= best.cherries
+  }
+
+  // A cake that only one side has played gets that side's party.
+  claim every name, saved in theirs.progress {
+    if (old @progress).get(name) == base.progress.get(name) { @progress.get(name) == saved }
+  }
+
+  claim every name, own in old @progress {
+    if not theirs.progress.has(name) or theirs.progress.get(name) == base.progress.get(name) {
+      @progress.get(name) == own
+    }
+  }
+
+  // One that both have played gets the party with more rounds, or this side's if they're level.
+  claim every name, own in old @progress {
+    if theirs.progress.get(name) is some(saved)
+        and base.progress.get(name) != own
+        and base.progress.get(name) != saved {
+      @progress.get(name) == if saved.served.size > own.served.size { saved } else { own }
+    }
+  }
+
+  @cake = theirs.cake
+  for name, best in theirs.bests { @bests.get_or_insert(name, best).improve(best) }
+  for name, saved in theirs.progress {
+    invariant every cake: Text {
+      @progress.get(cake)
+        == if theirs.progress.get(cake) is some(other)
+            and not _rest.has(cake)
+            and replaces(other, (old @progress).get(cake), base.progress.get(cake)) {
+              some(other)
+            } else {
+              (old @progress).get(cake)
+            }
+    }
+
+    if replaces(saved, @progress.get(name), base.progress.get(name)) { @progress[name] = saved }
+  }
+}
+
+fn replaces(saved: Progress, unsaved: read Progress?, base: read Progress?) -> Bool {
+  own = unsaved else return true
+  base == own or (base != saved and saved.served.size > own.served.size)
 }
 
 // Whether what's saved for this party's cake is some other party, or this one at another point.
