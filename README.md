@@ -11,13 +11,6 @@ It's written in Stet, whose pages are experimental. It has only been tried in Ch
     stet prove
     stet release        # writes the site to site/dist
 
-## Questions for the owner
-
-1. **May the word list be shipped?** It comes from Vim's spelling dictionary, whose license hasn't been checked, and the page carries no notice.
-2. **Should Undo outlast a reload or a change of cake?** It doesn't, so a served round can then be changed only by starting over. There's no Redo either. The history could be saved, or the last round could always be reopened.
-3. **Should a hint cost its cherry for good?** A player can read every hint, start over, and win all three cherries with those words. The alternative is that one hint puts that cake's third cherry out of reach.
-4. **Should the baker be beatable?** No party can cost less than 11, and every cake can be done in 11 with rarer words. The baker scores 12 on six of them.
-
 ## The rules
 
 - A round is served only when every letter is on a plate, and every plate has a word from the list.
@@ -26,19 +19,22 @@ It's written in Stet, whose pages are experimental. It has only been tried in Ch
 
 The brief left these open, and this is what was decided.
 
+- The word list comes from Vim's English spelling dictionary. **Its license must be checked before the page is published.**
 - A gap of three or more letters between the biggest and smallest portions starts an argument. The round can still be served, and costs as many extra grumbles as the gap.
 - A word has at least three letters, and is spelled the American way. Two guests may have the same word.
 - A word whose main use is as a slur isn't listed. That's taken to mean one that demeans people for their race, sexuality, disability or beliefs. Words that are merely coarse or anatomical are accepted, and no hint offers them.
 - A saved party that served a word which has since been removed reopens at the first such round, with that round's letters on their plates. Its best stays.
 - The first two words run clockwise round the cake, since eighteen scrambled letters would be too hard a start. Any two words are accepted.
 - Letters can wait on the cake stand while the player thinks.
-- A finished party wins up to three cherries: for no arguments, for matching the baker, and for no hints. Undo doesn't take back a hint, but starting the cake over does.
-- A hint is the cheapest division of this round into everyday words, given what was really served last. It doesn't look further ahead. The baker's score isn't always the lowest possible.
-- Undo can take back a whole round, but doesn't outlast a reload or a change of cake.
+- A finished party wins up to three cherries: for no arguments, for matching the baker, and for no hints. Undo doesn't take back a hint. Starting over makes a new party, which can win the cherry for no hints.
+- A hint is the cheapest division of this round into everyday words, given what was really served last. It doesn't look further ahead.
+- The baker can be beaten on six cakes, where the baker's score is 12 and rarer words can do it in 11.
+- Undo can take back a whole round, but doesn't outlast a reload or a change of cake. There's no Redo.
 - Starting over asks first if the party is unfinished and has a served round, and says how many would be lost. It asks again if another tab serves more meanwhile.
 - On a phone of 360 by 640, or 844 by 390, every plate and letter and the four buttons are in view without scrolling. Letters are at least 24 pixels across, except on a plate of more than nine, and the scorecard is a scroll away. Smaller windows get smaller letters, and the smallest have to scroll.
 - Tabs that show the same cake show the same party. A move or a hint in one clears the other's Undo and its hint cards.
 - While the browser's storage is full, a notice says that nothing could be saved, and a reload loses those moves. Once there's room, the tab's next move saves them all, and keeps what other tabs saved for other cakes. If another tab has played the same cake meanwhile, the party with more rounds served is kept, or the unsaved one if they're level.
+- A best that's edited by hand isn't checked.
 
 ## What's proved
 
@@ -60,11 +56,15 @@ The brief left these open, and this is what was decided.
 - After the first round, no division into everyday words costs less than the hint, for any number of guests and whatever was served.
 - The price that a hint quotes is that of its words, and giving them away changes neither.
 
+**Starting over**
+- Starting over throws away an unfinished party's served rounds only after the player has said yes, to a question about at least that many. That's so whichever control starts over. The question's wording, what counts as a yes, and that nothing is asked when nothing would be lost, are only tested.
+
 **Saves**
 - A party that's remembered and then resumed has the same tiles in the same order, on the stand and on each plate, in every round. Remembering one cake changes no other cake's party, hint or best.
 - Only a finished party sets a best. It then has the fewest grumbles and the most cherries of the old best and that party, so it never gets worse.
+- Merging a tab's unsaved work with what's stored keeps the better of their bests, and the party of any cake that only one side has played. For a cake that both have played, it keeps the party with more rounds. When the page merges, and what it takes the two sides to have begun from, is only tested.
 
-These hold for calls that finish without a panic. They're about the rules' functions, and stop where the page calls them or draws their answers. They take the word list, the cakes' letters and recipes, and the baker's scores as given. The proof about saves stops short of the JSON and the browser's storage. A save that's edited by hand can hold any best, though its rounds still have to pass the rules.
+These hold for calls that finish without a panic. Apart from the one on starting over, they're about the rules' functions, and stop where the page calls them or draws their answers. They take the word list, the cakes' letters and recipes, and the baker's scores as given. The proof about saves stops short of the JSON and the browser's storage. A save that's edited by hand still has to pass the rules for its rounds.
 
 ## What's checked as it runs
 
@@ -72,13 +72,16 @@ Each hint after the first round is checked, on every call, to be a real division
 
 ## What's only tested
 
-- That each cake has eighteen letters, that its known divisions are real and start no argument, and the baker's scores. The tests try all twelve cakes and all 48 divisions.
+- That each cake has eighteen letters, that its known divisions are real and start no argument, and the baker's scores. The tests try all twelve cakes and all 48 divisions, and beat the baker on the six.
 - Looking a word up, and that every listed word has three letters or more, which the proof about hints takes as given.
-- That the page's controls call the rules as they should. Sessions of tapping, clearing, serving, undoing, asking for hints, reloading and changing cakes are played beside a plain model, and the plates, the scorecard and the save are compared after each step. Some sessions share their steps between two tabs.
+- That no slur is listed. The test knows about fifty, with their endings, and the rest of the list was read by eye.
+- That the page's controls call the rules as they should. Sessions of tapping, clearing, serving, undoing, asking for hints, starting over, reloading and changing cakes are played beside a plain model, and the plates, the scorecard and the save are compared after each step. Some sessions share their steps between two tabs.
 - That the chosen plate exists, and that no hint shows without costing its cherry. Both are tried after every event of every page test.
 - That the advice in the first round says whether a long word leaves another. Every such word is tried on every cake.
 - The first round's hint, and the order in which a hint's words are given away.
-- That a save comes back through its JSON, and that one from the first release still opens.
+- That a save comes back through its JSON, and that one from the first release, or one that served a removed word, still opens.
+- That saving goes on after the storage has been full. Two tabs play while it fills and empties at random.
+- That a small phone shows everything, at both sizes, for two to five guests, and with any number of letters on the stand or on a plate.
 - That each dialog opens at its top in a small window, and that the help lists the keys at any width, except on a phone.
 - The rest of what the page shows and does: dragging, touch, typing, the layout, the guests' remarks, which of them argue, and the final chart.
 

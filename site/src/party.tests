@@ -75,3 +75,22 @@ test "RAMEN, CARB and SHORN can be served" {
   expect party_after(:circus, ["trampoline acrobats", "pralines tomato carb"]).served.size == 2
   expect party_after(:seaside, ["sandcastle seashore", "ceased atlases shorn"]).served.size == 2
 }
+
+table beats_the_baker(cake: Cake) -> Str? {
+  :birthday  => "cahoot masters creel, achoo terms creel sat, oho term creel sat sac"
+  :garden    => "flower errands genus, lower darns genus ref, low sand genus ref err"
+  :concert   => "coarse concord truth, cores croon truth cad, rec croon hurt cad sot"
+  :winter    => "plaice earthen brief, place neath brief ire, ape then brief ire lac"
+  :halloween => "hating scarcer mower, night racer mower sac, gin racer worm sac the"
+  :wedding   => "theater gamier swear, teeth gamer swear air, tee gram swear air the"
+  else       => none
+}
+
+test "the baker can be beaten on each of the six cakes where the score to match is 12" {
+  for cake in Cake.all.filter(cake => cake.par() == 12) {
+    later = beats_the_baker(cake) else panic("no way is known")
+    rounds = "{cake.known_division(2).join(" ")}, {later}"
+    party = party_after(cake, rounds.split_text(", ").list())
+    expect party.is_over() and party.grumbles() == 11
+  }
+}
