@@ -106,6 +106,27 @@ test "a tab whose save failed follows one that has served more of the same cake"
   expect tab.is_visible("You'll lose the 1 round that you've served.")
 }
 
+// A tab that's frozen, or in the back and forward cache, isn't told of another's saves.
+fn serve_unheard(tab: BrowserTab, rounds: [Str]) {
+  var theirs = Saves()
+  theirs.remember(party_after(:birthday, rounds), false)
+  tab.store(:local, save_key, json.encode(theirs), is_heard: false)
+}
+
+test "starting over asks about rounds that this tab was never told of" {
+  tab = open_tab("/")
+  tab.set_storage_full(each(false, true))
+  tab.press("c")
+  tab.set_storage_full(false)
+  tab.click("Birthday")
+  serve_unheard(tab, ["chocolate streamers"])
+  tab.click("Start the Birthday cake over")
+  expect tab.is_visible("You'll lose the 1 round that you've served.")
+  serve_unheard(tab, ["chocolate streamers", "locate streams chore"])
+  tab.click("Start over")
+  expect tab.is_visible("You'll lose the 2 rounds that you've served.")
+}
+
 type Step = add_letter | change_cake | fill_or_free_storage
 
 // How many letters Bruno has, on each of the first four cakes.
