@@ -57,7 +57,7 @@ The brief left these open, and this is what was decided.
 - The price that a hint quotes is that of its words, and giving them away changes neither.
 
 **Starting over**
-- Starting over throws away an unfinished party's served rounds only after the player has said yes, to a question about at least that many. That's so whichever control starts over. The question's wording, what counts as a yes, and that nothing is asked when nothing would be lost, are only tested.
+- Starting over throws away an unfinished party's served rounds only after the player has said yes, to a question about at least that many. That's so whichever control starts over. Learning of rounds that another tab served, the question's wording, what counts as a yes, and that nothing is asked when nothing would be lost, are only tested.
 
 **Saves**
 - A party that's remembered and then resumed has the same tiles in the same order, on the stand and on each plate, in every round. Remembering one cake changes no other cake's party, hint or best.

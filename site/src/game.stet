@@ -18,13 +18,7 @@ live slot = storage.slot(save_key, Saves(), on.outside_change: follow_other_tab(
 pub live saves = @slot.value
 
 // After a failed save the slot stops hearing other tabs, so this listens in its place.
-live other_tabs = storage.watch(
-  save_key,
-  on.outside_change: if @slot.has_failed {
-    retry_failed_save()
-    follow_other_tab()
-  },
-)
+live other_tabs = storage.watch(save_key, on.outside_change: if @slot.has_failed { catch_up() })
 
 // What the storage held when a save last failed.
 var stored_at_failure = Saves()
@@ -81,11 +75,14 @@ pub fn open(cake: Cake) {
 
 // Returns false if the player would rather keep their rounds.
 pub fn start_over() -> ignorable Bool {
+  // A tab that was frozen hasn't been told of the rounds that were served meanwhile.
+  catch_up()
   loop {
     rounds = @party.rounds_at_stake()
     if rounds > 0 and not await agrees_to_lose(rounds) { return false }
 
     // Another tab may have served a round while the question was up.
+    catch_up()
     if @party.rounds_at_stake() > rounds { continue }
     discard_party(rounds)
     return true
@@ -107,6 +104,16 @@ fn discard_party(agreed: Int) {
   proved require @party.rounds_at_stake() <= agreed
 
   begin(Party(@party.cake), false)
+}
+
+// Takes in whatever other tabs have saved, if the slot hasn't heard of it.
+fn catch_up() {
+  if @slot.has_failed {
+    retry_failed_save()
+    follow_other_tab()
+  } else {
+    @slot.read_again()
+  }
 }
 
 // Otherwise this tab's next save would wipe out what was played in the other.
