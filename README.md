@@ -1,6 +1,6 @@
 # One More Guest
 
-A word puzzle. A cake is iced with eighteen letters, and two guests each get a word. Then the doorbell rings, and the same letters have to make three words, then four, then five. Guests grumble about every letter that's taken from them, so move as few as you can. There are twelve cakes, and each has a baker's score to match.
+A word puzzle. A cake is iced with eighteen letters, and two guests each get a word. Then the doorbell rings, and the same letters have to make three words, then four, then five. Guests grumble about every letter that's taken from them, so move as few as you can. There are twelve cakes and a new one every day, and each has a baker's score to match.
 
 Drag letters between plates, or pick a plate and tap or type them. The help lists the keys. Progress is kept in the browser.
 
@@ -35,6 +35,17 @@ The brief left these open, and this is what was decided.
 - Tabs that show the same cake show the same party. A move or a hint in one clears the other's Undo and its hint cards.
 - While the browser's storage is full, a notice says that nothing could be saved, and a reload loses those moves. Once there's room, the tab's next move saves them all, and keeps what other tabs saved for other cakes. If another tab has played the same cake meanwhile, the party with more rounds served is kept, or the unsaved one if they're level.
 - A best that's edited by hand isn't checked.
+- A sulking guest with an empty plate says their grumble.
+
+**The cake of the day**
+- Every date from January 1, 2027 has a cake, which is the same for everyone and has a known division for every party size. Its baker's score is 13 at most, and all the rules above apply to it.
+- There are 366 recipes, which then come round again, each date with its own party. No two have the same letters or share a long word.
+- Today is the date on the player's device. An open page notices a new day within a minute, and that never changes the party on the table.
+- The bakery offers today's cake first, and its calendar opens any earlier day. A later day opens only if it's been begun, which means that it has a letter on a plate, a served round, a hint or a best. The cake that was last open always comes back after a reload.
+- The bakery's button is marked until today's cake has a best.
+- A day counts when its cake's last round is served on that date, by the device's clock at that moment. Nothing that's played afterward, in any tab, takes it back. A cake that was finished early, as after flying west, counts only if its last round is served again on the day.
+- The streak is the run of counted days that ends today, or yesterday if today hasn't counted yet. The longest run takes in every counted day, even one that's now in the future.
+- A word is accepted, or offered in a hint, on every cake that can spell it or on none. The words that the twelve can spell are as they were.
 
 ## What's proved
 
