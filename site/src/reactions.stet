@@ -23,12 +23,17 @@ pub fn react(before: [Text], plates: Plates, guest: Int) -> Reaction {
   claim if result.loss > 0 { result.mood == :sulking or result.mood == :arguing }
   claim if result.mood == :arguing { scoring.gap(plates.portions()) >= 3 }
 
+  // Nobody who has been robbed of everything talks as if they'd just come in.
+  claim if result.mood == :sulking and has.is_empty() { result.remark == Guest.all[guest].grumble }
+
   portion = plates.portion(guest)
   loss = if before.get(guest) is some(word) { scoring.loss(word, portion) } else { 0 }
   is_word = words.is_word(portion)
   taunt = if argument_brewing(plates) > 0 { taunt_of(plates.portions(), guest) } else { none }
   mood = mood_of(taunt is not none, loss > 0, is_word, portion.size < words.shortest_word)
-  remark = if not is_word {
+  remark = if portion.is_empty() and loss > 0 {
+    Guest.all[guest].grumble
+  } else if not is_word {
     complaint(portion, Guest.all[guest], plates.is_stand_empty())
   } else if taunt is some(line) {
     line

@@ -29,3 +29,7 @@ expect remarks("colate streamsc hore")[..2]
 
 expect remarks("chocl st")
   == ["Go on…", "Three letters at least, please.", "Am I late? Is there cake?"]
+
+// Fern has been robbed of every letter, and Hazel hasn't had any yet.
+expect moods("chocolate") == [:happy, :sulking, :hopeful]
+expect remarks("chocolate")[1..] == ["I was going to eat that.", "Am I late? Is there cake?"]
