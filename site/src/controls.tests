@@ -1,6 +1,6 @@
 import test_tabs { css, open_tab }
 import ./cakes { Cake }
-import ./helpers { arrange }
+import ./helpers { arrange, can_spell }
 import ./player { serve_rounds, spell, type_letters }
 
 test "the player isn't sent looking for a second word that isn't there" with test_tabs {
@@ -30,10 +30,6 @@ test "a slur can't be served" with test_tabs {
 
 const everyday_text: Str = embed "words/everyday.txt"
 const rarer_text: Str = embed "words/rarer.txt"
-
-fn can_spell(letters: [u8], word: [u8]) -> Bool {
-  word.all(letter => word.count(it => it == letter) <= letters.count(it => it == letter))
-}
 
 test "a long first word is called one of the two just when the round can be finished from it" {
   set_time_limit(120s)

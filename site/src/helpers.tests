@@ -53,3 +53,14 @@ pub fn plain_cost(before: [Text], after: [Text]) -> Int {
   gap = sizes[sizes.size - 1] - sizes[0]
   plain_sulks(before, after) + if gap >= 3 { gap } else { 0 }
 }
+
+pub fn can_spell(letters: [u8], word: [u8]) -> Bool {
+  word.all(letter => word.count(it => it == letter) <= letters.count(it => it == letter))
+}
+
+// A number that changes if the text does, for data that's too long to write out in a test.
+pub fn fingerprint(text: Str) -> Int {
+  var sum = 0
+  for byte in text.bytes { sum = (sum * 31 + byte) % 1_000_000_007 }
+  sum
+}

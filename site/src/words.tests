@@ -1,3 +1,6 @@
+import ./cakes { Cake }
+import ./helpers { can_spell, fingerprint }
+
 expect is_word("chocolate") and is_word("ace") and is_word("gnu")
 expect not is_word("") and not is_word("at") and not is_word("choco") and not is_word("ace act")
 
@@ -11,23 +14,45 @@ expect ["shorn", "carb", "ramen"].all(word => is_word(word) and not everyday_wor
 
 expect is_word("theater") and is_word("center") and not is_word("theatre") and not is_word("centre")
 
+expect ["cake", "milk", "jam", "guest", "happy"].all(word => everyday_words.has(word))
+
+test "the twelve accept and suggest just the words that they did before there was a cake of the day" {
+  cakes = Cake.all.map(cake => cake.letters())
+  var accepted = List<Text>()
+  for word in all_words {
+    if cakes.any(letters => can_spell(letters, word)) { accepted.push(word) }
+  }
+
+  suggested = everyday_words.filter(word => cakes.any(letters => can_spell(letters, word)))
+  expect (accepted.size, fingerprint(accepted.sorted().join(" "))) == (13_724, 860_002_880)
+  expect (suggested.size, fingerprint(suggested.join(" "))) == (4836, 828_948_580)
+}
+
+test "names, abbreviations and Roman numerals aren't listed" {
+  for word in "america avg bldg dept govt london mph obj pkg qty september susan viii xiv".words() {
+    expect (word, is_word(word)) == (word, false)
+  }
+}
+
 test "every word is three or more small letters" {
   for word in all_words {
     expect word.size >= shortest_word and word.bytes.all(letter => letter is 'a'..='z')
   }
 }
 
-// These mainly demean people for their race, sexuality, disability or beliefs. Most aren't on any
+// These mainly demean people for their race, sexuality, disability or beliefs. Some aren't on any
 // cake yet, and are here for when a new cake brings more of the dictionary with it.
 const slurs = """
-  abo beaner chinaman chink conchie coolie coon cretin dago darkie dyke fag faggot gook gringo gyp
-  harelip homo honky injun jap kike kraut lesbo mongoloid moron mulatto negress nigger orientals
-  paki paleface papist pickaninny polack ponce poof raghead redskin retard sambo shemale sissy
-  spastic spaz spic squaw towelhead tranny wetback wog wop yid
+  abo beaner blackamoor chinaman chink commie conchie coolie coon cretin dago darkie dyke fag
+  faggot fagot gimp golliwog gook gringo gyp gypster gypsy harelip homo honky injun jap kike kraut
+  lesbo mick midget mongol mongoloid moron mulatto negress negro negroid nigga nigger octoroon
+  orientals paki paleface papist pickaninny pinko polack ponce poof poofter quadroon raghead
+  redneck redskin retard sambo shemale sissy slut sodomite spastic spaz spic squaw towelhead
+  tranny wetback whitey wog wop yid
   """
 
 // These only look like forms of them.
-const innocents = "spice spices spicy spicier spiciest"
+const innocents = "honked honking japes spice spiced spices spicing spicy spicier spiciest"
 
 test "no slur is listed, in any of its forms" {
   var listed = List<Text>()
@@ -41,8 +66,11 @@ test "no slur is listed, in any of its forms" {
   expect listed == []
 }
 
+const coarse = """
+  anal anus barf boob breast bum butt clitoral crappy damn douche fart labia penis pissers poop
+  scrotum testicle tosser vagina
+  """
+
 test "a word that's merely coarse or anatomical is accepted, and no hint offers it" {
-  for word in "anal anus barf breast clitoral douche fart labia penis pissers testicle tosser".words() {
-    expect is_word(word) and not everyday_words.has(word)
-  }
+  for word in coarse.words() { expect is_word(word) and not everyday_words.has(word) }
 }
