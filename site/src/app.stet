@@ -36,7 +36,7 @@ view Page() {
   }
 
   <div
-    class="page light shape-{screen.shape.name} cake-{game.party.cake.name}"
+    class="page light shape-{screen.shape.name} cake-{game.party.cake.colors().name}"
     class.in-rows={screen.shape != :wide}
     on.keydown={keyboard.press(event)}
     style.--room-width={screen.shape.width}
@@ -46,7 +46,7 @@ view Page() {
       <h1>"One More Guest"</h1>
       <p class="tagline">"One cake, eighteen letters, and a doorbell that keeps ringing."</p>
       <button class="ghost" data-tip="Pick a cake" on.click={@sheet = :bakery}>
-        <Icon name={icons.cake}/>{game.party.cake.title}
+        <Icon name={icons.cake}/>{game.party.cake.title()}
       </button>
       <MuteButton/>
       <button
@@ -70,7 +70,7 @@ view Page() {
       <Help on.close={@sheet = none}/>
     }
     if @sheet == :results and game.party.is_over() {
-      <Results on.close={@sheet = none}/>
+      <Results on.close={@sheet = none} on.bakery={@sheet = :bakery}/>
     }
     <dialog.ConfirmDialog/>
     <toasts.ToastList/>

@@ -1,13 +1,14 @@
 import random
 import ./cakes { Cake }
-import ./helpers { plain_cost }
+import ./helpers { all_cakes, plain_cost }
 
 fn advice_after(cake: Cake, before: [Text]) -> List<Text> {
   advise(cake.letters(), before, cake.known_division(before.size + 1))
 }
 
 test "no everyday words beat the recipe in any one round, so hints that follow it match the baker" {
-  for cake in Cake.all {
+  set_time_limit(120s)
+  for cake in all_cakes() {
     for guests in 2..=4 {
       expect advice_after(cake, cake.known_division(guests)) == cake.known_division(guests + 1)
     }
@@ -15,7 +16,7 @@ test "no everyday words beat the recipe in any one round, so hints that follow i
 }
 
 test "after the first round, a recipe has only everyday words, so a hint never needs a rare one" {
-  for cake in Cake.all {
+  for cake in all_cakes() {
     for guests in 3..=5 {
       expect cake.known_division(guests).all(word => words.everyday_words.has(word))
     }
@@ -23,12 +24,13 @@ test "after the first round, a recipe has only everyday words, so a hint never n
 }
 
 // The recipe's words go to whichever guests they suit.
-expect advice_after(:birthday, ["streamers", "chocolate"]) == ["streams", "locate", "chore"]
+expect advice_after(:classic(:birthday), ["streamers", "chocolate"])
+  == ["streams", "locate", "chore"]
 
 test "a party that has left the recipe gets advice of its own" {
   before: List<Text> = ["chocolate", "stems", "rare"]
-  expect scoring.grumbles(before, Cake.birthday.known_division(4)) == 3 + 1 + 2
-  expect scoring.grumbles(before, advice_after(:birthday, before)) == 4
+  expect scoring.grumbles(before, Cake.classic(:birthday).known_division(4)) == 3 + 1 + 2
+  expect scoring.grumbles(before, advice_after(:classic(:birthday), before)) == 4
 }
 
 // Every way to give each of three guests a word, with no pruning.

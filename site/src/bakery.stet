@@ -1,7 +1,7 @@
 // The shop window, where the player picks a cake.
 import icons { Icon }
 import widgets/dialog
-import ./cakes { Cake }
+import ./cakes { Cake, Classic }
 import ./cherries { Cherry }
 import ./game
 
@@ -12,7 +12,8 @@ pub view Bakery(on.close) {
       "The later ones tend to be harder to divide. Each party waits where you left it."
     </p>
     <div class="shelves">
-      for cake in Cake.all {
+      for classic in Classic.all {
+        cake = Cake.classic(classic)
         <Shelf
           cake={cake}
           on.pick={
@@ -24,7 +25,7 @@ pub view Bakery(on.close) {
     </div>
     <footer>
       <button on.click={if await game.start_over() { await on.close() }}>
-        "Start the {game.party.cake.title} cake over"
+        "Start the {game.party.cake.title()} cake over"
       </button>
       <button class="primary" on.click={on.close()}>"Back to the party"</button>
     </footer>
@@ -32,13 +33,13 @@ pub view Bakery(on.close) {
 }
 
 view Shelf(cake: Cake, on.pick) {
-  live best = game.saves.bests.get(cake.name)
+  live best = game.saves.bests.get(cake.name())
   live won = @best?.cherries else 0
   live rounds = game.saves.resume(cake).served.size
 
   <button
-    id="pick-{cake.name}"
-    class="shelf plain cake-{cake.name}"
+    id="pick-{cake.name()}"
+    class="shelf plain cake-{cake.colors().name}"
     aria-current={cake == game.party.cake}
     on.click={on.pick()}
   >
@@ -49,7 +50,7 @@ view Shelf(cake: Cake, on.pick) {
       <path class="icing" d="M 9 20 a 31 11 0 0 1 62 0 v 4 a 31 11 0 0 1 -62 0 Z"/>
       <ellipse class="piping" cx="40" cy="20" rx="25" ry="7.5"/>
     </svg>
-    <b>{cake.title}</b>
+    <b>{cake.title()}</b>
     <span class="cherries" role="img" aria-label="{@won} of {Cherry.all.size} cherries">
       for cherry in 0..Cherry.all.size {
         <span class="cherry" class.won={cherry < @won}><Icon name={icons.cherry}/></span>

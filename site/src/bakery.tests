@@ -147,7 +147,10 @@ const bakers_rounds: List<Text> = [
 // Opens the bakery on a party that has served the baker's first two rounds, and has had a hint.
 fn open_with_two_rounds() -> BrowserTab {
   var saves = Saves()
-  saves.remember(party_after(:birthday, ["chocolate streamers", "locate streams chore"]), true)
+  saves.remember(
+    party_after(:classic(:birthday), ["chocolate streamers", "locate streams chore"]),
+    true,
+  )
   tab = open_saved(json.encode(saves))
   tab.click("Birthday")
   tab

@@ -23,8 +23,8 @@ live other_tabs = storage.watch(save_key, on.outside_change: if @slot.has_failed
 // What the storage held when a save last failed.
 var stored_at_failure = Saves()
 
-pub var party = @saves.resume(@saves.cake)
-pub var had_hint = @saves.had_hint(@saves.cake)
+pub var party = @saves.resume(@saves.last_open())
+pub var had_hint = @saves.had_hint(@saves.last_open())
 pub var history = undo.History<Party>.new()
 
 pub live can_reset = at_start_of_round().plates.portions() != @party.plates.portions()
@@ -91,7 +91,7 @@ pub fn start_over() -> ignorable Bool {
 
 fn agrees_to_lose(rounds: Int) -> Bool {
   await dialog.confirm(
-    "Start the {@party.cake.title} cake over?",
+    "Start the {@party.cake.title()} cake over?",
     detail: "You'll lose the {rounds.with_noun("round", "rounds")} that you've served.",
     accept: "Start over",
     decline: "Keep playing",

@@ -2,7 +2,7 @@
 import json
 import random
 import test_tabs { BrowserTab, css, open_tab, wait }
-import ./helpers { arrange, party_after }
+import ./helpers { the_twelve, arrange, party_after }
 import ./player { open_saved, portions, serve_rounds, type_letters }
 
 with test_tabs
@@ -11,7 +11,7 @@ const notice = "Your changes couldn't be saved on this device."
 
 fn pick(tab: BrowserTab, cake: Cake) {
   tab.click(css(`[data-tip="Pick a cake"]`))
-  tab.click(css("#pick-{cake.name}"))
+  tab.click(css("#pick-{cake.name()}"))
 }
 
 test "a tab saves again once the storage has room, though another tab has saved meanwhile" {
@@ -22,13 +22,13 @@ test "a tab saves again once the storage has room, though another tab has saved 
   first.press("h")
   expect first.is_visible(notice)
   first.set_storage_full(false)
-  pick(second, :winter)
+  pick(second, :classic(:winter))
   second.press("f")
   type_letters(first, "oc")
   expect not first.is_visible(notice)
   first.reload()
   expect portions(first) == ["choc", "empty"]
-  pick(first, :winter)
+  pick(first, :classic(:winter))
   expect portions(first) == ["f", "empty"]
 }
 
@@ -50,19 +50,22 @@ test "a tab that missed another's save still keeps it" {
   tab.press("c")
   tab.set_storage_full(false)
   var theirs = Saves()
-  theirs.remember(party_after(:winter, ["fireplace hibernate"]), false)
+  theirs.remember(party_after(:classic(:winter), ["fireplace hibernate"]), false)
   tab.store(:local, save_key, json.encode(theirs), is_heard: false)
   tab.press("h")
   tab.reload()
   expect portions(tab) == ["ch", "empty"]
-  pick(tab, :winter)
+  pick(tab, :classic(:winter))
   expect portions(tab) == ["fireplace", "hibernate", "empty"]
 }
 
 test "a best that was set while the storage was full is saved with the next move" {
   set_time_limit(120s)
-  var nearly =
-    party_after(:birthday, ["chocolate streamers", "locate streams chore", "locate stem core rash"])
+  var nearly = party_after(:classic(:birthday), [
+    "chocolate streamers",
+    "locate streams chore",
+    "locate stem core rash",
+  ])
   arrange(edit nearly, "lot stem core rash ace")
   var start = Saves()
   start.remember(nearly, false)
@@ -73,7 +76,7 @@ test "a best that was set while the storage was full is saved with the next move
   wait(1s)
   first.click("Try again")
   first.set_storage_full(false)
-  pick(second, :winter)
+  pick(second, :classic(:winter))
   first.press("c")
   second.click("Winter")
   expect second.texts(css("#pick-birthday small")) == ["Best 12, baker 12"]
@@ -98,7 +101,7 @@ test "a tab whose save failed follows one that has served more of the same cake"
   tab.press("c")
   tab.set_storage_full(false)
   var theirs = Saves()
-  theirs.remember(party_after(:birthday, ["chocolate streamers"]), false)
+  theirs.remember(party_after(:classic(:birthday), ["chocolate streamers"]), false)
   tab.store(:local, save_key, json.encode(theirs))
   expect portions(tab) == ["chocolate", "streamers", "empty"]
   tab.click("Birthday")
@@ -109,7 +112,7 @@ test "a tab whose save failed follows one that has served more of the same cake"
 // A tab that's frozen, or in the back and forward cache, isn't told of another's saves.
 fn serve_unheard(tab: BrowserTab, rounds: [Str]) {
   var theirs = Saves()
-  theirs.remember(party_after(:birthday, rounds), false)
+  theirs.remember(party_after(:classic(:birthday), rounds), false)
   tab.store(:local, save_key, json.encode(theirs), is_heard: false)
 }
 
@@ -132,7 +135,7 @@ type Step = add_letter | change_cake | fill_or_free_storage
 // How many letters Bruno has, on each of the first four cakes.
 fn saved_counts(tab: BrowserTab) -> List<Int> {
   stored = json.decode<Saves>(tab.stored(:local, save_key) else "")
-  List.filled_by(4, cake => stored.resume(Cake.all[cake]).plates.portion(0).size)
+  List.filled_by(4, cake => stored.resume(the_twelve[cake]).plates.portion(0).size)
 }
 
 // The first tab plays cakes 0 and 2, and the second 1 and 3.
@@ -140,7 +143,7 @@ test "whenever the storage has room, a move saves all of its tab's parties and l
   set_time_limit(120s)
   var rng = random.new(each(0..8))
   tabs = [open_tab("/"), open_tab("/")]
-  pick(tabs[1], Cake.all[1])
+  pick(tabs[1], the_twelve[1])
   var open_cakes = [0, 1], played = [0; 4], is_full = false
   for _ in 0..50 {
     before = saved_counts(tabs[0])
@@ -153,11 +156,11 @@ test "whenever the storage has room, a move saves all of its tab's parties and l
       }
       :change_cake => {
         open_cakes[busy] = (open_cakes[busy] + 2) % 4
-        pick(tabs[busy], Cake.all[open_cakes[busy]])
+        pick(tabs[busy], the_twelve[open_cakes[busy]])
       }
       :add_letter => {
         cake = open_cakes[busy]
-        letter = Cake.all[cake].letters().bytes.get(played[cake]) else continue
+        letter = the_twelve[cake].letters().bytes.get(played[cake]) else continue
         tabs[busy].press("{Char(letter)}")
         played[cake] += 1
       }

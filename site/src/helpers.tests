@@ -1,5 +1,23 @@
-import ./cakes { Cake }
+import time { Date }
+import ./cakes { Cake, CakeDay, Classic }
 import ./party { Party }
+
+pub const the_twelve: List<Cake> = Classic.all.map(classic => Cake.classic(classic))
+
+// Reads a date such as "2027-03-01".
+pub fn day_of(text: Str) -> CakeDay { Date.parse(text) else panic("that isn't a date") }
+
+pub fn cake_of(date: Str) -> Cake { :daily(day_of(date)) }
+
+// The cakes of this many days in a row.
+pub fn cakes_from(date: Str, days: Int) -> List<Cake> {
+  List.filled_by(days, later => :daily(Date.from_day_number(day_of(date).day_number() + later)))
+}
+
+// The twelve, each of the days' recipes, and two days on which those have come round again.
+pub fn all_cakes() -> List<Cake> {
+  the_twelve + cakes_from("2027-01-01", 366) + [cake_of("2028-02-29"), cake_of("2040-01-01")]
+}
 
 // Clears the plates, and spells a word on each, as in "locate streams chore".
 pub fn arrange(edit party: Party, portions: Str) {
@@ -25,7 +43,7 @@ pub fn party_after(cake: Cake, rounds: [Str]) -> Party {
 
 // These rounds of the birthday cake cost 0, 5, 4 and 3, as the baker's do.
 pub fn perfect_party() -> Party {
-  party_after(:birthday, [
+  party_after(:classic(:birthday), [
     "chocolate streamers",
     "locate streams chore",
     "locate stem core rash",

@@ -1,4 +1,4 @@
-import ./cakes { Cake }
+import ./helpers { the_twelve }
 
 test "each letter that's lost is traced to the plate that gained it" {
   moves = handovers(["locate", "streams", "chore"], ["locate", "stem", "core", "rash"])
@@ -8,7 +8,7 @@ test "each letter that's lost is traced to the plate that gained it" {
 }
 
 test "there's one handover for each sulk, and it never ends where it began" {
-  for cake in Cake.all {
+  for cake in the_twelve {
     for guests in 2..=4 {
       before = cake.known_division(guests).reversed()
       after = cake.known_division(guests + 1)

@@ -150,7 +150,7 @@ fn open_at(round: Int) -> (BrowserTab, Model) {
     "locate stem core rash",
     "lot stem core rash ace",
   ]
-  var party = party_after(:birthday, rounds[..round])
+  var party = party_after(:classic(:birthday), rounds[..round])
   arrange(edit party, rounds[round])
   var saves = Saves()
   saves.remember(party, false)

@@ -1,7 +1,8 @@
-import ./helpers { arrange, party_after, perfect_party }
+import ./cherries
+import ./helpers { all_cakes, the_twelve, arrange, party_after, perfect_party }
 
 test "a round isn't served with a letter left over, a non-word or an empty plate" {
-  var party = Party(:birthday)
+  var party = Party(:classic(:birthday))
   expect not party.serve()
   arrange(edit party, "chocolate streamer")
   expect not party.serve()
@@ -14,8 +15,11 @@ test "a round isn't served with a letter left over, a non-word or an empty plate
 }
 
 test "the score adds up each round's sulks and arguments" {
-  party =
-    party_after(:birthday, ["chocolate streamers", "chocolate stems rare", "locate stem core rash"])
+  party = party_after(:classic(:birthday), [
+    "chocolate streamers",
+    "chocolate stems rare",
+    "locate stem core rash",
+  ])
 
   // RARE is four letters from STREAMERS, and five fewer than CHOCOLATE. Then CHOCOLATE loses three
   // letters, STEMS loses an S, and RARE loses an A and an R.
@@ -32,19 +36,20 @@ test "nothing moves once the fifth guest is served" {
 }
 
 test "a reset goes back to the start of the round" {
-  var party = Party(:birthday)
+  var party = Party(:classic(:birthday))
   arrange(edit party, "cat mess")
   party.reset_round()
-  expect party == Party(:birthday)
+  expect party == Party(:classic(:birthday))
 
-  party = party_after(:birthday, ["chocolate streamers"])
+  party = party_after(:classic(:birthday), ["chocolate streamers"])
   arrange(edit party, "cat mess hot")
   party.reset_round()
-  expect party == party_after(:birthday, ["chocolate streamers"])
+  expect party == party_after(:classic(:birthday), ["chocolate streamers"])
 }
 
 test "every cake can be played to the end in the baker's way, for the baker's score" {
-  for cake in Cake.all {
+  set_time_limit(120s)
+  for cake in all_cakes() {
     var party = Party(cake)
     for guests in 2..=5 {
       arrange(edit party, cake.known_division(guests).join(" "))
@@ -52,12 +57,13 @@ test "every cake can be played to the end in the baker's way, for the baker's sc
     }
 
     expect party.is_over() and party.grumbles() == cake.par()
+    expect cherries.count_won(party, false) == 3
   }
 }
 
 test "swapping two Es is free, and swapping an E for an A costs each guest a letter" {
   // The E of CHOCOLATE is tile 2. STREAMERS has an E in tile 13 and an A in tile 11.
-  start = party_after(:birthday, ["chocolate streamers"])
+  start = party_after(:classic(:birthday), ["chocolate streamers"])
   for (id, sulks) in [(13, 0), (11, 2)] {
     var party = copy start
     party.move(2, :plate(1), 0)
@@ -70,24 +76,28 @@ test "swapping two Es is free, and swapping an E for an A costs each guest a let
 }
 
 test "RAMEN, CARB and SHORN can be served" {
-  circus = party_after(:circus, ["trampoline acrobats", "ramen acrobat pilots"])
+  circus = party_after(:classic(:circus), ["trampoline acrobats", "ramen acrobat pilots"])
   expect circus.grumbles_in(1) == 6
-  expect party_after(:circus, ["trampoline acrobats", "pralines tomato carb"]).served.size == 2
-  expect party_after(:seaside, ["sandcastle seashore", "ceased atlases shorn"]).served.size == 2
+  expect party_after(:classic(:circus), ["trampoline acrobats", "pralines tomato carb"]).served.size
+    == 2
+  expect party_after(:classic(:seaside), [
+    "sandcastle seashore",
+    "ceased atlases shorn",
+  ]).served.size == 2
 }
 
 table beats_the_baker(cake: Cake) -> Str? {
-  :birthday  => "cahoot masters creel, achoo terms creel sat, oho term creel sat sac"
-  :garden    => "flower errands genus, lower darns genus ref, low sand genus ref err"
-  :concert   => "coarse concord truth, cores croon truth cad, rec croon hurt cad sot"
-  :winter    => "plaice earthen brief, place neath brief ire, ape then brief ire lac"
-  :halloween => "hating scarcer mower, night racer mower sac, gin racer worm sac the"
-  :wedding   => "theater gamier swear, teeth gamer swear air, tee gram swear air the"
-  else       => none
+  :classic(:birthday)  => "cahoot masters creel, achoo terms creel sat, oho term creel sat sac"
+  :classic(:garden)    => "flower errands genus, lower darns genus ref, low sand genus ref err"
+  :classic(:concert)   => "coarse concord truth, cores croon truth cad, rec croon hurt cad sot"
+  :classic(:winter)    => "plaice earthen brief, place neath brief ire, ape then brief ire lac"
+  :classic(:halloween) => "hating scarcer mower, night racer mower sac, gin racer worm sac the"
+  :classic(:wedding)   => "theater gamier swear, teeth gamer swear air, tee gram swear air the"
+  else                 => none
 }
 
 test "the baker can be beaten on each of the six cakes where the score to match is 12" {
-  for cake in Cake.all.filter(cake => cake.par() == 12) {
+  for cake in the_twelve.filter(cake => cake.par() == 12) {
     later = beats_the_baker(cake) else panic("no way is known")
     rounds = "{cake.known_division(2).join(" ")}, {later}"
     party = party_after(cake, rounds.split_text(", ").list())

@@ -1,7 +1,7 @@
 import ./helpers { arrange, party_after }
 
 fn reactions_to(portions: Str) -> List<Reaction> {
-  var party = party_after(:birthday, ["chocolate streamers"])
+  var party = party_after(:classic(:birthday), ["chocolate streamers"])
   arrange(edit party, portions)
   List.filled_by(3, guest => react(party.last_words(), party.plates, guest))
 }

@@ -9,8 +9,14 @@ import ./guests { Guest }
 import ./party { Party, round_count }
 import ./portrait { Portrait }
 
-pub view Results(on.close) {
+pub view Results(on.close, on.bakery) {
   live party = game.party
+
+  fn go_to_next_cake() {
+    :classic(classic) = @party.cake else return on.bakery()
+    on.close()
+    game.open(:classic(classic.next()))
+  }
 
   <dialog.Dialog class="roomy results" aria-label="How the party went" on.close={on.close()}>
     <div class="lineup">
@@ -51,15 +57,7 @@ pub view Results(on.close) {
       >
         "Try again"
       </button>
-      <button
-        class="primary"
-        on.click={
-          on.close()
-          game.open(game.party.cake.next())
-        }
-      >
-        "Next cake"
-      </button>
+      <button class="primary" on.click={go_to_next_cake()}>"Next cake"</button>
     </footer>
   </dialog.Dialog>
 }
@@ -83,5 +81,5 @@ action copy_result() {
 fn summary(party: Party, had_hint: Bool) -> Text {
   rounds = List.filled_by(round_count, round => "{party.grumbles_in(round)}").join(" + ")
   prizes = "🍒".repeat(cherries.count_won(party, had_hint))
-  "One More Guest: {party.cake.title} cake 🎂{prizes}\n{rounds} = {party.grumbles()} grumbles (baker {party.cake.par()})"
+  "One More Guest: {party.cake.title()} cake 🎂{prizes}\n{rounds} = {party.grumbles()} grumbles (baker {party.cake.par()})"
 }

@@ -1,6 +1,6 @@
 // What's kept in the browser between visits.
 import json { Json }
-import ./cakes { Cake }
+import ./cakes { Cake, CakeDay, Classic }
 import ./cherries
 import ./party { Party, round_count }
 import ./plates { Place, Plates, ids_on, row }
@@ -22,7 +22,10 @@ pub data Best { grumbles: Int, cherries: Int }
 
 // The maps go by a cake's name.
 pub type Saves {
-  pub readonly cake: Cake = :birthday,
+  // The cake that was last open is `day`'s, or else `cake`. A tab that still has the release from
+  // before the days can read this, where a date in `cake` would make it throw the whole save away.
+  cake: Classic = :birthday,
+  day: CakeDay? = none,
   pub readonly progress: Map<Text, Progress> = Map(),
   pub readonly bests: Map<Text, Best> = Map(),
 }
@@ -41,8 +44,12 @@ pub Saves is Json
 
 pub fn Saves.new() -> Saves { Saves {} }
 
+pub fn Saves.last_open(self) -> Cake {
+  if @day is some(day) { :daily(day) } else { :classic(@cake) }
+}
+
 pub fn Saves.remember(edit self, party: Party, had_hint: Bool) {
-  spec name = party.cake.name
+  spec name = party.cake.name()
   spec earned = Best { grumbles: party.grumbles(), cherries: cherries.count_won(party, had_hint) }
 
   // Only a finished party sets a best, and each half of it is the better of the old and the new.
@@ -59,7 +66,7 @@ pub fn Saves.remember(edit self, party: Party, had_hint: Bool) {
 
   // It's this party that's open next time, and no other cake's party or best is touched.
   claim @progress.get(name) is some(progress) and records(progress, party)
-  claim @cake == party.cake and @had_hint(party.cake) == had_hint
+  claim @last_open() == party.cake and @had_hint(party.cake) == had_hint
   claim every other: Text {
     if other != name {
       @bests.get(other) == (old @bests).get(other)
@@ -67,11 +74,15 @@ pub fn Saves.remember(edit self, party: Party, had_hint: Bool) {
     }
   }
 
-  @cake = party.cake
-  @progress[party.cake.name] = progress_of(party, had_hint)
+  match party.cake {
+    :classic(classic) => (@cake, @day) = (classic, none)
+    :daily(day) => @day = day
+  }
+
+  @progress[party.cake.name()] = progress_of(party, had_hint)
   if not party.is_over() { return }
   latest = Best { grumbles: party.grumbles(), cherries: cherries.count_won(party, had_hint) }
-  @bests.get_or_insert(party.cake.name, latest).improve(latest)
+  @bests.get_or_insert(party.cake.name(), latest).improve(latest)
 }
 
 fn Best.improve(edit self, other: Best) {
@@ -108,7 +119,7 @@ pub fn Saves.merge(edit self, theirs: Saves, base: Saves) {
     }
   }
 
-  @cake = theirs.cake
+  (@cake, @day) = (theirs.cake, theirs.day)
   for name, best in theirs.bests { @bests.get_or_insert(name, best).improve(best) }
   for name, saved in theirs.progress {
     invariant every cake: Text {
@@ -133,7 +144,7 @@ fn replaces(saved: Progress, unsaved: read Progress?, base: read Progress?) -> B
 
 // Whether what's saved for this party's cake is some other party, or this one at another point.
 pub fn Saves.has_another(self, party: Party, had_hint: Bool) -> Bool {
-  @progress.get(party.cake.name) is some(saved) and saved != progress_of(party, had_hint)
+  @progress.get(party.cake.name()) is some(saved) and saved != progress_of(party, had_hint)
 }
 
 fn progress_of(party: Party, had_hint: Bool) -> Progress {
@@ -175,22 +186,22 @@ fn seating(plates: Plates) -> Seating {
 
 pub fn Saves.had_hint(self, cake: Cake) -> Bool {
   // A hint counts against its own cake, and no other.
-  claim result == (@progress.get(cake.name) is some(saved) and saved.had_hint)
+  claim result == (@progress.get(cake.name()) is some(saved) and saved.had_hint)
 
-  @progress.get(cake.name)?.had_hint else false
+  @progress.get(cake.name())?.had_hint else false
 }
 
 // The saved rounds are played again by the rules, so no save can hold a party that breaks them. It
 // stops at the first round that's refused.
 pub fn Saves.resume(self, cake: Cake) -> Party {
   claim result.cake == cake
-  claim if not @progress.has(cake.name) {
+  claim if not @progress.has(cake.name()) {
     result.served.is_empty() and result.is_at_start_of_round()
   }
 
   // A party that was remembered comes back as it was left.
   claim every left: Party {
-    if left.cake == cake and @progress.get(cake.name) is some(saved) and records(saved, left) {
+    if left.cake == cake and @progress.get(cake.name()) is some(saved) and records(saved, left) {
       result.served.size == left.served.size
         and follows(result, left)
         and looks_like(result.plates, left.plates)
@@ -203,7 +214,7 @@ pub fn Saves.resume(self, cake: Cake) -> Party {
   }
 
   var party = Party(cake)
-  progress = @progress.get(cake.name) else return party
+  progress = @progress.get(cake.name()) else return party
   for round, plates in progress.served {
     invariant party.cake == cake and party.served.size == round
     invariant every left: Party {

@@ -1,16 +1,16 @@
-import ./helpers { arrange, party_after, perfect_party }
+import ./helpers { cake_of, arrange, party_after, perfect_party }
 
 test "a party comes back as it was left, and each cake has its own" {
-  var party = party_after(:birthday, ["chocolate streamers"])
+  var party = party_after(:classic(:birthday), ["chocolate streamers"])
   arrange(edit party, "locate stream oh")
   var saves = Saves {}
   saves.remember(party, true)
-  saves.remember(Party(:winter), false)
-  resumed = json.decode<Saves>(json.encode(saves)).resume(:birthday)
+  saves.remember(Party(:classic(:winter)), false)
+  resumed = json.decode<Saves>(json.encode(saves)).resume(:classic(:birthday))
   expect resumed.last_words() == ["chocolate", "streamers"]
   expect resumed.plates.portions() == ["locate", "stream", "oh"]
-  expect saves.had_hint(:birthday) and not saves.had_hint(:winter)
-  expect saves.resume(:circus) == Party(:circus) and saves.bests.size == 0
+  expect saves.had_hint(:classic(:birthday)) and not saves.had_hint(:classic(:winter))
+  expect saves.resume(:classic(:circus)) == Party(:classic(:circus)) and saves.bests.size == 0
 }
 
 type Rounds = Int where 0 <= it <= 4
@@ -38,7 +38,7 @@ test "any party comes back through the saved text" (
   saves.remember(party, had_hint)
   loaded = json.decode<Saves>(json.encode(saves))
   expect loaded == saves
-  resumed = loaded.resume(loaded.cake)
+  resumed = loaded.resume(loaded.last_open())
   expect resumed.served.size == rounds and resumed.grumbles() == party.grumbles()
   expect resumed.plates.on(:stand) == party.plates.on(:stand)
   for guest in 0..5 {
@@ -52,13 +52,13 @@ test "a saved round that breaks the rules is refused, and so is all that follows
 
   // The newcomer's word in the second round is CHORE, which this makes EROHC.
   saves.progress["birthday"].served[1][2].reverse()
-  resumed = saves.resume(:birthday)
+  resumed = saves.resume(:classic(:birthday))
   expect resumed.served.size == 1 and resumed.plates.portions() == ["locate", "streams", "erohc"]
 }
 
 test "only a better party changes a best" {
   // This costs 0, 9, 6 and 3, and has an argument in its second round.
-  rowdy = party_after(:birthday, [
+  rowdy = party_after(:classic(:birthday), [
     "chocolate streamers",
     "chocolate stems rare",
     "locate stem core rash",
@@ -76,10 +76,10 @@ test "only a better party changes a best" {
 test "a save from the first release still opens" {
   text = `{"cake":"birthday","progress":{"birthday":{"served":[[[5,6,7,8,9,10,11,12,13],[14,15,16,17,0,1,2,3,4]]],"plates":[[10,7,8,11,12,13],[14,15,16,17,0,1,4],[5,6]],"had_hint":true}},"bests":{"winter":{"grumbles":14,"cherries":2}}}`
   saves = json.decode<Saves>(text)
-  resumed = saves.resume(saves.cake)
+  resumed = saves.resume(saves.last_open())
   expect resumed.last_words() == ["chocolate", "streamers"]
   expect resumed.plates.portions() == ["locate", "streams", "ch"]
-  expect saves.had_hint(:birthday)
+  expect saves.had_hint(:classic(:birthday))
   expect saves.bests.get("winter") == Best { grumbles: 14, cherries: 2 }
   expect resumed.plates.on(:stand).map(tile => tile.id) == [2, 3, 9]
   expect json.encode(saves) == text.replace(`"had_hint"`, `"stand":[],"had_hint"`)
@@ -88,6 +88,29 @@ test "a save from the first release still opens" {
 test "a save that's been tampered with still gives a whole cake" (progress: Progress) {
   var saves = Saves {}
   saves.progress["birthday"] = progress
-  expect saves.resume(:birthday).plates.tiles.map(tile => tile.id).sorted()
+  expect saves.resume(:classic(:birthday)).plates.tiles.map(tile => tile.id).sorted()
     == List.filled_by(18, id => id)
+}
+
+test "two dates that share a recipe each have their own party" {
+  (first, again) = (cake_of("2027-01-01"), cake_of("2028-01-02"))
+  expect first.letters() == again.letters()
+  var saves = Saves()
+  saves.remember(party_after(first, [first.known_division(2).join(" ")]), true)
+  expect saves.last_open() == first and saves.resume(first).served.size == 1
+  expect saves.resume(again) == Party(again) and not saves.had_hint(again)
+  saves.remember(Party(:classic(:winter)), false)
+  expect saves.last_open() == :classic(:winter)
+}
+
+// What the release before the days reads and writes, in a tab that's still open.
+data OlderSaves { cake: Classic, progress: Map<Text, Progress>, bests: Map<Text, Best> }
+OlderSaves is Json
+
+test "a tab with the older release keeps the days' parties" {
+  cake = cake_of("2027-03-01")
+  var saves = Saves()
+  saves.remember(party_after(cake, [cake.known_division(2).join(" ")]), false)
+  resaved = json.encode(json.decode<OlderSaves>(json.encode(saves)))
+  expect json.decode<Saves>(resaved).resume(cake).served.size == 1
 }

@@ -9,9 +9,10 @@ with test_tabs
 
 // Opens the birthday party just as the last of these guests has come.
 fn open_on_phone(width: Int, height: Int, guests: Int) -> BrowserTab {
-  rounds = List.filled_by(guests - 2, round => Cake.birthday.known_division(round + 2).join(" "))
+  rounds =
+    List.filled_by(guests - 2, round => Cake.classic(:birthday).known_division(round + 2).join(" "))
   var saves = Saves()
-  saves.remember(party_after(:birthday, rounds), false)
+  saves.remember(party_after(:classic(:birthday), rounds), false)
   tab = open_blank_tab()
   tab.add_touch_screen()
   tab.set_reduced_motion(true)

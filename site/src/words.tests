@@ -1,5 +1,4 @@
-import ./cakes { Cake }
-import ./helpers { can_spell, fingerprint }
+import ./helpers { the_twelve, can_spell, fingerprint }
 
 expect is_word("chocolate") and is_word("ace") and is_word("gnu")
 expect not is_word("") and not is_word("at") and not is_word("choco") and not is_word("ace act")
@@ -17,7 +16,7 @@ expect is_word("theater") and is_word("center") and not is_word("theatre") and n
 expect ["cake", "milk", "jam", "guest", "happy"].all(word => everyday_words.has(word))
 
 test "the twelve accept and suggest just the words that they did before there was a cake of the day" {
-  cakes = Cake.all.map(cake => cake.letters())
+  cakes = the_twelve.map(cake => cake.letters())
   var accepted = List<Text>()
   for word in all_words {
     if cakes.any(letters => can_spell(letters, word)) { accepted.push(word) }
