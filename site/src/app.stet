@@ -2,7 +2,7 @@ import icons { Icon }
 import widgets/dialog
 import widgets/toasts
 import widgets/tooltips
-import ./bakery { Bakery }
+import ./bakery { Bakery, BakeryButton }
 import ./controls { Controls }
 import ./doorbell { MuteButton }
 import ./game
@@ -13,6 +13,7 @@ import ./results { Results }
 import ./scorecard { Scorecard }
 import ./screen
 import ./stage { Stage }
+import ./today
 
 // Whichever control starts a cake over, no round is lost unless the player has said yes.
 claim before game.discard_party(agreed) {
@@ -25,6 +26,11 @@ type Sheet = bakery | help | results
 
 view Page() {
   var sheet: Sheet? = none
+
+  fn open_bakery() {
+    today.refresh()
+    @sheet = :bakery
+  }
 
   // The last guest gets a moment to enjoy their word first.
   task show_results {
@@ -45,9 +51,7 @@ view Page() {
     <header>
       <h1>"One More Guest"</h1>
       <p class="tagline">"One cake, eighteen letters, and a doorbell that keeps ringing."</p>
-      <button class="ghost" data-tip="Pick a cake" on.click={@sheet = :bakery}>
-        <Icon name={icons.cake}/>{game.party.cake.title()}
-      </button>
+      <BakeryButton on.open={open_bakery()}/>
       <MuteButton/>
       <button
         class="ghost icon"
@@ -70,7 +74,7 @@ view Page() {
       <Help on.close={@sheet = none}/>
     }
     if @sheet == :results and game.party.is_over() {
-      <Results on.close={@sheet = none} on.bakery={@sheet = :bakery}/>
+      <Results on.close={@sheet = none} on.bakery={open_bakery()}/>
     }
     <dialog.ConfirmDialog/>
     <toasts.ToastList/>

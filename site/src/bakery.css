@@ -8,3 +8,12 @@
 .icing { fill: var(--icing) }
 .filling { fill: none; stroke: var(--berry); stroke-width: 3 }
 .piping { fill: none; stroke: #fffaf0; stroke-width: 3; stroke-linecap: round; stroke-dasharray: 0 6.1 }
+
+h3 { margin: 14px 0 6px }
+.bakery-button { position: relative }
+.mark { position: absolute; top: 3px; left: 3px; width: 11px; height: 11px; border: 2px solid #fffdf9; border-radius: 50%; background: #e8385f }
+
+/* A date is longer than any of the twelve's names, so on a phone it takes two lines. */
+@media (max-width: 500px) {
+  .dated > span { max-width: 5.6em; font-size: 0.75rem; line-height: 1.1; text-align: start; white-space: normal }
+}

@@ -4,23 +4,44 @@ import widgets/dialog
 import ./cakes { Cake, Classic }
 import ./cherries { Cherry }
 import ./game
+import ./today
+
+pub view BakeryButton(on.open) {
+  live is_marked = today.day is some(day) and not game.saves.bests.has(Cake.daily(day).name())
+
+  <button
+    class="ghost bakery-button"
+    class.dated={game.party.cake is :daily(_)}
+    aria-describedby={if @is_marked { some("cake-waiting") } else { none }}
+    data-tip="Pick a cake"
+    on.click={on.open()}
+  >
+    <Icon name={icons.cake}/>
+    <span>{game.party.cake.title()}</span>
+    if @is_marked { <span class="mark"></span> }
+  </button>
+  if @is_marked { <span id="cake-waiting" class="sr-only">"Today's cake is waiting."</span> }
+}
 
 pub view Bakery(on.close) {
+  fn pick(cake: Cake) {
+    game.open(cake)
+    on.close()
+  }
+
   <dialog.Dialog class="roomy" aria-label="The bakery" on.close={on.close()}>
     <h2>"Pick a cake"</h2>
+    if today.day is some(day) {
+      <h3>"Today's cake"</h3>
+      <Shelf cake={:daily(day)} on.pick={pick(:daily(day))}/>
+      <h3>"The twelve"</h3>
+    }
     <p class="muted">
       "The later ones tend to be harder to divide. Each party waits where you left it."
     </p>
     <div class="shelves">
       for classic in Classic.all {
-        cake = Cake.classic(classic)
-        <Shelf
-          cake={cake}
-          on.pick={
-            game.open(cake)
-            on.close()
-          }
-        />
+        <Shelf cake={:classic(classic)} on.pick={pick(:classic(classic))}/>
       }
     </div>
     <footer>

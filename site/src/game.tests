@@ -3,16 +3,11 @@ import json
 import random
 import test_tabs { BrowserTab, css, open_tab, wait }
 import ./helpers { the_twelve, arrange, party_after }
-import ./player { open_saved, portions, serve_rounds, type_letters }
+import ./player { open_saved, pick, portions, serve_rounds, type_letters }
 
 with test_tabs
 
 const notice = "Your changes couldn't be saved on this device."
-
-fn pick(tab: BrowserTab, cake: Cake) {
-  tab.click(css(`[data-tip="Pick a cake"]`))
-  tab.click(css("#pick-{cake.name()}"))
-}
 
 test "a tab saves again once the storage has room, though another tab has saved meanwhile" {
   first = open_tab("/")

@@ -1,5 +1,8 @@
 // The steps and questions that the page tests share.
-import test_tabs { BrowserTab, css, open_blank_tab }
+import clock { FakeClock }
+import time
+import test_tabs { BrowserTab, css, open_blank_tab, wait }
+import ./cakes { Cake }
 
 // Opens the page in a browser that has this save already.
 pub fn open_saved(save: Str) -> BrowserTab {
@@ -53,3 +56,40 @@ pub fn serve_rounds(tab: BrowserTab, rounds: [Str]) {
     tab.press("enter")
   }
 }
+
+pub const bakery_button = css(`[data-tip="Pick a cake"]`)
+
+pub fn pick(tab: BrowserTab, cake: Cake) {
+  tab.click(bakery_button)
+  tab.click(css("#pick-{cake.name()}"))
+}
+
+// The letters round the cake, clockwise from the top.
+pub fn icing(tab: BrowserTab) -> Text { tab.texts(css(".tile")).join("").lower_ascii() }
+
+// A test that doesn't provide this begins on March 1, 2027, just after 09:00 UTC.
+pub fn clock_at(moment: Str) -> FakeClock {
+  FakeClock { ms: (time.parse(moment) else panic("that isn't a moment")).ms() }
+}
+
+// With the doorbell off, a test can serve rounds without needing Chromium, which is much slower.
+pub fn open_quietly(zone: Str = "UTC", browser: Str = "tab") -> BrowserTab {
+  tab = open_blank_tab(browser: browser)
+  tab.set_time_zone(zone)
+  tab.store(:local, "one-more-guest-muted", "true")
+  tab.visit("/")
+  tab
+}
+
+// Serves the baker's divisions for this many guests, and for each number up to `to`.
+pub fn serve_known(tab: BrowserTab, cake: Cake, from: Int, to: Int) {
+  for guests in from..=to { serve_rounds(tab, [cake.known_division(guests).join(" ")]) }
+}
+
+// Plays the rest of the cake that's on the table, and waits for its results.
+pub fn finish(tab: BrowserTab, cake: Cake, from: Int = 2) {
+  serve_known(tab, cake, from, 5)
+  wait(1s)
+}
+
+pub fn is_marked(tab: BrowserTab) -> Bool { tab.count(css(".mark")) > 0 }
