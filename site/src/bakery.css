@@ -4,12 +4,17 @@
 .shelf > svg { width: 68px; transition: scale 150ms }
 .shelf:hover > svg { scale: 1.12 }
 .shelf small { color: var(--ink); font-size: 0.75rem }
-.cherries { display: flex; gap: 2px }
 .icing { fill: var(--icing) }
 .filling { fill: none; stroke: var(--berry); stroke-width: 3 }
 .piping { fill: none; stroke: #fffaf0; stroke-width: 3; stroke-linecap: round; stroke-dasharray: 0 6.1 }
 
 h3 { margin: 14px 0 6px }
+.daily { display: grid; gap: 12px 24px }
+.today { display: grid; grid-template-rows: auto 1fr; gap: 8px }
+.today h3 { margin: 8px 0 0 }
+.today .shelf { align-content: center }
+@media (min-width: 640px) { .daily:has(.today) { grid-template-columns: 2fr 3fr } .today .shelf > svg { width: 120px } }
+
 .bakery-button { position: relative }
 .mark { position: absolute; top: 3px; left: 3px; width: 11px; height: 11px; border: 2px solid #fffdf9; border-radius: 50%; background: #e8385f }
 

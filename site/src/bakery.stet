@@ -2,8 +2,9 @@
 import icons { Icon }
 import widgets/dialog
 import ./cakes { Cake, Classic }
-import ./cherries { Cherry }
+import ./calendar { Calendar }
 import ./game
+import ./prizes { Cherries }
 import ./today
 
 pub view BakeryButton(on.open) {
@@ -31,9 +32,16 @@ pub view Bakery(on.close) {
 
   <dialog.Dialog class="roomy" aria-label="The bakery" on.close={on.close()}>
     <h2>"Pick a cake"</h2>
-    if today.day is some(day) {
-      <h3>"Today's cake"</h3>
-      <Shelf cake={:daily(day)} on.pick={pick(:daily(day))}/>
+    if game.saves.last_day_to_open(today.date) is some(last_day) {
+      <div class="daily">
+        if today.day is some(day) {
+          <section class="today">
+            <h3>"Today's cake"</h3>
+            <Shelf cake={:daily(day)} on.pick={pick(:daily(day))}/>
+          </section>
+        }
+        <Calendar last_day={last_day} on.pick={pick(value)}/>
+      </div>
       <h3>"The twelve"</h3>
     }
     <p class="muted">
@@ -55,7 +63,6 @@ pub view Bakery(on.close) {
 
 view Shelf(cake: Cake, on.pick) {
   live best = game.saves.bests.get(cake.name())
-  live won = @best?.cherries else 0
   live rounds = game.saves.resume(cake).served.size
 
   <button
@@ -72,11 +79,7 @@ view Shelf(cake: Cake, on.pick) {
       <ellipse class="piping" cx="40" cy="20" rx="25" ry="7.5"/>
     </svg>
     <b>{cake.title()}</b>
-    <span class="cherries" role="img" aria-label="{@won} of {Cherry.all.size} cherries">
-      for cherry in 0..Cherry.all.size {
-        <span class="cherry" class.won={cherry < @won}><Icon name={icons.cherry}/></span>
-      }
-    </span>
+    <Cherries won={@best?.cherries else 0}/>
     <small>
       if @best is some(best) {
         "Best {best.grumbles}, baker {cake.par()}"

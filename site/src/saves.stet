@@ -1,5 +1,6 @@
 // What's kept in the browser between visits.
 import json { Json }
+import time { Date }
 import ./cakes { Cake, CakeDay, Classic }
 import ./cherries
 import ./party { Party, round_count }
@@ -189,6 +190,31 @@ pub fn Saves.had_hint(self, cake: Cake) -> Bool {
   claim result == (@progress.get(cake.name()) is some(saved) and saved.had_hint)
 
   @progress.get(cake.name())?.had_hint else false
+}
+
+// Only looking at a cake doesn't begin it.
+pub fn Saves.has_begun(self, cake: Cake) -> Bool {
+  if @bests.has(cake.name()) { return true }
+  saved = @progress.get(cake.name()) else return false
+  saved.had_hint or not saved.served.is_empty() or saved.plates.any(ids => not ids.is_empty())
+}
+
+// A player who flies west may have begun a day that hasn't come yet.
+pub fn Saves.can_open(self, day: CakeDay, today: Date) -> Bool {
+  spec name = Cake.daily(day).name()
+  claim if day <= today { result }
+
+  // Nobody gets an early look at a cake, or is shut out of one that they've served a round of.
+  claim if day > today and not @progress.has(name) and not @bests.has(name) { not result }
+  claim if @progress.get(name) is some(saved) and saved.served.size > 0 { result }
+
+  day <= today or @has_begun(:daily(day))
+}
+
+// It's none if no day's cake can be opened, as before 2027.
+pub fn Saves.last_day_to_open(self, today: Date) -> CakeDay? {
+  played = @progress.keys().filter_map(name => Date.parse(name))
+  (played + [today]).filter_map(date => CakeDay.of(date)).filter(day => @can_open(day, today)).max()
 }
 
 // The saved rounds are played again by the rules, so no save can hold a party that breaks them. It

@@ -1,0 +1,1 @@
+.cherries { display: flex; gap: var(--cherry-gap, 2px) }
