@@ -21,7 +21,9 @@ pub view BakeryButton(on.open) {
     <span>{game.party.cake.title()}</span>
     if @is_marked { <span class="mark"></span> }
   </button>
-  if @is_marked { <span id="cake-waiting" class="sr-only">"Today's cake is waiting."</span> }
+  if @is_marked {
+    <span id="cake-waiting" class="sr-only">"Today's cake is waiting."</span>
+  }
 }
 
 pub view Bakery(on.close) {

@@ -1,7 +1,7 @@
 // The steps and questions that the page tests share.
 import clock { FakeClock }
-import time
 import test_tabs { BrowserTab, css, open_blank_tab, wait }
+import time
 import ./cakes { Cake }
 
 // Opens the page in a browser that has this save already.
