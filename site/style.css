@@ -9,6 +9,7 @@
   --sulk: #3c62a8;
   --anger: #bf3415;
   --content: #27744f;
+  --gold: #ffd98a;
   --cloth: #fdf3e4;
   --radius: 12px;
   --font-heading: ui-rounded, "Arial Rounded MT Bold", Nunito, "Trebuchet MS", "DejaVu Sans", sans-serif;

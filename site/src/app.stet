@@ -4,6 +4,7 @@ import widgets/toasts
 import widgets/tooltips
 import ./bakery { Bakery, BakeryButton }
 import ./controls { Controls }
+import ./counted
 import ./doorbell { MuteButton }
 import ./game
 import ./hand
@@ -21,6 +22,9 @@ claim before game.discard_party(agreed) {
 }
 
 claim never uses game.begin except [game.open, game.discard_party]
+
+// Only serving a round can make a day count, and never opening or saving a finished party.
+claim never uses counted.CountedDays.note_round except [game.serve]
 
 type Sheet = bakery | help | results
 

@@ -10,7 +10,7 @@
 
 h3 { margin: 14px 0 6px }
 .daily { display: grid; gap: 12px 24px }
-.today { display: grid; grid-template-rows: auto 1fr; gap: 8px }
+.today { display: grid; grid-template-rows: auto 1fr auto; gap: 8px }
 .today h3 { margin: 8px 0 0 }
 .today .shelf { align-content: center }
 @media (min-width: 640px) { .daily:has(.today) { grid-template-columns: 2fr 3fr } .today .shelf > svg { width: 120px } }

@@ -5,6 +5,7 @@ import ./cakes { Cake, Classic }
 import ./calendar { Calendar }
 import ./game
 import ./prizes { Cherries }
+import ./streak { Streak }
 import ./today
 
 pub view BakeryButton(on.open) {
@@ -40,6 +41,7 @@ pub view Bakery(on.close) {
           <section class="today">
             <h3>"Today's cake"</h3>
             <Shelf cake={:daily(day)} on.pick={pick(:daily(day))}/>
+            <Streak/>
           </section>
         }
         <Calendar last_day={last_day} on.pick={pick(value)}/>

@@ -50,6 +50,7 @@ pub view Calendar(last_day: CakeDay, on.pick: Cake) {
     <p class="legend" aria-hidden="true">
       <span><Icon name={icons.ellipsis}/>"Begun"</span>
       <span><span class="cherry won"><Icon name={icons.cherry}/></span>"Finished"</span>
+      <span class="counted"><Icon name={icons.flame}/>"Counted toward a streak"</span>
     </p>
   </section>
 }
@@ -58,6 +59,7 @@ view Day(day: CakeDay, on.pick) {
   live cake = Cake.daily(day)
   live best = game.saves.bests.get(@cake.name())
   live is_begun = game.saves.has_begun(@cake)
+  live has_counted = game.counted.has(day)
   live status = if @best is some(best) {
     ", finished with {best.cherries} of {Cherry.all.size} cherries"
   } else if @is_begun {
@@ -69,14 +71,17 @@ view Day(day: CakeDay, on.pick) {
   <button
     id="day-{@cake.name()}"
     class="day plain"
+    class.counted={@has_counted}
     class.on-table={@cake == game.party.cake}
     style.grid-column={day.weekday() % 7 + 1}
-    aria-label="{@cake.title()}{@status}"
+    aria-label="{@cake.title()}{@status}{if @has_counted { ", counted toward a streak" } else { "" }}"
     aria-current={if day == today.date { some("date") } else { none }}
     disabled={not game.saves.can_open(day, today.date)}
     on.click={on.pick()}
   >
-    <b>"{day.day}"</b>
+    <b>
+      if @has_counted { <Icon name={icons.flame}/> } "{day.day}"
+    </b>
     if @best is some(best) {
       <Cherries won={best.cherries}/>
     } else if @is_begun {

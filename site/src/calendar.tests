@@ -1,19 +1,13 @@
 import test_tabs { BrowserTab, css, wait }
 import ./helpers { cake_of }
 import ./player {
-  bakery_button, clock_at, finish, icing, open_quietly, pick, portions, serve_known,
+  day_label, pick_day, bakery_button, clock_at, finish, icing, open_quietly, pick, portions,
+  serve_known,
 }
 
 with test_tabs
 
 fn heading(tab: BrowserTab) -> List<Text> { tab.texts(css(".calendar h3")) }
-
-fn label(tab: BrowserTab, date: Str) -> Text { tab.name_of(css("#day-{date}")) }
-
-fn pick_day(tab: BrowserTab, date: Str) {
-  tab.click(bakery_button)
-  tab.click(css("#day-{date}"))
-}
 
 test "on March 1, the sixty days from January 1 can be opened, and no others" {
   tab = open_quietly()
@@ -52,9 +46,9 @@ test "the calendar shows which days are begun, and which are finished with how m
   finish(tab, cake_of("2027-03-03"))
   tab.click("Try again")
   tab.click(bakery_button)
-  expect label(tab, "2027-03-01") == "March 1, 2027, begun"
-  expect label(tab, "2027-03-02") == "March 2, 2027"
-  expect label(tab, "2027-03-03") == "March 3, 2027, finished with 2 of 3 cherries"
+  expect day_label(tab, "2027-03-01") == "March 1, 2027, begun"
+  expect day_label(tab, "2027-03-02") == "March 2, 2027"
+  expect day_label(tab, "2027-03-03") == "March 3, 2027, finished with 2 of 3 cherries"
   expect tab.count(css("#day-2027-03-03 .won")) == 2 and tab.count(css(".day .cherries")) == 1
   expect tab.count(css(".day > svg")) == 1 and tab.count(css("#day-2027-03-01 > svg")) == 1
 }

@@ -67,7 +67,7 @@ pub fn CountedDays.longest_run(self) -> Int {
 
 // So it's enough to measure back from each day that the next one doesn't follow.
 proof fn every_run_has_an_end(days: CountedDays, last: DayNumber, length: Int) {
-  require length > 0
+  require days.numbers.has(last)
   require every end in days.numbers { days.has_number(end + 1) or not days.is_run(end, length) }
   claim not days.is_run(last, length)
 

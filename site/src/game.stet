@@ -4,12 +4,14 @@ import storage
 import extra/undo
 import widgets/dialog
 import ./cakes { Cake }
+import ./counted { CountedDays }
 import ./doorbell
 import ./hints { Hint }
 import ./layout { Landing }
 import ./party { Party }
 import ./plates { Place }
 import ./saves { Saves }
+import ./today
 import ./typing
 
 const save_key = "one-more-guest"
@@ -17,8 +19,18 @@ const save_key = "one-more-guest"
 live slot = storage.slot(save_key, Saves(), on.outside_change: follow_other_tab())
 pub live saves = @slot.value
 
-// After a failed save the slot stops hearing other tabs, so this listens in its place.
-live other_tabs = storage.watch(save_key, on.outside_change: if @slot.has_failed { catch_up() })
+// The days have a key of their own, since a tab that still has the release from before them drops
+// the fields that it doesn't know whenever it saves.
+const counted_key = "{save_key}-counted"
+
+live counted_slot = storage.slot(counted_key, CountedDays())
+pub live counted = @counted_slot.value
+
+// After a failed save a slot stops hearing other tabs, so this listens to both keys in its place.
+live other_tabs = storage.watch(
+  save_key,
+  on.outside_change: if @slot.has_failed or @counted_slot.has_failed { catch_up() },
+)
 
 // What the storage held when a save last failed.
 var stored_at_failure = Saves()
@@ -48,6 +60,7 @@ fn first_choice(party: Party) -> Int {
 }
 
 fn save() {
+  catch_up_on_counted()
   if @slot.has_failed { retry_failed_save() }
   (current, is_helped) = (copy @party, @had_hint)
   @slot.change(it => it.remember(current, is_helped))
@@ -67,6 +80,20 @@ fn retry_failed_save() {
 fn read_storage() -> Saves {
   text = Storage.get(:local, save_key) else return Saves()
   json.try_decode<Saves>(text) else Saves()
+}
+
+// Whatever this tab has missed, the days that are stored already are kept.
+fn save_counted(take days: CountedDays) {
+  if Storage.get(:local, counted_key) is some(text)
+      and json.try_decode<CountedDays>(text) is some(stored) {
+    days.merge(stored)
+  }
+
+  @counted_slot.set(days)
+}
+
+fn catch_up_on_counted() {
+  if @counted_slot.has_failed { save_counted(@counted) } else { @counted_slot.read_again() }
 }
 
 pub fn open(cake: Cake) {
@@ -108,6 +135,7 @@ fn discard_party(agreed: Int) {
 
 // Takes in whatever other tabs have saved, if the slot hasn't heard of it.
 fn catch_up() {
+  catch_up_on_counted()
   if @slot.has_failed {
     retry_failed_save()
     follow_other_tab()
@@ -196,10 +224,18 @@ pub fn undo_move() {
 pub fn serve() {
   var changed = @party
   if not changed.serve() { return }
+  count_day(changed)
   change_to(changed)
   if @party.is_over() { return }
   @chosen_guest = first_choice(@party)
   doorbell.ring()
+}
+
+fn count_day(just_served: Party) {
+  today.refresh()
+  var days = @counted
+  days.note_round(just_served, today.date)
+  if days != @counted { save_counted(days) }
 }
 
 pub fn ask_for_hint() {

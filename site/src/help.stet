@@ -25,6 +25,13 @@ pub view Help(on.close) {
         "who knows a way through every cake. A finished party wins a cherry for that, one for no arguments and one for no hints."
       </li>
     </ul>
+    <h3>"The cake of the day"</h3>
+    <p>
+      "The bakery has a new cake every day, and it's the same for everyone. "
+      "Serve its last round before midnight and the day counts, whatever your score or hints. "
+      "Your streak is how many days in a row have counted, up to today, or yesterday if today hasn't yet. "
+      "An earlier day from the calendar still wins cherries, but it can't mend a streak."
+    </p>
     <h3>"Moving letters"</h3>
     <p>
       "Drag a letter anywhere on any plate. Or pick a plate, and tap or type letters to add them to it. "

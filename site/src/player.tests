@@ -93,3 +93,10 @@ pub fn finish(tab: BrowserTab, cake: Cake, from: Int = 2) {
 }
 
 pub fn is_marked(tab: BrowserTab) -> Bool { tab.count(css(".mark")) > 0 }
+
+pub fn day_label(tab: BrowserTab, date: Str) -> Text { tab.name_of(css("#day-{date}")) }
+
+pub fn pick_day(tab: BrowserTab, date: Str) {
+  tab.click(bakery_button)
+  tab.click(css("#day-{date}"))
+}

@@ -8,6 +8,7 @@ import ./game
 import ./guests { Guest }
 import ./party { Party, round_count }
 import ./portrait { Portrait }
+import ./streak { Streak }
 
 pub view Results(on.close, on.bakery) {
   live party = game.party
@@ -25,6 +26,9 @@ pub view Results(on.close, on.bakery) {
       }
     </div>
     <h2 tabindex="-1" autofocus>{verdict(@party.grumbles() - @party.cake.par())}</h2>
+    if @party.cake is :daily(_) {
+      <p class="date">"The cake for {@party.cake.title()}"</p>
+    }
     <p class="score">
       "Five guests fed, with "
       <b>"{@party.grumbles()} grumbles"</b>
@@ -46,6 +50,7 @@ pub view Results(on.close, on.bakery) {
         </li>
       }
     </ul>
+    if @party.cake is :daily(_) { <Streak/> }
     <Chart party={@party}/>
     <footer>
       <button on.click={copy_result()}><Icon name={icons.share_2}/>"Copy result"</button>
