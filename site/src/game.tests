@@ -1,9 +1,12 @@
-// What becomes of the saves when the browser's storage fills up.
+// What becomes of the saves and the counted days when tabs share the storage, or it fills up.
 import json
 import random
 import test_tabs { BrowserTab, css, open_tab, wait }
-import ./helpers { the_twelve, arrange, party_after }
-import ./player { open_saved, pick, portions, serve_rounds, type_letters }
+import ./helpers { cake_of, day_of, the_twelve, arrange, party_after }
+import ./player {
+  bakery_streak, finish, in_bakery, open_quietly, serve_known, spell, open_saved, pick, portions,
+  serve_rounds, type_letters,
+}
 
 with test_tabs
 
@@ -169,5 +172,107 @@ test "whenever the storage has room, a move saves all of its tab's parties and l
     for at, tab in tabs {
       expect tab.count(css(`.tile[aria-label$="plate"]`)) == played[open_cakes[at]]
     }
+  }
+}
+
+// Opens a day's cake, and gets its last round ready to serve.
+fn nearly_finish(tab: BrowserTab, date: Str) {
+  cake = cake_of(date)
+  pick(tab, cake)
+  serve_known(tab, cake, 2, 4)
+  spell(tab, cake.known_division(5).join(" "))
+}
+
+fn serve_last_round(tab: BrowserTab) {
+  tab.click("Serve")
+  wait(1s)
+  tab.press("escape")
+}
+
+test "a day that counted while the storage was full is saved with everything else" {
+  first = open_quietly()
+  second = open_tab("/")
+  nearly_finish(first, "2027-03-01")
+  first.set_storage_full(true)
+  serve_last_round(first)
+  expect first.is_visible(notice) and bakery_streak(first) == "Streak 1 Longest 1"
+  first.set_storage_full(false)
+  pick(second, :classic(:winter))
+  second.press("f")
+  pick(first, :classic(:birthday))
+  first.press("c")
+  expect not first.is_visible(notice) and bakery_streak(second) == "Streak 1 Longest 1"
+  first.reload()
+  expect bakery_streak(first) == "Streak 1 Longest 1" and portions(first) == ["c", "empty"]
+  expect in_bakery(first, () => first.texts(css(".today small")).join("")) == "Best 12, baker 12"
+  pick(first, :classic(:winter))
+  expect portions(first) == ["f", "empty"]
+}
+
+test "a day that couldn't be saved is kept by the first save after midnight, whichever tab moves" {
+  set_time_limit(120s)
+  tabs = [open_quietly(), open_tab("/")]
+  nearly_finish(tabs[0], "2027-03-01")
+  tabs[0].set_storage_full(true)
+  serve_last_round(tabs[0])
+  wait(24h)
+  tabs[0].set_storage_full(false)
+  pick(tabs[each(0, 1)], :classic(:winter))
+  tabs[0].reload()
+  expect bakery_streak(tabs[0]) == "Streak 1 Longest 1"
+}
+
+test "a tab that wasn't told of a counted day keeps it when it counts another" {
+  tab = open_quietly()
+  nearly_finish(tab, "2027-03-01")
+  tab.store(
+    :local,
+    counted_key,
+    "\{\"numbers\":[{day_of("2027-02-28").day_number()}]}",
+    is_heard: false,
+  )
+  tab.set_storage_full(each(false, true))
+  serve_last_round(tab)
+  tab.set_storage_full(false)
+  pick(tab, :classic(:winter))
+  tab.reload()
+  expect bakery_streak(tab) == "Streak 2 Longest 2"
+}
+
+test "no tab takes a day back, even one that saves what it had before the day was finished" {
+  (first, second) = (open_quietly(), open_tab("/"))
+  nearly_finish(first, "2027-03-01")
+  earlier = first.stored(:local, save_key)
+  pick(second, cake_of("2027-03-01"))
+  serve_last_round(first)
+  second.press("escape")
+  second.click("March 1, 2027")
+  second.click("Start the March 1, 2027 cake over")
+  second.store(:local, save_key, earlier)
+  for tab in [first, second] {
+    expect bakery_streak(tab) == "Streak 1 Longest 1"
+    tab.reload()
+    expect bakery_streak(tab) == "Streak 1 Longest 1"
+  }
+}
+
+test "two tabs take turns to finish the days while the storage fills and empties, and none is lost" {
+  set_time_limit(120s)
+  var rng = random.new(each(0..3))
+  tabs = [open_quietly(), open_tab("/")]
+  for day in 1..=4 {
+    busy = tabs[rng.below(2)]
+    nearly_finish(busy, "2027-03-0{day}")
+    is_full = rng.below(3) > 0
+    for tab in tabs { tab.set_storage_full(is_full) }
+    serve_last_round(busy)
+    wait(24h)
+  }
+
+  for tab in tabs { tab.set_storage_full(false) }
+  for tab in tabs { pick(tab, :classic(:winter)) }
+  for tab in tabs {
+    tab.reload()
+    expect bakery_streak(tab) == "Streak 4 Longest 4"
   }
 }

@@ -100,3 +100,17 @@ pub fn pick_day(tab: BrowserTab, date: Str) {
   tab.click(bakery_button)
   tab.click(css("#day-{date}"))
 }
+
+pub fn streak(tab: BrowserTab) -> Text { tab.texts(css(".streak")).join("") }
+
+// Looks in the bakery, from the table or the results, and goes back to the table.
+pub fn in_bakery(tab: BrowserTab, look: fn() -> Text) -> Text {
+  wait(1s)
+  if tab.count(css("dialog")) > 0 { tab.press("escape") }
+  tab.click(bakery_button)
+  seen = look()
+  tab.press("escape")
+  seen
+}
+
+pub fn bakery_streak(tab: BrowserTab) -> Text { in_bakery(tab, () => streak(tab)) }

@@ -2,8 +2,8 @@ import test_tabs { BrowserTab, css, wait }
 import time
 import ./helpers { cake_of, party_after }
 import ./player {
-  bakery_button, clock_at, day_label, finish, is_marked, open_quietly, open_saved, pick, pick_day,
-  portions, serve_known, serve_rounds, spell,
+  streak, in_bakery, bakery_streak, bakery_button, clock_at, day_label, finish, is_marked,
+  open_quietly, open_saved, pick, pick_day, portions, serve_known, serve_rounds, spell,
 }
 
 with test_tabs
@@ -25,20 +25,6 @@ const dearer_march_2: List<Text> = [
   "attic liner chirp cap",
   "act liner rich cap pit",
 ]
-
-fn streak(tab: BrowserTab) -> Text { tab.texts(css(".streak")).join("") }
-
-// Looks in the bakery, from the table or the results, and goes back to the table.
-fn in_bakery(tab: BrowserTab, look: fn() -> Text) -> Text {
-  wait(1s)
-  if tab.count(css("dialog")) > 0 { tab.press("escape") }
-  tab.click(bakery_button)
-  seen = look()
-  tab.press("escape")
-  seen
-}
-
-fn bakery_streak(tab: BrowserTab) -> Text { in_bakery(tab, () => streak(tab)) }
 
 fn status(tab: BrowserTab, date: Str) -> Text { in_bakery(tab, () => day_label(tab, date)) }
 
