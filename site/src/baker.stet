@@ -78,7 +78,22 @@ fn improve(letters: Str, before: [Text], vocabulary: [Text], best: [Text]) -> Li
 
   sorted = letters.bytes.sorted()
   proof all_are_in_reach(letters, sorted, before, vocabulary, possible)
-  search.explore(sorted, [], 0, 0)
+
+  // A cheap division nearly always exists, and with only a dear one to beat, the search can wander
+  // for seconds before it finds it. So it looks for the cheapest first.
+  var ceiling = 0
+  while ceiling < search.best_cost {
+    invariant search.before == before and search.possible == possible
+    invariant every rival: List<Text> {
+      if is_rival(letters, before, vocabulary, rival) {
+        min(search.best_cost, ceiling) <= cost(before, rival)
+      }
+    }
+
+    ceiling += 1
+    search.explore(sorted, [], 0, 0, ceiling)
+  }
+
   search.best
 }
 
@@ -91,14 +106,17 @@ fn choices_for(had: Str, possible: [Text]) -> List<Choice> {
 }
 
 // Tries each way to go on from `chosen`, which has cost `sulks` and left the sorted letters `left`.
-fn Search.explore(edit self, left: [u8], chosen: [Text], sulks: Int, gains: Int) {
+// It passes over any that would cost `ceiling` or more.
+fn Search.explore(edit self, left: [u8], chosen: [Text], sulks: Int, gains: Int, ceiling: Int) {
   proved require chosen.size <= @before.size
   proved require sulks == losses(@before, chosen, chosen.size)
     and gains == losses(chosen, @before, chosen.size)
   claim identical(self, Search { ..old self, best: @best, best_cost: @best_cost })
     and @best_cost <= old @best_cost
   claim every rival: List<Text> {
-    if can_reach(@before, @possible, left, chosen, rival) { @best_cost <= cost(@before, rival) }
+    if can_reach(@before, @possible, left, chosen, rival) {
+      min(@best_cost, ceiling) <= cost(@before, rival)
+    }
   }
 
   guest = chosen.size
@@ -107,7 +125,7 @@ fn Search.explore(edit self, left: [u8], chosen: [Text], sulks: Int, gains: Int)
     if @anagrams.get(left.sorted()) is some(word) {
       portions = chosen + [word]
       proof any_anagram_will_do(@before, @possible, left, chosen, portions)
-      @consider(portions, sulks)
+      if sulks + scoring.argument(portions) < ceiling { @consider(portions, sulks) }
     }
 
     return
@@ -121,22 +139,23 @@ fn Search.explore(edit self, left: [u8], chosen: [Text], sulks: Int, gains: Int)
       and @best_cost <= old @best_cost
     invariant every rival: List<Text> {
       if can_reach(@before, @possible, left, chosen, rival) {
-        @best_cost <= cost(@before, rival)
+        min(@best_cost, ceiling) <= cost(@before, rival)
           or any later in at..@choices[guest].size { @choices[guest][later].word == rival[guest] }
       }
     }
 
     choice = @choices[guest][at]
     proof pruning_is_safe(@before, @possible, left, chosen)
-    if argument + sulks + choice.loss >= @best_cost { return }
+    to_beat = min(@best_cost, ceiling)
+    if argument + sulks + choice.loss >= to_beat { return }
 
     // Whatever one guest gains another loses, and that includes the whole of the newcomer's word.
-    if argument + gains + choice.gain + words.shortest_word >= @best_cost { continue }
+    if argument + gains + choice.gain + words.shortest_word >= to_beat { continue }
     if choice.word.size > most_letters { continue }
     rest = without(left, choice.word) else continue
     extended = chosen + [choice.word]
     proof stays_in_reach(@before, @possible, left, chosen, rest, extended)
-    @explore(rest, extended, sulks + choice.loss, gains + choice.gain)
+    @explore(rest, extended, sulks + choice.loss, gains + choice.gain, ceiling)
   }
 }
 

@@ -1,6 +1,6 @@
 import random
 import ./cakes { Cake }
-import ./helpers { all_cakes, plain_cost }
+import ./helpers { cake_of, all_cakes, plain_cost }
 
 fn advice_after(cake: Cake, before: [Text]) -> List<Text> {
   advise(cake.letters(), before, cake.known_division(before.size + 1))
@@ -31,6 +31,12 @@ test "a party that has left the recipe gets advice of its own" {
   before: List<Text> = ["chocolate", "stems", "rare"]
   expect scoring.grumbles(before, Cake.classic(:birthday).known_division(4)) == 3 + 1 + 2
   expect scoring.grumbles(before, advice_after(:classic(:birthday), before)) == 4
+}
+
+// Before the search tried the cheapest divisions first, this took it over a second in a browser.
+test "a hint is found for a party that's far from its recipe" {
+  before: List<Text> = ["near", "this", "wont", "sprogs"]
+  expect advice_after(cake_of("2027-12-18"), before) == ["ran", "hits", "gown", "pros", "set"]
 }
 
 // Every way to give each of three guests a word, with no pruning.
