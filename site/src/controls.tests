@@ -1,5 +1,5 @@
 import test_tabs { css, open_tab }
-import ./helpers { the_twelve, arrange, can_spell }
+import ./helpers { cakes_from, the_twelve, arrange, can_spell }
 import ./player { serve_rounds, spell, type_letters }
 
 test "the player isn't sent looking for a second word that isn't there" with test_tabs {
@@ -32,7 +32,7 @@ const rarer_text: Str = embed "words/rarer.txt"
 
 test "a long first word is called one of the two just when the round can be finished from it" {
   set_time_limit(120s)
-  cake = each(the_twelve)
+  cake = each(the_twelve + cakes_from("2027-03-01", 6))
   letters = cake.letters()
   text = "{everyday_text} {rarer_text}"
   listed = text.words().list().filter(word => can_spell(letters, word))

@@ -1,4 +1,5 @@
 import test_tabs { BrowserTab, css, open_tab, wait }
+import ./helpers { cakes_from, party_after }
 import ./player { portions, serve_rounds }
 
 with test_tabs
@@ -84,4 +85,13 @@ test "a finished party stays put, and its last round can be taken back" {
   tab.click("Undo")
   wait(2s)
   expect not tab.is_visible("Next cake") and not tab.is_disabled("Serve")
+}
+
+test "a day's copied result names its date, and has none of its words in it" {
+  for cake in cakes_from("2027-01-01", 366) {
+    rounds = [2, 3, 4, 5].map(guests => cake.known_division(guests).join(" "))
+    copied = summary(party_after(cake, rounds), false)
+    expect copied.contains(cake.title())
+    expect rounds.join(" ").words().list().filter(word => copied.lower_ascii().contains(word)) == []
+  }
 }

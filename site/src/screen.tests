@@ -1,8 +1,8 @@
 import json
 import test_tabs { BoundingBox, BrowserTab, css, open_blank_tab, wait }
 import ./cakes { Cake }
-import ./helpers { party_after }
-import ./player { portions, serve_rounds, spell }
+import ./helpers { cake_of, party_after }
+import ./player { bakery_button, clock_at, finish, pick, portions, serve_rounds, spell }
 import ./saves { Saves }
 
 with test_tabs
@@ -126,4 +126,47 @@ test "on a small phone, neither the doorbell nor the longest words cover anythin
   expect tab.texts(css("#seat-0 :is(.remark-arguing, .loss)"))
     == ["Rearrange these and it's a word!", "10 lost"]
   expect_all_in_view(tab, width, height)
+}
+
+test "on a small phone, a day's cake shows everything, even with its longest word"
+    with Clock = clock_at("2027-09-14T09:00:00Z") {
+  set_time_limit(120s)
+  (width, height) = each((360, 640), (844, 390))
+  tab = open_on_phone(width, height, 2)
+  pick(tab, cake_of("2027-09-14"))
+  expect_all_in_view(tab, width, height)
+  serve_rounds(tab, ["concatenations rial"])
+  for _ in 0..4 { tab.press("?") }
+  spell(tab, "tac rial oncenatison")
+  expect tab.texts(css("#seat-0 .loss")) == ["11 lost"]
+  expect_all_in_view(tab, width, height)
+}
+
+test "the longest date, the calendar and the streak fit on a phone"
+    with Clock = clock_at("2027-09-30T09:00:00Z") {
+  set_time_limit(120s)
+  tab = open_on_phone(360, 640, 2)
+  pick(tab, cake_of("2027-09-30"))
+  finish(tab, cake_of("2027-09-30"))
+  tab.press("escape")
+  wait(24h)
+  for (width, height) in [(360, 640), (844, 390), (390, 844), (510, 800)] {
+    tab.resize(width, height)
+    expect not tab.overflows_horizontally(css(".page > header"))
+    for box in tab.bounding_boxes(css(".page > header button, .mark")) {
+      expect is_within(box, width, 56)
+    }
+
+    wait(1s)
+    tab.tap("Results")
+    expect not tab.overflows_horizontally(css("dialog"))
+    wait(1s)
+    tab.tap("Next cake")
+    wait(1s)
+    tab.tap("Previous month")
+    expect not tab.overflows_horizontally(css("dialog, .day, dialog footer button"))
+    expect tab.bounding_boxes(css(".day")).all(day => min(day.width, day.height) >= 36.0)
+    tab.tap(css("#day-2027-09-30"))
+    expect tab.count(css("dialog")) == 0 and tab.texts(bakery_button) == ["September 30, 2027"]
+  }
 }
