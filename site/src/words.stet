@@ -23,6 +23,9 @@ pub fn has_everyday_anagram(letters: Str) -> Bool {
   everyday_words.any(word => is_anagram(word, letters))
 }
 
+// This runs on thousands of words at every move, so most are ruled out before they're sorted.
 fn is_anagram(word: [u8], letters: [u8]) -> Bool {
-  word.size == letters.size and word.sorted() == letters.sorted()
+  word.size == letters.size
+    and word.all(letter => letters.has(letter))
+    and word.sorted() == letters.sorted()
 }
