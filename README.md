@@ -11,6 +11,10 @@ It's written in Stet, whose pages are experimental. It has only been tried in Ch
     stet prove
     stet release        # writes the site to site/dist
 
+## Open question
+
+Should coarse words be accepted everywhere? The rule below says so, and the days' new words follow it, including the strongest. But the first word list also left out some thirty that the twelve can spell, such as ASS, CRAP, PORN and RAPE, along with ANON. Since the twelve have to play as before, those are still refused on every cake, while CRAPPY is accepted.
+
 ## The rules
 
 - A round is served only when every letter is on a plate, and every plate has a word from the list.
@@ -28,7 +32,7 @@ The brief left these open, and this is what was decided.
 - Letters can wait on the cake stand while the player thinks.
 - A finished party wins up to three cherries: for no arguments, for matching the baker, and for no hints. Undo doesn't take back a hint. Starting over makes a new party, which can win the cherry for no hints.
 - A hint is the cheapest division of this round into everyday words, given what was really served last. It doesn't look further ahead.
-- The baker can be beaten on six cakes, where the baker's score is 12 and rarer words can do it in 11.
+- The baker can be beaten on six of the twelve, where the baker's score is 12 and rarer words can do it in 11.
 - Undo can take back a whole round, but doesn't outlast a reload or a change of cake. There's no Redo.
 - Starting over asks first if the party is unfinished and has a served round, and says how many would be lost. It asks again if another tab serves more meanwhile.
 - On a phone of 360 by 640, or 844 by 390, every plate and letter and the four buttons are in view without scrolling. Letters are at least 24 pixels across, except on a plate of more than nine, and the scorecard is a scroll away. Smaller windows get smaller letters, and the smallest have to scroll.
@@ -39,9 +43,9 @@ The brief left these open, and this is what was decided.
 
 **The cake of the day**
 - Every date from January 1, 2027 has a cake, which is the same for everyone and has a known division for every party size. Its baker's score is 13 at most, and all the rules above apply to it.
-- There are 366 recipes, which then come round again, each date with its own party. No two have the same letters or share a long word.
+- There are 366 recipes, which then come round again, each date with its own party. No two have the same letters or share a long word. The days borrow the twelve's colors in turn.
 - Today is the date on the player's device. An open page notices a new day within a minute, and that never changes the party on the table.
-- The bakery offers today's cake first, and its calendar opens any earlier day. A later day opens only if it's been begun, which means that it has a letter on a plate, a served round, a hint or a best. The cake that was last open always comes back after a reload.
+- The bakery offers today's cake first, and its calendar opens any earlier day. It starts at this month, and its weeks start on Sunday. A later day opens only if it's been begun, which means that it has a letter on a plate, a served round, a hint or a best. The cake that was last open always comes back after a reload.
 - The bakery's button is marked until today's cake has a best.
 - A day counts when its cake's last round is served on that date, by the device's clock at that moment. Nothing that's played afterward, in any tab, takes it back. A cake that was finished early, as after flying west, counts only if its last round is served again on the day.
 - The streak is the run of counted days that ends today, or yesterday if today hasn't counted yet. The longest run takes in every counted day, even one that's now in the future.
@@ -60,7 +64,7 @@ The brief left these open, and this is what was decided.
 - A guest's loss is the number of copies of each letter that they're short of, so it's zero exactly when they still have everything. Just that many letters are marked to be struck out, and only ones that they're short of.
 - A round costs its guests' losses since the round just before it, plus the gap when that's three or more. That's the price that was quoted before it was served, and a party's score is the sum of its rounds.
 - Sliding a letter along its plate, or swapping two identical letters between any two places, leaves the round's price as it was.
-- No guest sulks without a loss. One who has a loss sulks or argues, and nobody argues over a gap of less than three.
+- No guest sulks without a loss. One who has a loss sulks or argues, and nobody argues over a gap of less than three. One who sulks at an empty plate says their grumble.
 - Each cherry is won exactly when the party is finished and its condition is met.
 
 **Hints**
@@ -70,12 +74,18 @@ The brief left these open, and this is what was decided.
 **Starting over**
 - Starting over throws away an unfinished party's served rounds only after the player has said yes, to a question about at least that many. That's so whichever control starts over. Learning of rounds that another tab served, the question's wording, what counts as a yes, and that nothing is asked when nothing would be lost, are only tested.
 
+**Days and streaks**
+- Serving a round counts a day exactly when it's the last round of that day's cake, and the date that's given as today is that day. No other control calls that rule. Reading the device's date is only tested.
+- No rule ever removes a counted day, and merging two tabs' days gives just those that either had. Saving them is only tested.
+- The streak is the length of the unbroken run of counted days that ends today, or yesterday if today hasn't counted. The longest run is one that really counted, and no run is longer.
+- Today and every earlier day may be opened, and so may a later one with a served round. A later one that isn't in the save may not. The other ways to begin a day, and which of the calendar's buttons are enabled, are only tested.
+
 **Saves**
 - A party that's remembered and then resumed has the same tiles in the same order, on the stand and on each plate, in every round. Remembering one cake changes no other cake's party, hint or best.
 - Only a finished party sets a best. It then has the fewest grumbles and the most cherries of the old best and that party, so it never gets worse.
 - Merging a tab's unsaved work with what's stored keeps the better of their bests, and the party of any cake that only one side has played. For a cake that both have played, it keeps the party with more rounds. When the page merges, and what it takes the two sides to have begun from, is only tested.
 
-These hold for calls that finish without a panic. Apart from the one on starting over, they're about the rules' functions, and stop where the page calls them or draws their answers. They take the word list, the cakes' letters and recipes, and the baker's scores as given. The proof about saves stops short of the JSON and the browser's storage. A save that's edited by hand still has to pass the rules for its rounds.
+These hold for calls that finish without a panic. Apart from the one on starting over and the one on which control counts a day, they're about the rules' functions, and stop where the page calls them or draws their answers. They take the word list, the cakes' letters and recipes, and the baker's scores as given. The proof about saves stops short of the JSON and the browser's storage, and tells cakes apart by their names. A save that's edited by hand still has to pass the rules for its rounds.
 
 ## What's checked as it runs
 
@@ -83,12 +93,16 @@ Each hint after the first round is checked, on every call, to be a real division
 
 ## What's only tested
 
-- That each cake has eighteen letters, that its known divisions are real and start no argument, and the baker's scores. The tests try all twelve cakes and all 48 divisions, and beat the baker on the six.
+- That each cake has eighteen letters, that its known divisions are real and start no argument, and the baker's scores. The tests serve every division of the twelve and of all 366 recipes, and beat the baker on the six.
+- That no everyday words beat a recipe in any one round, that no letters or long words come back too soon, and that the days' letters never change. That any date has a cake, and a name of its own.
+- That the twelve accept and suggest just the words that they did before the days.
+- The date, the mark, the calendar and the streak as the page shows them: over midnight, in Tokyo and Los Angeles, before 2027, by keyboard and on phones.
+- That a counted day outlasts Undo, starting over, a reload, a full storage and another tab's stale save.
 - Looking a word up, and that every listed word has three letters or more, which the proof about hints takes as given.
-- That no slur is listed. The test knows about fifty, with their endings, and the rest of the list was read by eye.
+- That no slur is listed. The test knows about seventy, with their endings. The rest of the list was read by eye, apart from the days' plurals and other derived forms.
 - That the page's controls call the rules as they should. Sessions of tapping, clearing, serving, undoing, asking for hints, starting over, reloading and changing cakes are played beside a plain model, and the plates, the scorecard and the save are compared after each step. Some sessions share their steps between two tabs.
 - That the chosen plate exists, and that no hint shows without costing its cherry. Both are tried after every event of every page test.
-- That the advice in the first round says whether a long word leaves another. Every such word is tried on every cake.
+- That the advice in the first round says whether a long word leaves another. Every such word is tried on the twelve and on six days' cakes.
 - The first round's hint, and the order in which a hint's words are given away.
 - That a save comes back through its JSON, and that one from the first release, or one that served a removed word, still opens.
 - That saving goes on after the storage has been full. Two tabs play while it fills and empties at random.
@@ -98,7 +112,9 @@ Each hint after the first round is checked, on every call, to be a real division
 
 The hint's search is also compared with trying everything, for three to five guests on made-up words.
 
-Nothing checks how the doorbell sounds, and the page hasn't been tried with a screen reader.
+These were measured by hand, in Chromium on a desktop. The download is 261 KB compressed. The page opens in about 0.2 s, and a cake in under 0.1 s, even with thirteen years of days in the save. The slowest hint for 43,000 awkward parties took 0.1 s.
+
+No test has the dictionary, so none checks that the list has all that the days' cakes can spell. Nothing checks how the doorbell sounds, and the page hasn't been tried with a screen reader.
 
 ## The code
 
@@ -106,12 +122,14 @@ It's all in site/src.
 
 | Files | Job |
 |-|-|
-| words, division, scoring, cakes, plates, party, cherries | The rules |
+| words, division, scoring, cakes, plates, party, cherries, counted | The rules |
 | baker, hints, typing, reactions, journey, layout, saves | Other plain logic, with no page in it |
 | proofs/ | The lemmas for the files of the same names |
-| game, hand, keyboard, screen, doorbell | The state, and the input that changes it |
+| game, today, hand, keyboard, screen, doorbell | The state, and the input that changes it |
 | app, stage, seat, portrait, scenery and the rest | The views |
 
 The word list is in site/src/words. It's the American words of Vim's English spelling dictionary, less names and the abbreviations and slurs that were spotted, and cut down to what these cakes can spell. The everyday words were picked by hand. So a new cake needs its words added there, as well as its rows in cakes.stet and its colors in style.css.
 
-The page uses Stet's look, icons, dialogs, toasts, tooltips, shortcuts and undo, and the drag gesture from extra/sortable. It leaves that package's `Sortable` and `board`, which lay out their own lists: here a letter sits in a ring or on a plate, slides between them, and has its own meaning for a tap.
+The days' recipes are in daily_recipes.txt, one to a line. Their long words were picked by hand, and the rest were found by a search for the cheapest everyday division of each round. Saves and shared results rely on that file, so its lines can't be changed or added to.
+
+The page uses Stet's look, icons, dialogs, toasts, tooltips, shortcuts and undo, and the drag gesture from extra/sortable. It leaves that package's `Sortable` and `board`, which lay out their own lists: here a letter sits in a ring or on a plate, slides between them, and has its own meaning for a tap. The calendar leaves extra/data_table, since its days are buttons and not rows to sort or filter, and widgets/list_keys, since Tab reaches them as it does the other cakes.
