@@ -51,6 +51,7 @@ pub fn CountedDays.longest_run(self) -> Int {
 
   var longest = 0
   for last in @numbers {
+    // No run that ends at a day that's been looked at is longer.
     invariant longest >= 0 and every end in @numbers {
       if not _rest.has(end) and not @has_number(end + 1) { not @is_run(end, longest + 1) }
     }
