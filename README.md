@@ -13,7 +13,7 @@ It's written in Stet, whose pages are experimental. It has only been tried in Ch
 
 ## Open question
 
-Should coarse words be accepted everywhere? The rule below says so, and the days' new words follow it, including the strongest. But the first word list also left out some thirty that the twelve can spell, such as ASS, CRAP, PORN and RAPE, along with ANON. Since the twelve have to play as before, those are still refused on every cake, while CRAPPY is accepted.
+Should a link open a day that hasn't come yet? A friend in Tokyo can send March 2's result while it's still March 1 in Los Angeles. The rule that a later day opens only if it's been begun was kept, so until midnight that link gives "That cake isn't in the bakery."
 
 ## The rules
 
@@ -26,7 +26,7 @@ The brief left these open, and this is what was decided.
 - The word list comes from Vim's English spelling dictionary. **Its license must be checked before the page is published.**
 - A gap of three or more letters between the biggest and smallest portions starts an argument. The round can still be served, and costs as many extra grumbles as the gap.
 - A word has at least three letters, and is spelled the American way. Two guests may have the same word.
-- A word whose main use is as a slur isn't listed. That's taken to mean one that demeans people for their race, sexuality, disability or beliefs. Words that are merely coarse or anatomical are accepted, and no hint offers them.
+- A word whose main use is as a slur isn't listed. That's taken to mean one that demeans people for their race, sexuality, disability or beliefs. Most words that are merely coarse or anatomical are accepted, and no hint offers them. Some are refused, such as ASS and CRAP.
 - A saved party that served a word which has since been removed reopens at the first such round, with that round's letters on their plates. Its best stays.
 - The first two words run clockwise round the cake, since eighteen scrambled letters would be too hard a start. Any two words are accepted.
 - Letters can wait on the cake stand while the player thinks.
@@ -40,6 +40,7 @@ The brief left these open, and this is what was decided.
 - While the browser's storage is full, a notice says that nothing could be saved, and a reload loses those moves. Once there's room, the tab's next move saves them all, and keeps what other tabs saved for other cakes. If another tab has played the same cake meanwhile, the party with more rounds served is kept, or the unsaved one if they're level.
 - A best that's edited by hand isn't checked.
 - A sulking guest with an empty plate says their grumble.
+- "Back to the party" and the button for starting over stay in view while the bakery scrolls, on those phones too.
 
 **The cake of the day**
 - Every date from January 1, 2027 has a cake, which is the same for everyone and has a known division for every party size. Its baker's score is 13 at most, and all the rules above apply to it.
@@ -50,6 +51,14 @@ The brief left these open, and this is what was decided.
 - A day counts when its cake's last round is served on that date, by the device's clock at that moment. Nothing that's played afterward, in any tab, takes it back. A cake that was finished early, as after flying west, counts only if its last round is served again on the day.
 - The streak is the run of counted days that ends today, or yesterday if today hasn't counted yet. The longest run takes in every counted day, even one that's now in the future.
 - A word is accepted, or offered in a hint, on every cake that can spell it or on none. The words that the twelve can spell are as they were.
+
+**Links**
+- A copied result's third line is a link: the address that the page is served from, folder included, and then `?cake=2027-03-01` or `?cake=winter`. Nothing else from the sender's address goes into it. The result, with its link, gives away no word.
+- Opening a link puts its cake on the table, with the visitor's own party if they have one, and makes it the cake that was last open. It never loses or changes a party, a hint, a best or a counted day.
+- Whatever else is in the address is ignored, and stays there. If it has `cake` twice, the first is followed.
+- Once the page has opened, `cake` is gone from its address, with no extra step for the Back button.
+- Names are in lower case, and dates are in just the form above. A link that can't be followed opens what would have opened without it, with the notice "That cake isn't in the bakery."
+- A link to a later day can be followed only if that day has been begun, or is the cake that was last open.
 
 ## What's proved
 
