@@ -73,3 +73,6 @@ const coarse = """
 test "a word that's merely coarse or anatomical is accepted, and no hint offers it" {
   for word in coarse.words() { expect is_word(word) and not everyday_words.has(word) }
 }
+
+// The owner has decided that the list stays as it is, though it leaves these out.
+expect ["ass", "crap", "porn"].all(word => not is_word(word))
