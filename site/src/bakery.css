@@ -14,6 +14,13 @@ h3 { margin: 14px 0 6px }
 .today h3 { margin: 8px 0 0 }
 .today .shelf { align-content: center }
 @media (min-width: 640px) { .daily:has(.today) { grid-template-columns: 2fr 3fr } .today .shelf > svg { width: 120px } }
+/* Today's cake gets the first focus, which would scroll the heading away if it reached the footer. */
+@media (max-height: 600px) { .today { grid-template-rows: none; align-content: start } .today .shelf > svg { width: 68px } }
+
+/* The footer stays in view, and the scroll's padding keeps the focus clear of its one or two rows. */
+:global(dialog.bakery) { padding-bottom: 0; scroll-padding-bottom: 7.5rem }
+@media (min-width: 640px) { :global(dialog.bakery) { scroll-padding-bottom: 4.5rem } }
+footer { position: sticky; bottom: 0; margin: 0 -8px; padding: 10px 8px; border-top: 1px solid #eadfd8; background: inherit }
 
 .bakery-button { position: relative }
 .mark { position: absolute; top: 3px; left: 3px; width: 11px; height: 11px; border: 2px solid #fffdf9; border-radius: 50%; background: #e8385f }

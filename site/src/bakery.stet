@@ -33,7 +33,7 @@ pub view Bakery(on.close) {
     on.close()
   }
 
-  <dialog.Dialog class="roomy" aria-label="The bakery" on.close={on.close()}>
+  <dialog.Dialog class="roomy bakery" aria-label="The bakery" on.close={on.close()}>
     <h2>"Pick a cake"</h2>
     if game.saves.last_day_to_open(today.date) is some(last_day) {
       <div class="daily">

@@ -1,7 +1,7 @@
 import json
 import test_tabs { BoundingBox, BrowserTab, css, open_blank_tab, wait }
 import ./cakes { Cake }
-import ./helpers { cake_of, party_after }
+import ./helpers { cake_of, party_after, the_twelve }
 import ./player { bakery_button, clock_at, finish, pick, portions, serve_rounds, spell }
 import ./saves { Saves }
 
@@ -169,4 +169,68 @@ test "the longest date, the calendar and the streak fit on a phone"
     tab.tap(css("#day-2027-09-30"))
     expect tab.count(css("dialog")) == 0 and tab.texts(bakery_button) == ["September 30, 2027"]
   }
+}
+
+fn expect_footer_in_view(tab: BrowserTab, width: Int, height: Int) {
+  sheet = tab.bounding_box(css("dialog"))
+  buttons = tab.bounding_boxes(css("dialog footer button"))
+  expect buttons.size == 2
+  for button in buttons {
+    expect is_within(button, width, height)
+    expect sheet.y <= button.y and button.y + button.height <= sheet.y + sheet.height
+  }
+}
+
+fn is_above_footer(tab: BrowserTab, target: Str) -> Bool {
+  box = tab.bounding_box(target)
+  tab.bounding_box(css("dialog")).y <= box.y
+    and box.y + box.height <= tab.bounding_box(css("dialog footer")).y
+}
+
+test "the bakery's two buttons stay in view, and each of the twelve can be scrolled to and picked" {
+  set_time_limit(120s)
+  (width, height) = each((1280, 800), (360, 640), (844, 390))
+  tab = open_on_phone(width, height, 2)
+  tab.click(bakery_button)
+  expect tab.texts(css("dialog footer button"))
+    == ["Start the Birthday cake over", "Back to the party"]
+  for cake in the_twelve {
+    shelf = css("#pick-{cake.name()}")
+    expect_footer_in_view(tab, width, height)
+    (box, footer) = (tab.bounding_box(shelf), tab.bounding_box(css("dialog footer")))
+    tab.scroll_by(css("dialog"), 0.0, box.y + box.height + 2.0 - footer.y)
+    wait(1s)
+    expect_footer_in_view(tab, width, height)
+    expect is_above_footer(tab, shelf)
+    tab.click(shelf)
+    expect tab.texts(bakery_button) == [cake.title()]
+    wait(1s)
+    tab.click(bakery_button)
+  }
+}
+
+test "the bakery's buttons never cover the cake that has the focus, even with the longest date"
+    with Clock = clock_at("2027-09-30T09:00:00Z") {
+  set_time_limit(120s)
+  (width, height) = each((1280, 800), (360, 640), (844, 390))
+  tab = open_on_phone(width, height, 2)
+  pick(tab, cake_of("2027-09-30"))
+  wait(1s)
+  tab.click(bakery_button)
+  tab.focus(css("#day-2027-09-30"))
+  for cake in the_twelve {
+    shelf = css("#pick-{cake.name()}")
+    tab.press("tab")
+    expect tab.is_focused(shelf) and is_above_footer(tab, shelf)
+    expect_footer_in_view(tab, width, height)
+  }
+}
+
+test "the bakery opens at its top on a small phone, even in a month of six weeks"
+    with Clock = clock_at("2027-05-31T09:00:00Z") {
+  (width, height) = each((360, 640), (844, 390))
+  tab = open_on_phone(width, height, 2)
+  tab.click(bakery_button)
+  wait(1s)
+  expect is_above_footer(tab, css("dialog h2")) and is_above_footer(tab, css("#pick-2027-05-31"))
 }
