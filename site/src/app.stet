@@ -10,6 +10,7 @@ import ./game
 import ./hand
 import ./help { Help }
 import ./keyboard
+import ./links
 import ./results { Results }
 import ./scorecard { Scorecard }
 import ./screen
@@ -35,6 +36,8 @@ view Page() {
     today.refresh()
     @sheet = :bakery
   }
+
+  task follow_link { await links.follow() }
 
   // The last guest gets a moment to enjoy their word first.
   task show_results {

@@ -70,12 +70,20 @@ fn Cake.recipe(self) -> Recipe {
   }
 }
 
-// What the cake goes by in a save, such as "winter" or "2027-03-01".
+// What the cake goes by in a save or a link, such as "winter" or "2027-03-01".
 pub fn Cake.name(self) -> Text {
   match self {
     :classic(classic) => classic.name
     :daily(day) => "{day}"
   }
+}
+
+pub fn Cake.from_name(name: Str) -> Cake? {
+  // Each cake is found by its own name, and by no other spelling.
+  claim every cake: Cake { (result == cake) == (cake.name() == name) }
+
+  if Classic.from_name(name) is some(classic) { return Cake.classic(classic) }
+  Cake.daily(try CakeDay.of(try Date.parse(name)))
 }
 
 pub fn Cake.title(self) -> Text {

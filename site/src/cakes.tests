@@ -69,3 +69,24 @@ test "any date from 2027 has a cake, with a name that reads back as that date" (
   cake = Cake.daily(day)
   expect cake.letters().size == letter_count and Date.parse(cake.name()) == day
 }
+
+test "every cake is found by its name" (cake: Cake) { expect Cake.from_name(cake.name()) == cake }
+
+test "no other spelling finds a cake" {
+  name = each(
+    "",
+    "wintr",
+    "Winter",
+    "winter ",
+    "2027-02-30",
+    "2027-2-14",
+    "2026-12-31",
+    "20270214",
+    "+027-02-14",
+    "2027-02-14T00:00",
+    "2027/02/14",
+    "02027-02-14",
+    "2027-+2-14",
+  )
+  expect Cake.from_name(name) is none
+}

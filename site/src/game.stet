@@ -100,6 +100,15 @@ pub fn open(cake: Cake) {
   if cake != @party.cake { begin(@saves.resume(cake), @saves.had_hint(cake)) }
 }
 
+// This is for a page that has just loaded, and has nothing unsaved. Unlike `open`, it doesn't save
+// the party that it resumes, which may have fewer rounds than the save if a word has been removed.
+pub fn open_linked(cake: Cake) {
+  if cake == @party.cake { return }
+  @slot.change(it => it.set_last_open(cake))
+  if @slot.has_failed { @stored_at_failure = read_storage() }
+  show(@saves.resume(cake), @saves.had_hint(cake))
+}
+
 // Returns false if the player would rather keep their rounds.
 pub fn start_over() -> ignorable Bool {
   // A tab that was frozen hasn't been told of the rounds that were served meanwhile.

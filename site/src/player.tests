@@ -73,11 +73,11 @@ pub fn clock_at(moment: Str) -> FakeClock {
 }
 
 // With the doorbell off, a test can serve rounds without needing Chromium, which is much slower.
-pub fn open_quietly(zone: Str = "UTC", browser: Str = "tab") -> BrowserTab {
+pub fn open_quietly(zone: Str = "UTC", browser: Str = "tab", address: Str = "/") -> BrowserTab {
   tab = open_blank_tab(browser: browser)
   tab.set_time_zone(zone)
   tab.store(:local, "one-more-guest-muted", "true")
-  tab.visit("/")
+  tab.visit(address)
   tab
 }
 

@@ -49,6 +49,18 @@ pub fn Saves.last_open(self) -> Cake {
   if @day is some(day) { :daily(day) } else { :classic(@cake) }
 }
 
+pub fn Saves.set_last_open(edit self, cake: Cake) {
+  claim @last_open() == cake
+
+  // No party, hint or best is touched.
+  claim identical(@progress, old @progress) and identical(@bests, old @bests)
+
+  match cake {
+    :classic(classic) => (@cake, @day) = (classic, none)
+    :daily(day) => @day = day
+  }
+}
+
 pub fn Saves.remember(edit self, party: Party, had_hint: Bool) {
   spec name = party.cake.name()
   spec earned = Best { grumbles: party.grumbles(), cherries: cherries.count_won(party, had_hint) }
@@ -75,11 +87,7 @@ pub fn Saves.remember(edit self, party: Party, had_hint: Bool) {
     }
   }
 
-  match party.cake {
-    :classic(classic) => (@cake, @day) = (classic, none)
-    :daily(day) => @day = day
-  }
-
+  @set_last_open(party.cake)
   @progress[party.cake.name()] = progress_of(party, had_hint)
   if not party.is_over() { return }
   latest = Best { grumbles: party.grumbles(), cherries: cherries.count_won(party, had_hint) }
@@ -209,6 +217,27 @@ pub fn Saves.can_open(self, day: CakeDay, today: Date) -> Bool {
   claim if @progress.get(name) is some(saved) and saved.served.size > 0 { result }
 
   day <= today or @has_begun(:daily(day))
+}
+
+// The cake that a link with this name opens, or none if the link can't be followed.
+pub fn Saves.linked_cake(self, name: Str, today: Date) -> Cake? {
+  claim if result is some(cake) { cake.name() == name }
+  claim every classic: Classic {
+    if classic.name == name { result == Cake.classic(classic) }
+  }
+
+  claim every day: CakeDay {
+    if Cake.daily(day).name() == name and @can_open(day, today) { result == Cake.daily(day) }
+  }
+
+  // A link gives nobody an early look at a cake.
+  claim if result is some(:daily(day)) and day > today {
+    @progress.has(name) or @bests.has(name) or @day == day
+  }
+
+  cake = try Cake.from_name(name)
+  if cake is :daily(day) and cake != @last_open() and not @can_open(day, today) { return none }
+  cake
 }
 
 // It's none if no day's cake can be opened, as before 2027.
