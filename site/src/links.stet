@@ -2,11 +2,17 @@
 import browser
 import url
 import widgets/toasts
+import ./cakes { Cake }
 import ./game
 import ./saves
 import ./today
 
 const parameter = "cake"
+
+// Where the page is served from, with none of the rest of its address.
+pub fn site_address() -> Text { "{window.location.origin}{window.location.pathname}" }
+
+pub fn link_to(cake: Cake, site: Str) -> Text { "{site}?{parameter}={cake.name()}" }
 
 // Opens the cake that the page's address names, if it names one.
 pub fn follow() {

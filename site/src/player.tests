@@ -4,6 +4,9 @@ import test_tabs { BrowserTab, css, open_blank_tab, wait }
 import time
 import ./cakes { Cake }
 
+// Where the tests' tabs find the page.
+pub const site = "https://page.test/"
+
 // Opens the page in a browser that has this save already.
 pub fn open_saved(save: Str) -> BrowserTab {
   tab = open_blank_tab()

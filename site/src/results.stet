@@ -6,6 +6,7 @@ import ./chart { Chart }
 import ./cherries { Cherry }
 import ./game
 import ./guests { Guest }
+import ./links
 import ./party { Party, round_count }
 import ./portrait { Portrait }
 import ./streak { Streak }
@@ -76,15 +77,19 @@ fn verdict(over_par: Int) -> Text {
 action copy_result() {
   skip if running
 
-  if await Clipboard.write(summary(game.party, game.had_hint)) {
+  if await Clipboard.write(summary(game.party, game.had_hint, links.site_address())) {
     toasts.show("Copied, with no spoilers.", kind: :success)
   } else {
     toasts.show("This browser wouldn't copy it.", kind: :error)
   }
 }
 
-fn summary(party: Party, had_hint: Bool) -> Text {
+fn summary(party: Party, had_hint: Bool, site: Str) -> Text {
   rounds = List.filled_by(round_count, round => "{party.grumbles_in(round)}").join(" + ")
   prizes = "🍒".repeat(cherries.count_won(party, had_hint))
-  "One More Guest: {party.cake.title()} cake 🎂{prizes}\n{rounds} = {party.grumbles()} grumbles (baker {party.cake.par()})"
+  """
+    One More Guest: {party.cake.title()} cake 🎂{prizes}
+    {rounds} = {party.grumbles()} grumbles (baker {party.cake.par()})
+    {links.link_to(party.cake, site)}
+    """
 }

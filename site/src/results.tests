@@ -1,6 +1,7 @@
 import test_tabs { BrowserTab, css, open_tab, wait }
-import ./helpers { cakes_from, party_after }
-import ./player { portions, serve_rounds }
+import ./cakes { Cake }
+import ./helpers { cake_of, cakes_from, party_after, the_twelve }
+import ./player { finish, open_quietly, pick, portions, serve_rounds, site }
 
 with test_tabs
 
@@ -41,7 +42,7 @@ test "the results read back the words, the costs and the letters that moved" {
 
   tab.click("Copy result")
   expect tab.copied()
-    == "One More Guest: Birthday cake 🎂🍒\n0 + 9 + 6 + 3 = 18 grumbles (baker 12)"
+    == "One More Guest: Birthday cake 🎂🍒\n0 + 9 + 6 + 3 = 18 grumbles (baker 12)\n{site}?cake=birthday"
 }
 
 test "a hint costs its cherry, even after an undo and a reload, until the cake is started over" {
@@ -87,11 +88,49 @@ test "a finished party stays put, and its last round can be taken back" {
   expect not tab.is_visible("Next cake") and not tab.is_disabled("Serve")
 }
 
+test "a day's copied result ends with a link, which opens that day in another browser" {
+  tab = open_quietly()
+  pick(tab, cake_of("2027-03-01"))
+  finish(tab, cake_of("2027-03-01"))
+  tab.click("Copy result")
+  lines = (tab.copied() else "").lines().map(line => Text(line))
+  expect lines == [
+    "One More Guest: March 1, 2027 cake 🎂🍒🍒🍒",
+    "0 + 6 + 3 + 3 = 12 grumbles (baker 12)",
+    "{site}?cake=2027-03-01",
+  ]
+
+  friend = open_tab(lines[2].replace(site, "/"), browser: "phone")
+  expect friend.is_visible("March 1, 2027") and portions(friend) == ["empty", "empty"]
+}
+
+test "the link has the page's folder, and nothing else from the sender's address" {
+  folder = each("", "games/party/", "my%20games/index.html")
+  tab = open_quietly(address: "/{folder}?from=chat&cake=winter#top")
+  finish(tab, :classic(:winter))
+  tab.click("Copy result")
+  expect tab.copied() == """
+    One More Guest: Winter cake 🎂🍒🍒🍒
+    0 + 5 + 4 + 3 = 12 grumbles (baker 12)
+    {site}{folder}?cake=winter
+    """
+}
+
+// Which of the baker's words are anywhere in the copied result, even inside a longer word.
+fn words_in_copy(cake: Cake) -> List<Text> {
+  rounds = [2, 3, 4, 5].map(guests => cake.known_division(guests).join(" "))
+  copied = summary(party_after(cake, rounds), false, "/")
+  expect copied.contains(cake.title()) and copied.ends_with("\n/?cake={cake.name()}")
+  [2, 3, 4, 5]
+    .flat_map(guests => cake.known_division(guests))
+    .filter(word => copied.lower_ascii().contains(word))
+}
+
 test "a day's copied result names its date, and has none of its words in it" {
-  for cake in cakes_from("2027-01-01", 366) {
-    rounds = [2, 3, 4, 5].map(guests => cake.known_division(guests).join(" "))
-    copied = summary(party_after(cake, rounds), false)
-    expect copied.contains(cake.title())
-    expect rounds.join(" ").words().list().filter(word => copied.lower_ascii().contains(word)) == []
-  }
+  for cake in cakes_from("2027-01-01", 366) { expect words_in_copy(cake) == [] }
+}
+
+// Circus's ORE happens to be inside "One More Guest", and Concert's CON inside its own name.
+test "the twelve's copied results have none of their words, except inside those two names" {
+  expect the_twelve.flat_map(words_in_copy) == ["ore", "con"]
 }

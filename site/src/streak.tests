@@ -3,7 +3,7 @@ import time
 import ./helpers { cake_of, party_after }
 import ./player {
   streak, in_bakery, bakery_streak, bakery_button, clock_at, day_label, finish, is_marked,
-  open_quietly, open_saved, pick, pick_day, portions, serve_known, serve_rounds, spell,
+  open_quietly, open_saved, pick, pick_day, portions, serve_known, serve_rounds, site, spell,
 }
 
 with test_tabs
@@ -96,7 +96,7 @@ test "midnight leaves the party alone, though its day can no longer count"
   expect tab.texts(css(".missed")) == ["No hints"] and streak(tab) == "Streak 0 Longest 0"
   tab.click("Copy result")
   expect tab.copied()
-    == "One More Guest: March 1, 2027 cake 🎂🍒🍒\n0 + 6 + 3 + 3 = 12 grumbles (baker 12)"
+    == "One More Guest: March 1, 2027 cake 🎂🍒🍒\n0 + 6 + 3 + 3 = 12 grumbles (baker 12)\n{site}?cake=2027-03-01"
   tab.click("Next cake")
   expect tab.is_visible("Today's cake") and tab.count(css("dialog")) == 1
 }
