@@ -1,4 +1,5 @@
 import icons { Icon }
+import site
 import widgets/dialog
 import widgets/toasts
 import widgets/tooltips
@@ -16,6 +17,9 @@ import ./scorecard { Scorecard }
 import ./screen
 import ./stage { Stage }
 import ./today
+
+// The page can be served from any folder.
+const config = site.Config { base: "./" }
 
 // Whichever control starts a cake over, no round is lost unless the player has said yes.
 claim before game.discard_party(agreed) {

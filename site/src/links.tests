@@ -69,7 +69,7 @@ test "whatever else is in the address is ignored, and stays there" {
     ("/?cupcake=circus&cake=winter&next=cake=circus", "/?cupcake=circus&next=cake=circus"),
     ("/?cake=winter&cake=circus&c%61ke=garden", "/"),
     ("/?cake=winter#?cake=circus", "/#?cake=circus"),
-    ("/games/party/?cake=winter", "/games/party/"),
+    ("/index.html?cake=winter", "/index.html"),
   )
   tab = open_tab(address)
   expect on_table(tab) == "Winter" and tab.address() == left and not tab.is_visible(notice)

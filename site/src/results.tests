@@ -104,15 +104,16 @@ test "a day's copied result ends with a link, which opens that day in another br
   expect friend.is_visible("March 1, 2027") and portions(friend) == ["empty", "empty"]
 }
 
-test "the link has the page's folder, and nothing else from the sender's address" {
-  folder = each("", "games/party/", "my%20games/index.html")
-  tab = open_quietly(address: "/{folder}?from=chat&cake=winter#top")
+// test/folder.mjs does the same in a folder.
+test "the link has the page's path, and nothing else from the sender's address" {
+  path = each("", "index.html")
+  tab = open_quietly(address: "/{path}?from=chat&cake=winter#top")
   finish(tab, :classic(:winter))
   tab.click("Copy result")
   expect tab.copied() == """
     One More Guest: Winter cake 🎂🍒🍒🍒
     0 + 5 + 4 + 3 = 12 grumbles (baker 12)
-    {site}{folder}?cake=winter
+    {site}{path}?cake=winter
     """
 }
 
