@@ -7,9 +7,9 @@ Drag letters between plates, or pick a plate and tap or type them. The help list
 It's written in Stet, whose pages are experimental. It has only been tried in Chromium.
 
     stet run --watch    # serves it at http://127.0.0.1:8080, and needs Node 22.15 or later
-    stet test
+    stet test --scripts
     stet prove
-    stet release        # writes the site to site/dist
+    stet release        # writes the site to site/dist, which can be served from any folder
 
 ## Open question
 
@@ -57,7 +57,7 @@ The brief left these open, and this is what was decided.
 - Opening a link puts its cake on the table, with the visitor's own party if they have one, and makes it the cake that was last open. It never loses or changes a party, a hint, a best or a counted day.
 - Whatever else is in the address is ignored, and stays there. If it has `cake` twice, the first is followed.
 - Once the page has opened, `cake` is gone from its address, with no extra step for the Back button.
-- Names are in lower case, and dates are in just the form above. A link that can't be followed opens what would have opened without it, with the notice "That cake isn't in the bakery."
+- Names are in lower case, and dates are in just the form above. A link that can't be followed opens what would have opened without it, with the notice "That cake isn't in the bakery." In a background tab, the notice waits until the tab is shown.
 - A link to a later day can be followed only if that day has been begun, or is the cake that was last open.
 
 ## What's proved
@@ -89,12 +89,16 @@ The brief left these open, and this is what was decided.
 - The streak is the length of the unbroken run of counted days that ends today, or yesterday if today hasn't counted. The longest run is one that really counted, and no run is longer.
 - Today and every earlier day may be opened, and so may a later one with a served round. A later one that isn't in the save may not. The other ways to begin a day, and which of the calendar's buttons are enabled, are only tested.
 
+**Links**
+- A name in a link finds the cake that has exactly that name, and no other spelling finds one. Each of the twelve can be followed, and so can each day that may be opened. A later day that isn't in the save can't.
+- Making a cake the one that was last open changes no party, hint or best. Following a link never calls the code that saves a party or a counted day. That it writes nothing in any other way, and reading and tidying the address, are only tested.
+
 **Saves**
 - A party that's remembered and then resumed has the same tiles in the same order, on the stand and on each plate, in every round. Remembering one cake changes no other cake's party, hint or best.
 - Only a finished party sets a best. It then has the fewest grumbles and the most cherries of the old best and that party, so it never gets worse.
 - Merging a tab's unsaved work with what's stored keeps the better of their bests, and the party of any cake that only one side has played. For a cake that both have played, it keeps the party with more rounds. When the page merges, and what it takes the two sides to have begun from, is only tested.
 
-These hold for calls that finish without a panic. Apart from the one on starting over and the one on which control counts a day, they're about the rules' functions, and stop where the page calls them or draws their answers. They take the word list, the cakes' letters and recipes, and the baker's scores as given. The proof about saves stops short of the JSON and the browser's storage, and tells cakes apart by their names. A save that's edited by hand still has to pass the rules for its rounds.
+These hold for calls that finish without a panic. Apart from those on starting over, on which control counts a day and on what following a link calls, they're about the rules' functions, and stop where the page calls them or draws their answers. They take the word list, the cakes' letters and recipes, and the baker's scores as given. The proof about saves stops short of the JSON and the browser's storage, and tells cakes apart by their names. A save that's edited by hand still has to pass the rules for its rounds.
 
 ## What's checked as it runs
 
@@ -107,6 +111,8 @@ Each hint after the first round is checked, on every call, to be a real division
 - That the twelve accept and suggest just the words that they did before the days.
 - The date, the mark, the calendar and the streak as the page shows them: over midnight, in Tokyo and Los Angeles, before 2027, by keyboard and on phones.
 - That a counted day outlasts Undo, starting over, a reload, a full storage and another tab's stale save.
+- Links as the page follows them: on a first visit, with other parameters, in a second tab, with a full storage, and that the saved parties, hints, bests and counted days are the same afterward. A script follows one and copies its result on the built site, in a folder.
+- That a copied result has none of the baker's words, on every cake, apart from ORE inside "One More Guest" and CON inside "Concert". The site's own address isn't looked at, since it's the same for every cake.
 - Looking a word up, and that every listed word has three letters or more, which the proof about hints takes as given.
 - That no slur is listed. The test knows about seventy, with their endings. The rest of the list was read by eye, apart from the days' plurals and other derived forms.
 - That the page's controls call the rules as they should. Sessions of tapping, clearing, serving, undoing, asking for hints, starting over, reloading and changing cakes are played beside a plain model, and the plates, the scorecard and the save are compared after each step. Some sessions share their steps between two tabs.
@@ -116,25 +122,26 @@ Each hint after the first round is checked, on every call, to be a real division
 - That a save comes back through its JSON, and that one from the first release, or one that served a removed word, still opens.
 - That saving goes on after the storage has been full. Two tabs play while it fills and empties at random.
 - That a small phone shows everything, at both sizes, for two to five guests, and with any number of letters on the stand or on a plate.
+- That the bakery's two buttons stay in view, and never cover the one of the twelve that has the focus.
 - That each dialog opens at its top in a small window, and that the help lists the keys at any width, except on a phone.
 - The rest of what the page shows and does: dragging, touch, typing, the layout, the guests' remarks, which of them argue, and the final chart.
 
 The hint's search is also compared with trying everything, for three to five guests on made-up words.
 
-These were measured by hand, in Chromium on a desktop. The download is 261 KB compressed. The page opens in about 0.2 s, and a cake in under 0.1 s, even with thirteen years of days in the save. The slowest hint for 43,000 awkward parties took 0.1 s.
+These were measured by hand, in Chromium on a desktop. The download is 264 KB compressed. The page opens in about 0.2 s, and a cake in under 0.1 s, even with thirteen years of days in the save. The slowest hint for 43,000 awkward parties took 0.1 s.
 
 No test has the dictionary, so none checks that the list has all that the days' cakes can spell. Nothing checks how the doorbell sounds, and the page hasn't been tried with a screen reader.
 
 ## The code
 
-It's all in site/src.
+It's all in site/src, apart from the script in test.
 
 | Files | Job |
 |-|-|
 | words, division, scoring, cakes, plates, party, cherries, counted | The rules |
 | baker, hints, typing, reactions, journey, layout, saves | Other plain logic, with no page in it |
 | proofs/ | The lemmas for the files of the same names |
-| game, today, hand, keyboard, screen, doorbell | The state, and the input that changes it |
+| game, today, links, hand, keyboard, screen, doorbell | The state, and the input that changes it |
 | app, stage, seat, portrait, scenery and the rest | The views |
 
 The word list is in site/src/words. It's the American words of Vim's English spelling dictionary, less names and the abbreviations and slurs that were spotted, and cut down to what these cakes can spell. The everyday words were picked by hand. So a new cake needs its words added there, as well as its rows in cakes.stet and its colors in style.css.
