@@ -35,7 +35,7 @@ All of it was on the built site, served from a folder, in Chromium. I used no re
 
 ### What's called proved
 
-In a scratch copy I made four slips at once, and `stet prove` still proved all 153 claims. The committed code has none of them, and README.md now says where these proofs stop.
+In a scratch copy I made four slips at once, and `stet prove` still proved all 153 claims. The committed code has none of them, and README.md now says where these proofs stop. With the last two, all 219 tests passed as well.
 
 - The bakery's button started over without asking, by a new function.
 - The streak ignored every seventh day.
