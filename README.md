@@ -62,6 +62,8 @@ The brief left these open, and this is what was decided.
 
 ## What's proved
 
+The proofs are about the functions that hold the rules. Unless a line says otherwise, they don't cover how the page calls those functions or draws their answers, the device's date, or the browser's storage. They take the word list, the cakes' letters and recipes, and the baker's scores as given, and they hold for calls that finish without a panic.
+
 **Letters**
 - Each position on the cake has exactly one tile, with the letter that's iced there, and it's on the stand or on a plate that exists.
 - A move puts its tile at the spot that was asked for, and leaves every other tile where it was and in order. A move of a tile or to a plate that isn't there changes nothing, and nor does any move once the party is over.
@@ -70,35 +72,35 @@ The brief left these open, and this is what was decided.
 
 **Rounds and the score**
 - A round is accepted exactly when the party isn't over, the stand is empty and every plate has a listed word. Every served round uses each of the cake's letters once, and has one more guest than the last. No later move, reset or serving changes it.
-- A guest's loss is the number of copies of each letter that they're short of, so it's zero exactly when they still have everything. Just that many letters are marked to be struck out, and only ones that they're short of.
+- A guest's loss is the number of copies of each letter that they're short of, so it's zero exactly when they still have everything. That many letters of their last word are struck out, and only ones that they're short of.
 - A round costs its guests' losses since the round just before it, plus the gap when that's three or more. That's the price that was quoted before it was served, and a party's score is the sum of its rounds.
 - Sliding a letter along its plate, or swapping two identical letters between any two places, leaves the round's price as it was.
 - No guest sulks without a loss. One who has a loss sulks or argues, and nobody argues over a gap of less than three. One who sulks at an empty plate says their grumble.
 - Each cherry is won exactly when the party is finished and its condition is met.
 
 **Hints**
-- After the first round, no division into everyday words costs less than the hint, for any number of guests and whatever was served.
-- The price that a hint quotes is that of its words, and giving them away changes neither.
+- After the first round, no division into everyday words costs less than the hint, for any number of guests and whatever was served. That the hint itself has only everyday words, and so no coarse one, isn't proved. It's tested only for parties that follow the baker, and a few others.
+- A hint quotes the true price of its words. Revealing them changes neither the words nor the price.
 
 **Starting over**
-- Starting over throws away an unfinished party's served rounds only after the player has said yes, to a question about at least that many. That's so whichever control starts over. Learning of rounds that another tab served, the question's wording, what counts as a yes, and that nothing is asked when nothing would be lost, are only tested.
+- The page's step for starting over throws away an unfinished party's served rounds only after the player has agreed to lose at least that many. That the buttons use this step is only tested. So are the question itself, when it's skipped, and noticing rounds that another tab served.
 
 **Days and streaks**
-- Serving a round counts a day exactly when it's the last round of that day's cake, and the date that's given as today is that day. No other control calls that rule. Reading the device's date is only tested.
-- No rule ever removes a counted day, and merging two tabs' days gives just those that either had. Saving them is only tested.
-- The streak is the length of the unbroken run of counted days that ends today, or yesterday if today hasn't counted. The longest run is one that really counted, and no run is longer.
-- Today and every earlier day may be opened, and so may a later one with a served round. A later one that isn't in the save may not. The other ways to begin a day, and which of the calendar's buttons are enabled, are only tested.
+- Serving counts a day exactly when it's the last round of today's cake. Nothing on the page but serving uses that rule.
+- No rule ever removes a counted day, and merging two tabs' days gives just those that either had.
+- The streak is the length of the unbroken run of counted days that ends today, or yesterday if today hasn't counted. The longest run is the longest of all such runs, whenever it ended. For both, looking up whether a day has counted is only tested.
+- Today and every earlier day may be opened, and so may a later one with a served round. A later one that has never been opened may not. What happens to a later day that has been opened, but has no served round, is only tested.
 
 **Links**
-- A name in a link finds the cake that has exactly that name, and no other spelling finds one. Each of the twelve can be followed, and so can each day that may be opened. A later day that isn't in the save can't.
-- Making a cake the one that was last open changes no party, hint or best. Following a link never calls the code that saves a party or a counted day. That it writes nothing in any other way, and reading and tidying the address, are only tested.
+- A name in a link finds the cake that has exactly that name, and no other spelling finds one. A link works for each of the twelve, and for each day that may be opened. It doesn't for a later day that has never been opened.
+- When the page follows a link, it never uses the code that saves a party or a counted day. Noting which cake was last open changes no party, hint or best. That a link saves nothing else is only tested, as is reading and tidying the address.
 
 **Saves**
-- A party that's remembered and then resumed has the same tiles in the same order, on the stand and on each plate, in every round. Remembering one cake changes no other cake's party, hint or best.
-- Only a finished party sets a best. It then has the fewest grumbles and the most cherries of the old best and that party, so it never gets worse.
-- Merging a tab's unsaved work with what's stored keeps the better of their bests, and the party of any cake that only one side has played. For a cake that both have played, it keeps the party with more rounds. When the page merges, and what it takes the two sides to have begun from, is only tested.
-
-These hold for calls that finish without a panic. Apart from those on starting over, on which control counts a day and on what following a link calls, they're about the rules' functions, and stop where the page calls them or draws their answers. They take the word list, the cakes' letters and recipes, and the baker's scores as given. The proof about saves stops short of the JSON and the browser's storage, and tells cakes apart by their names. A save that's edited by hand still has to pass the rules for its rounds.
+- A party that's saved and then reopened has the same tiles in the same order, on the stand and on each plate, in every round. Saving one cake changes no other cake's party, hint or best. Writing the save as JSON and reading it back is only tested.
+- A save that's edited by hand still has to pass the rules for its rounds.
+- Saving a party sets a best only if the party is finished. The best then keeps whichever grumbles are fewer and whichever cherries are more, so it never gets worse.
+- After the storage has been full, a tab merges its unsaved work with what other tabs saved. That makes no best worse. That it never gives a better one than either side earned is neither proved nor tested.
+- The merge keeps the party of any cake that only one side changed, and just opening a cake for the first time can count as a change. If both changed it, the party with more rounds is kept, or the unsaved one if they're level. The other party is lost, with its hint. When the page merges, and what it compares the two sides with, is only tested.
 
 ## What's checked as it runs
 
