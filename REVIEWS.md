@@ -1,5 +1,31 @@
 # Reviews
 
+## January 9, 2027, at a41e099
+
+A second review, which looked where the one below didn't. I found no new bug. That review's bug is still there: March 14's cake accepts COLOREDS.
+
+### For the owner to decide
+
+README.md allows each of these or leaves it open, but each could hurt a player.
+
+1. **Should DONUT and RACCOONS be words?** On Concert, serve ORCHESTRA CONDUCTOR and spell DONUT SCORCH CREATOR. Bruno says "That's not a word I know.", and the round can't be served. That cake accepts DONUTS, and it accepts RACCOON but not RACCOONS. April 25's accepts AXES but not AXE, and February 15's refuses EMOJIS. All are American spellings, but Vim's American dictionary lacks them. DONUT fits 28 cakes.
+2. **Should SHEENY and ILLEGALS go with COLOREDS?** SHEENY DOUGH TRIVIAL is served on February 6, and ILLEGALS OCEAN THEIR on January 30, each as the second round. SHEENY is a slur for a Jew, though it also means shiny. ILLEGALS demeans immigrants, whom the rule doesn't name. BUSHMAN (February 26), CRIPPLE (March 2) and PYGMY (October 16) get "Now that's a slice!" too. No hint offers any of them.
+3. **Should the help be in reach with large text?** At 360 by 640, with the browser's font size at 24 pixels, "How to play" is wholly past the right edge, and the page doesn't scroll sideways. On a day's cake most of the doorbell's button is too, and the bakery's button for starting over loses the words "Start the". At 20 pixels, a third to a half of the help's button is cut off.
+4. **Should the notice that nothing could be saved cover the buttons?** With the storage full, tap a letter at 360 by 640. The notice lies over Undo, Reset, Hint and Serve until it's dismissed. At 844 by 390 it covers Undo and Reset.
+5. **Should a click that slips still move its letter?** If the mouse moves 5 pixels while a letter on the cake is pressed, nothing happens, though the pointer never left that letter. A finger can slip 12 pixels and still tap.
+
+### What I tried
+
+The page was the released site in Chromium, with touch and phones emulated. I used no real phone, other browser or screen reader.
+
+- **The word list.** I read all 13,214 everyday words, and saw no slur or coarse word that a hint could offer. I read 20,477 of the 39,455 rarer ones, skipping regular forms of other listed words, but not the plurals of everyday ones. I also looked for plurals and singulars that lack each other.
+- **Every cake.** On the twelve and all 366 days, the two long words run clockwise as they're drawn. Giving them to the opposite guests, and then following the hints, matched the baker every time. A separate search of the whole list beats the baker on just six of the twelve, each by one grumble, as README.md says.
+- **Fingers and the mouse.** Taps 120 ms apart, long presses, two fingers at once, a canceled touch, turning the phone or scrolling during a drag, and letting go outside the window.
+- **Keys.** A held Enter, capital letters, where the focus goes after each way out of the results, and 2,800 random steps with Tab, Space, Enter and Escape among them.
+- **Windows.** At 299 sizes, from 280 by 260 to 3440 by 1400, with two, three and five guests, every letter and the four buttons could be reached. The help's button couldn't at 280 wide. I also looked at the hint cards on phones, dark mode and forced colors.
+- **Other settings.** Five other locales, plain HTTP, a frame on another site, and text that's swapped as a translator would swap it.
+- **Saves.** A tab with the release from before the days played beside this one, and no party, hint, best or counted day was lost. I also cleared the storage under an open tab, and filled it a second time, which brought the notice back.
+
 ## January 9, 2027, at 4eea4f1
 
 One bug, in the word list. I found none in the scoring, the hints, the streak or the links.
