@@ -1,4 +1,6 @@
-import ./helpers { the_twelve, can_spell, fingerprint }
+import test_tabs
+import ./helpers { the_twelve, can_spell, day_of, fingerprint }
+import ./player { bakery_button, clock_at, day_label, open_quietly, portions, serve_rounds, spell }
 
 expect is_word("chocolate") and is_word("ace") and is_word("gnu")
 expect not is_word("") and not is_word("at") and not is_word("choco") and not is_word("ace act")
@@ -63,6 +65,43 @@ test "no slur is listed, in any of its forms" {
   }
 
   expect listed == []
+}
+
+test "a round with a slur can't be served"
+    with test_tabs, Clock = clock_at("2027-10-01T09:00:00Z") {
+  (date, first, second) = each(
+    ("2027-03-14", "leftovers delicious", "coloreds elusive fit"),
+    ("2027-02-06", "vineyard lighthouse", "sheeny dough trivial"),
+    ("2027-01-30", "challenge solitaire", "illegals ocean their"),
+  )
+  tab = open_quietly(address: "/?cake={date}")
+  serve_rounds(tab, [first])
+  spell(tab, second)
+  expect portions(tab).join(" ") == second and tab.is_disabled("Serve")
+}
+
+// This served LEFTOVERS DELICIOUS, and then COLOREDS ELUSIVE FIT.
+const older_march_14 = `{"day":"2027-03-14","progress":{"2027-03-14":{"served":[[[9,4,0,1,2,3,8,5,6],[7,17,16,10,11,12,13,14,15]],[[11,2,9,13,5,4,7,6],[8,16,14,15,10,3,17],[0,12,1]]],"plates":[[11,2,9,13,5,4,7,6],[8,16,14,15,10,3,17],[0,12,1],[]]}},"bests":{"2027-03-14":{"grumbles":14,"cherries":2}}}`
+
+test "a day that served a slur reopens at that round, and keeps its best and its place in a streak"
+    with test_tabs, Clock = clock_at("2027-10-01T09:00:00Z") {
+  tab = open_quietly()
+  tab.store(:local, "one-more-guest", older_march_14)
+  tab.store(
+    :local,
+    "one-more-guest-counted",
+    "\{\"numbers\":[{day_of("2027-03-14").day_number()}]}",
+  )
+  tab.reload()
+  expect portions(tab) == ["coloreds", "elusive", "fit"] and tab.is_disabled("Serve")
+  tab.press("backspace")
+  tab.reload()
+  expect portions(tab) == ["coloreds", "elusive", "fi"]
+  expect tab.stored(:local, "one-more-guest")?.contains(`"2027-03-14":{"grumbles":14,`) == true
+  tab.click(bakery_button)
+  for _ in 3..10 { tab.click("Previous month") }
+  expect day_label(tab, "2027-03-14")
+    == "March 14, 2027, finished with 2 of 3 cherries, counted toward a streak"
 }
 
 const coarse = """
