@@ -41,25 +41,33 @@ test "every word is three or more small letters" {
   }
 }
 
-// These mainly demean people for their race, sexuality, disability or beliefs. Some aren't on any
-// cake yet, and are here for when a new cake brings more of the dictionary with it.
+// These mainly demean people for their race, nationality, sexuality, disability or beliefs, or for
+// being immigrants. Some aren't on any cake yet, and are here for when a new cake brings more of
+// the dictionary with it. One that's written as a plural has an ordinary singular.
 const slurs = """
-  abo beaner blackamoor chinaman chink commie conchie coolie coon cretin dago darkie dyke fag
-  faggot fagot gimp golliwog gook gringo gyp gypster gypsy harelip homo honky injun jap kike kraut
-  lesbo mick midget mongol mongoloid moron mulatto negress negro negroid nigga nigger octoroon
-  orientals paki paleface papist pickaninny pinko polack ponce poof poofter quadroon raghead
-  redneck redskin retard sambo shemale sissy slut sodomite spastic spaz spic squaw towelhead
-  tranny wetback whitey wog wop yid
+  abo beaner blackamoor boche bohunk bushman canuck chinaman chink chinky coloreds commie conchie
+  coolie coon cretin dago darkie darky dyke eyetie fag faggot fagot gimp gippo golliwog gook
+  gringo gyp gyppo gypster gypsy harelip heinie homo honky hottentot hymie illegals injun jap
+  jewess jigaboo kaffir kanaka kike kraut lesbo limey mammy mick midget mongol mongoloid moron
+  mulatto negress negro negroid nigga nigger octoroon orientals paki paleface papist papoose
+  piccaninny pickaninny pikey pinko polack pommy ponce poof poofter quadroon raghead redman
+  redneck redskin reffo retard russki sambo sheeny shemale shylock sissy slut sodomite spastic
+  spaz spic spick squaw towelhead tranny wetback whitey wog wop yid
   """
 
-// These only look like forms of them.
-const innocents = "honked honking japes spice spiced spices spicing spicy spicier spiciest"
+// These only look like forms of them, or have ordinary uses.
+const innocents = """
+  colored cripple honked honking illegal japes pygmy sheen spice spiced spices spicing spicy spicier
+  spiciest
+  """
+
+expect innocents.words().list().all(word => is_word(word))
 
 test "no slur is listed, in any of its forms" {
   var listed = List<Text>()
   for slur in slurs.words() {
     stem = slur.strip_suffix("e") else (slur.strip_suffix("y") else slur)
-    forms = [Text(slur), "{slur}s"]
+    forms = [Text(slur), "{slur}s", slur.replace("man", "men")]
       + ["ed", "es", "ic", "ies", "ier", "iest", "ing", "ous", "y"].map(ending => "{stem}{ending}")
     listed += forms.filter(form => is_word(form) and not innocents.words().list().has(form))
   }
