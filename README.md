@@ -26,7 +26,7 @@ The brief left these open, and this is what was decided.
 - The word list comes from Vim's English spelling dictionary. **Its license must be checked before the page is published.**
 - A gap of three or more letters between the biggest and smallest portions starts an argument. The round can still be served, and costs as many extra grumbles as the gap.
 - A word has at least three letters, and is spelled the American way. Two guests may have the same word.
-- A word whose main use is as a slur isn't listed. That's taken to mean one that demeans people for their race, sexuality, disability or beliefs. Most words that are merely coarse or anatomical are accepted, and no hint offers them. Some are refused, such as ASS and CRAP.
+- A word whose main use is as a slur isn't listed. That's taken to mean one that demeans people for their race, nationality, sexuality, disability or beliefs, or for being immigrants. One that has ordinary uses stays, such as CRIPPLE, PYGMY or POM. Most words that are merely coarse or anatomical are accepted, and no hint offers them. Some are refused, such as ASS and CRAP.
 - A saved party that served a word which has since been removed reopens at the first such round, with that round's letters on their plates. Its best stays.
 - The first two words run clockwise round the cake, since eighteen scrambled letters would be too hard a start. Any two words are accepted.
 - Letters can wait on the cake stand while the player thinks.
@@ -116,7 +116,7 @@ Each hint after the first round is checked, on every call, to be a real division
 - Links as the page follows them: on a first visit, with other parameters, in a second tab, with a full storage, and that the saved parties, hints, bests and counted days are the same afterward. A script follows one and copies its result on the built site, in a folder.
 - That a copied result has none of the baker's words, on every cake, apart from ORE inside "One More Guest" and CON inside "Concert". The site's own address isn't looked at, since it's the same for every cake.
 - Looking a word up, and that every listed word has three letters or more, which the proof about hints takes as given.
-- That no slur is listed. The test knows about seventy, with their endings. The rest of the list was read by eye, apart from the days' plurals and other derived forms.
+- That no slur is listed. The test knows about a hundred, with their endings. The rest of the list was read by eye, apart from the days' plurals and other derived forms.
 - That the page's controls call the rules as they should. Sessions of tapping, clearing, serving, undoing, asking for hints, starting over, reloading and changing cakes are played beside a plain model, and the plates, the scorecard and the save are compared after each step. Some sessions share their steps between two tabs.
 - That the chosen plate exists, and that no hint shows without costing its cherry. Both are tried after every event of every page test.
 - That the advice in the first round says whether a long word leaves another. Every such word is tried on the twelve and on six days' cakes.

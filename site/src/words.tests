@@ -17,9 +17,12 @@ expect is_word("theater") and is_word("center") and not is_word("theatre") and n
 
 expect ["cake", "milk", "jam", "guest", "happy"].all(word => everyday_words.has(word))
 
-test "the twelve accept and suggest just the words that they did before there was a cake of the day" {
+// The owner decides each change to the words that the twelve can spell.
+const removed_from_the_twelve: List<Text> = ["sheenier"]
+
+test "the twelve accept and suggest the words that they did before the days, but for those changes" {
   cakes = the_twelve.map(cake => cake.letters())
-  var accepted = List<Text>()
+  var accepted = removed_from_the_twelve
   for word in all_words {
     if cakes.any(letters => can_spell(letters, word)) { accepted.push(word) }
   }

@@ -402,7 +402,7 @@ burl burlap burled burlier burliest burliness burls burnable burnables burnish b
 burnishers burnishes burnoose burnooses burnout burnouts burqa burqas burr burred burring burritos
 burro burros burrowed burrs burs bursa bursae bursar bursaries bursars bursary bursitis bursting
 busbies busboy busboys busby bused busgirl busgirls bushel busheled busheling bushels bushier
-bushiest bushing bushings bushman bushmaster bushmasters bushmen businessman businessmen busing busk
+bushiest bushing bushings bushmaster bushmasters businessman businessmen busing busk
 busked busker buskers buskin buskins busks busload busloads buss bust busted buster busters bustier
 bustiers bustiest busting bustling busts busty butane butch butchered butcheries butchers butches
 buts butt butte buttercups buttered butterfat butterflied butterflies butterier butteries butteriest
@@ -602,7 +602,7 @@ collectives collectivist collector collectors collects colleen colleens collegia
 collegiate collided collides colliding collie collier collieries colliers colliery collies collision
 collocate collocates collocating colloid colloids collude colludes colluding collusive cologne
 colognes colonelcy colonels colones colonial colonialist colonials colonies colonist colonists
-colonnade colophon colorant colorants coloration coloratura coloraturas colorblind coloreds
+colonnade colophon colorant colorants coloration coloratura coloraturas colorblind
 colorfast coloring colorist colorists colorless colossal colossi colostrum cols coltish columbine
 columbines columnar columned columnist columnists coma comaker comakers comas comatose combatant
 combatants combated combating comber combers combiner combiners combings combo combos combustion
@@ -1559,7 +1559,7 @@ ideograms ideograph ideographs ideologies ideologist ideologue ideologues ideolo
 idiocy idiomatic idiopathic idiot idiotic idiots idleness idler idlers idlest idly idolater
 idolaters idolatress idolatresses idolatrous idolatry ids idyll idyllic idylls iffier ifs igneous
 ignitable igniting ignition ignoble ignobly ignominy ignoramus ignoramuses ignorance ignorant
-ignoring ilea ileitis ileum ilia ilium ilk ilks illegals illiberal illicit illiteracy illiterate
+ignoring ilea ileitis ileum ilia ilium ilk ilks illiberal illicit illiteracy illiterate
 illiterates illnesses illogical ills illuminable illuminate illuminates illumine illumines illusions
 illusive illustrator imaginal imagines imago imagoes imam imams imbalance imbalances imbecile
 imbeciles imbibe imbibed imbiber imbibers imbibes imbrication imbue imbued imbues imitable imitated
@@ -1799,7 +1799,7 @@ ligate ligated ligates ligating ligation ligature ligatured ligatures lightened 
 lightening lightens lightest lightface lightheaded lighthouses lighting lightness lightproof
 lightship lightships ligneous lignite likableness likelier likeliest likeliness liken likened
 likeness likening likens liker likest lilo lilos lilt lilted lilting lilts limber limbered limbers
-limbless limbo limbos limeade limeades limed limelight limericks limescale limey limeys limier
+limbless limbo limbos limeade limeades limed limelight limericks limescale limier
 limiest liming limiter limiters limiting limitings limitless limn limned limning limns limo limos
 limousines limper limpest limpet limpets limpid limpidity limpidness limply limpness limy linage
 linchpin linchpins linden lindens lineage lineages lineal lineament lineaments linearity linearly
@@ -1868,7 +1868,7 @@ malcontents malediction malefaction malefactor malefactors malefic maleficent ma
 malice malicious malign malignancies malignant maligned malignity maligns malinger malingered
 malingerer malingers mallards mallow mallows malnourished malpractice malpractices malteds maltier
 maltiest malting maltose maltreat maltreated maltreating maltreats malty malware mam mama mamas
-mamba mambas mambo mamboed mambos mamma mammies mammon mammy mams manacle manacled manacles
+mamba mambas mambo mamboed mambos mamma mammon mams manacle manacled manacles
 manacling management managements managerial manana mananas manatee manatees mandala mandalas
 mandamus mandarins mandate mandated mandates mandatory mandible mandibles mandolins mandrake mandrel
 mandrels mandrill mandrills maned manege maneuver manful manga manganese mange manged manger mangers
@@ -2229,7 +2229,7 @@ panhandling panicked panicky pannier panniers panoplies panorama panoramas panor
 pantaloons pantheism pantheist pantheistic pantheists pantheon pantheons pantie panties panto
 pantomime pantomimed pantomimes pantomimic pantos pantries pantsuit pantsuits pantyhose pantyliner
 pap papa papacies papacy papal paparazzi paparazzo papas paperer paperers paperhanger paperhangers
-papering paperless papery papilla papillae papillary papoose papooses pappies paps papyri papyrus
+papering paperless papery papilla papillae papillary pappies paps papyri papyrus
 par para parable parables parabola parabolas parabolic paracetamol paracetamols parachuted
 parachutes parachuting parachutist parader paraders paradigm paradigms parading paradises paragon
 paragons parakeets paralegal paralleling parallels paralyses paralytic paramecia paramecium
@@ -2388,7 +2388,7 @@ pollsters pollutant pollutants polluted polluter polluters pollutes polluting po
 polonaises polonium pols poltergeist poltergeists poltroon poltroons poly polyamory polyester
 polyesters polygamist polygamists polygamy polyglot polygonal polyhedral polymath polymaths polymer
 polymeric polymers polyp polys polytheist polytheists polythene pom pomade pomaded pomades pomading
-pomander pomanders pomegranate pomegranates pommel pommeled pommeling pommels pommies pommy pomp
+pomander pomanders pomegranate pomegranates pommel pommeled pommeling pommels pomp
 pompano pompanos pompom pompoms poms pondered ponderer ponderers pondering ponderous pone pones pong
 ponged pongee ponging pongs poniard poniards ponied ponies pontiff pontifical pontificate pontoon
 pontoons ponying ponytail ponytails poo pooched pooching pooed pooh poohed poohing poohs pooing
@@ -2942,8 +2942,8 @@ sharecrop sharecropping sharecrops shareholding sharer sharers shareware sharia 
 sharked sharking sharped sharpened sharpener sharpening sharpens sharpers sharpest sharpie sharpies
 sharping sharpish sharpness sharpshooter sharpshooting shattered shattering shaven shaver shavers
 shavings shay shays sheaf shearer shearers shearing sheathe sheathed sheathes sheathing sheathings
-sheave sheaved sheaves sheaving shebang shebangs shebeen shebeens shedding sheen sheenier sheeniest
-sheeny sheepdogs sheepfold sheepfolds sheepish sheerer sheerest sheering sheerness sheeting
+sheave sheaved sheaves sheaving shebang shebangs shebeen shebeens shedding sheen
+sheepdogs sheepfold sheepfolds sheepish sheerer sheerest sheering sheerness sheeting
 sheetlike sheikdom sheikdoms sheikh sheikhs sheila sheilas shekel shekels shellac shellacked
 shellacking shellacs sheller shellfire shellfishes shelling sheltering shelve shelved shelves
 shepherding shepherds sherbets sherries sherry shew shewed shewing shewn shews shh shiatsu shielded
