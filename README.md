@@ -79,7 +79,8 @@ The proofs are about the functions that hold the rules. Unless a line says other
 - Each cherry is won exactly when the party is finished and its condition is met.
 
 **Hints**
-- After the first round, no division into everyday words costs less than the hint, for any number of guests and whatever was served. That the hint itself has only everyday words, and so no coarse one, isn't proved. It's tested only for parties that follow the baker, and a few others.
+- After the first round, no division into everyday words costs less than the hint, for any number of guests and whatever was served.
+- Whatever was served, each word of a hint is an everyday word, or is in the cake's known division for that round. That none of those is a slur or coarse is only tested, for the ones that the tests know.
 - A hint quotes the true price of its words. Revealing them changes neither the words nor the price.
 
 **Starting over**

@@ -11,6 +11,7 @@ pub fn advise(letters: Str, before: [Text], known: [Text]) -> List<Text> {
   require before.size + 1 == known.size
   claim result.size == known.size
   claim result == known or is_division(letters, result)
+  claim every word in result { known.has(word) or words.everyday_words.has(word) }
   claim scoring.grumbles(before, result) <= scoring.grumbles(before, known)
 
   // The pruning never throws away a cheaper division into everyday words.
@@ -57,11 +58,13 @@ type Search {
   claim every word in @possible {
     @anagrams.get(word.bytes.sorted()) is some(other) and other.size == word.size
   }
+  claim every _, word in @anagrams { @possible.has(word) }
 
 // The cheapest division into words from `vocabulary`, or `best` if none is cheaper than that.
 fn improve(letters: Str, before: [Text], vocabulary: [Text], best: [Text]) -> List<Text> {
   proved require best.size == before.size + 1
   claim result.size == best.size
+  claim result == best or every word in result { vocabulary.has(word) }
   claim every rival: List<Text> {
     if is_rival(letters, before, vocabulary, rival) { cost(before, result) <= cost(before, rival) }
   }
@@ -84,6 +87,7 @@ fn improve(letters: Str, before: [Text], vocabulary: [Text], best: [Text]) -> Li
   var ceiling = 0
   while ceiling < search.best_cost {
     invariant search.before == before and search.possible == possible
+    invariant search.best == best or every word in search.best { possible.has(word) }
     invariant every rival: List<Text> {
       if is_rival(letters, before, vocabulary, rival) {
         min(search.best_cost, ceiling) <= cost(before, rival)
@@ -108,11 +112,12 @@ fn choices_for(had: Str, possible: [Text]) -> List<Choice> {
 // Tries each way to go on from `chosen`, which has cost `sulks` and left the sorted letters `left`.
 // It passes over any that would cost `ceiling` or more.
 fn Search.explore(edit self, left: [u8], chosen: [Text], sulks: Int, gains: Int, ceiling: Int) {
-  proved require chosen.size <= @before.size
+  proved require chosen.size <= @before.size and every word in chosen { @possible.has(word) }
   proved require sulks == losses(@before, chosen, chosen.size)
     and gains == losses(chosen, @before, chosen.size)
   claim identical(self, Search { ..old self, best: @best, best_cost: @best_cost })
     and @best_cost <= old @best_cost
+  claim @best == old @best or every word in @best { @possible.has(word) }
   claim every rival: List<Text> {
     if can_reach(@before, @possible, left, chosen, rival) {
       min(@best_cost, ceiling) <= cost(@before, rival)
@@ -137,6 +142,7 @@ fn Search.explore(edit self, left: [u8], chosen: [Text], sulks: Int, gains: Int,
   for at in 0..@choices[guest].size {
     invariant identical(self, Search { ..old self, best: @best, best_cost: @best_cost })
       and @best_cost <= old @best_cost
+    invariant @best == old @best or every word in @best { @possible.has(word) }
     invariant every rival: List<Text> {
       if can_reach(@before, @possible, left, chosen, rival) {
         min(@best_cost, ceiling) <= cost(@before, rival)
@@ -167,6 +173,7 @@ fn Search.consider(edit self, portions: [Text], sulks: Int) {
     best: @best,
     best_cost: min(old @best_cost, cost(@before, portions)),
   })
+  claim @best == old @best or @best == portions
 
   total = sulks + scoring.argument(portions)
   if total >= @best_cost { return }

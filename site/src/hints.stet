@@ -28,6 +28,11 @@ pub fn Hint.new(party: Party) -> Hint {
   // The price that's quoted is that of the words that are shown.
   claim result.grumbles == scoring.grumbles(had, advice)
 
+  // Whatever was served, it offers only everyday words and the baker's own.
+  claim every word in advice {
+    words.everyday_words.has(word) or party.cake.known_division(party.plates.guests).has(word)
+  }
+
   // After the first round, they're a real division, and no everyday words would cost less.
   claim if not party.served.is_empty() {
     advice == party.cake.known_division(party.plates.guests)

@@ -1,5 +1,5 @@
 import test_tabs
-import ./helpers { the_twelve, can_spell, day_of, fingerprint }
+import ./helpers { all_cakes, the_twelve, can_spell, day_of, fingerprint }
 import ./player { bakery_button, clock_at, day_label, open_quietly, portions, serve_rounds, spell }
 
 expect is_word("chocolate") and is_word("ace") and is_word("gnu")
@@ -122,6 +122,16 @@ const coarse = """
 
 test "a word that's merely coarse or anatomical is accepted, and no hint offers it" {
   for word in coarse.words() { expect is_word(word) and not everyday_words.has(word) }
+}
+
+test "the baker's own words, which a hint may offer too, are listed and aren't coarse" {
+  for cake in all_cakes() {
+    for guests in 2..=5 {
+      for word in cake.known_division(guests) {
+        expect is_word(word) and not coarse.words().list().has(word)
+      }
+    }
+  }
 }
 
 // The owner has decided that the list stays as it is, though it leaves these out.
