@@ -2,87 +2,20 @@
 // Serves the built site from a folder, which a page test can't do, and in Chromium follows a link,
 // finishes its cake and copies the result.
 import assert from "node:assert/strict";
-import { spawn } from "node:child_process";
-import { once } from "node:events";
-import fs from "node:fs";
-import http from "node:http";
-import os from "node:os";
-import path from "node:path";
-import { setTimeout as sleep } from "node:timers/promises";
+import { withChromium } from "./chromium.mjs";
 
-const folder = "/my%20games/party/";
-const types = { ".html": "text/html", ".js": "text/javascript", ".svg": "image/svg+xml" };
-
-const server = http.createServer((request, response) => {
-  const [address] = request.url.split("?");
-  const file = path.join(process.env.SITE, address.slice(folder.length) || "index.html");
-  if (!address.startsWith(folder) || !fs.existsSync(file)) return response.writeHead(404).end();
-  response.writeHead(200, { "content-type": types[path.extname(file)] ?? "text/plain" });
-  response.end(fs.readFileSync(file));
-});
-await once(server.listen(0, "127.0.0.1"), "listening");
-const site = `http://127.0.0.1:${server.address().port}${folder}`;
-
-const profile = fs.mkdtempSync(path.join(os.tmpdir(), "folder-test-"));
-const chromium = spawn(
-  process.env.CHROME_PATH ?? "chromium",
-  ["--headless", "--no-sandbox", "--remote-debugging-pipe", `--user-data-dir=${profile}`],
-  { stdio: ["ignore", "ignore", "ignore", "pipe", "pipe"], timeout: 240_000 },
-);
-const closed = once(chromium, "close");
-
-// Chromium's protocol is JSON, with a zero byte after each message.
-const waiting = [];
-let unread = "";
-chromium.stdio[4].setEncoding("utf8").on("data", (text) => {
-  const messages = (unread + text).split("\0");
-  unread = messages.pop();
-  for (const message of messages.map((it) => JSON.parse(it))) waiting[message.id]?.(message.result);
-});
-
-function send(method, params, sessionId) {
-  const answer = new Promise((resolve) => waiting.push(resolve));
-  const id = waiting.length - 1;
-  chromium.stdio[3].write(`${JSON.stringify({ id, method, params, sessionId })}\0`);
-  return Promise.race([answer, closed.then(() => assert.fail("Chromium has closed"))]);
-}
-
-try {
-  const url = `${site}?from=chat&cake=winter#top`;
-  const { targetId } = await send("Target.createTarget", { url });
-  const { sessionId } = await send("Target.attachToTarget", { targetId, flatten: true });
-
-  // Waits for the expression to have a value in the page.
-  async function read(expression) {
-    for (let tries = 0; tries < 600; tries++) {
-      const answer = await send("Runtime.evaluate", { expression, awaitPromise: true }, sessionId);
-      if (answer?.result.value !== undefined) return answer.result.value;
-      await sleep(100);
-    }
-
-    assert.fail(`nothing came of ${expression}`);
-  }
-
-  const press = (key) => send("Input.dispatchKeyEvent", { type: "keyDown", key }, sessionId);
-
+await withChromium(async (site, openTab) => {
+  const { read, serve } = await openTab(`${site}?from=chat&cake=winter#top`);
   assert.equal(await read(`document.querySelector(".bakery-button")?.textContent`), "Winter");
   assert.equal(await read("location.href"), `${site}?from=chat#top`);
   assert.equal(await read(`document.querySelector("[rel=icon]").href`), `${site}icon.svg`);
 
-  for (const round of [
+  await serve([
     "fireplace hibernate",
     "pierce beneath flair",
     "piece bent flair hare",
     "piece bet far hare nil",
-  ]) {
-    // The newest guest's plate is the chosen one, and going right from it leads to the first.
-    const words = round.split(" ");
-    const clearing = words.flatMap(() => ["Delete", "ArrowRight"]);
-    const keys = words.length > 2 ? ["ArrowRight", ...clearing] : [];
-    for (const key of [...keys, ...words.flatMap((word) => [...word, "ArrowRight"]), "Enter"]) {
-      await press(key);
-    }
-  }
+  ]);
 
   const copied = await read(`new Promise((resolve) => {
     navigator.clipboard.writeText = async (text) => resolve(text);
@@ -94,9 +27,4 @@ try {
     "0 + 5 + 4 + 3 = 12 grumbles (baker 12)",
     `${site}?cake=winter`,
   ]);
-} finally {
-  chromium.kill();
-  await closed;
-  server.close();
-  fs.rmSync(profile, { recursive: true, force: true, maxRetries: 10 });
-}
+});
