@@ -128,6 +128,22 @@ test "starting over asks about rounds that this tab was never told of" {
   expect tab.is_visible("You'll lose the 2 rounds that you've served.")
 }
 
+test "a tab that hasn't heard of two rounds keeps them, whether it types, asks or picks a cake" {
+  (tab, other) = (open_tab("/"), open_tab("/"))
+  serve_unheard(tab, ["chocolate streamers", "locate streams chore"])
+  match each("type", "hint", "pick") {
+    "type" => tab.press("m")
+    "hint" => tab.click("Hint")
+    else => for cake in [Cake.classic(:winter), :classic(:birthday)] { pick(tab, cake) }
+  }
+
+  expect portions(tab) == ["locate", "streams", "chore", "empty"]
+  for reloaded in [tab, other] {
+    reloaded.reload()
+    expect portions(reloaded) == ["locate", "streams", "chore", "empty"]
+  }
+}
+
 type Step = add_letter | change_cake | fill_or_free_storage
 
 // How many letters Bruno has, on each of the first four cakes.
