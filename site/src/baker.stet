@@ -42,8 +42,9 @@ pub spec fn is_rival(letters: [u8], before: [Text], vocabulary: [Text], rival: [
 data Choice { word: Text, loss: Int, gain: Int }
 
 type Search {
-  // What the guests had, and the words that the cake can spell.
+  // What the guests had, the words that may be offered, and those that the cake can spell.
   before: [Text],
+  vocabulary: [Text],
   possible: [Text],
   // The words that each seated guest could have, with the cheapest first.
   choices: List<List<Choice>>,
@@ -58,7 +59,10 @@ type Search {
   claim every word in @possible {
     @anagrams.get(word.bytes.sorted()) is some(other) and other.size == word.size
   }
-  claim every _, word in @anagrams { @possible.has(word) }
+  claim every choices in @choices {
+    every choice in choices { @vocabulary.has(choice.word) }
+  }
+  claim every _, word in @anagrams { @vocabulary.has(word) }
 
 // The cheapest division into words from `vocabulary`, or `best` if none is cheaper than that.
 fn improve(letters: Str, before: [Text], vocabulary: [Text], best: [Text]) -> List<Text> {
@@ -72,6 +76,7 @@ fn improve(letters: Str, before: [Text], vocabulary: [Text], best: [Text]) -> Li
   possible = vocabulary.filter(word => without(letters, word) is not none)
   var search = Search {
     before,
+    vocabulary,
     possible,
     choices: before.map(had => choices_for(had, possible)),
     anagrams: Map.of(possible, word => (word.bytes.sorted(), word)),
@@ -86,8 +91,10 @@ fn improve(letters: Str, before: [Text], vocabulary: [Text], best: [Text]) -> Li
   // for seconds before it finds it. So it looks for the cheapest first.
   var ceiling = 0
   while ceiling < search.best_cost {
-    invariant search.before == before and search.possible == possible
-    invariant search.best == best or every word in search.best { possible.has(word) }
+    invariant search.before == before
+      and search.vocabulary == vocabulary
+      and search.possible == possible
+    invariant search.best == best or every word in search.best { vocabulary.has(word) }
     invariant every rival: List<Text> {
       if is_rival(letters, before, vocabulary, rival) {
         min(search.best_cost, ceiling) <= cost(before, rival)
@@ -112,12 +119,12 @@ fn choices_for(had: Str, possible: [Text]) -> List<Choice> {
 // Tries each way to go on from `chosen`, which has cost `sulks` and left the sorted letters `left`.
 // It passes over any that would cost `ceiling` or more.
 fn Search.explore(edit self, left: [u8], chosen: [Text], sulks: Int, gains: Int, ceiling: Int) {
-  proved require chosen.size <= @before.size and every word in chosen { @possible.has(word) }
+  proved require chosen.size <= @before.size and every word in chosen { @vocabulary.has(word) }
   proved require sulks == losses(@before, chosen, chosen.size)
     and gains == losses(chosen, @before, chosen.size)
   claim identical(self, Search { ..old self, best: @best, best_cost: @best_cost })
     and @best_cost <= old @best_cost
-  claim @best == old @best or every word in @best { @possible.has(word) }
+  claim @best == old @best or every word in @best { @vocabulary.has(word) }
   claim every rival: List<Text> {
     if can_reach(@before, @possible, left, chosen, rival) {
       min(@best_cost, ceiling) <= cost(@before, rival)
@@ -129,6 +136,10 @@ fn Search.explore(edit self, left: [u8], chosen: [Text], sulks: Int, gains: Int,
     proof newcomer_gets_the_rest(@before, @possible, left, chosen)
     if @anagrams.get(left.sorted()) is some(word) {
       portions = chosen + [word]
+      prove every rival: List<Text> {
+        if can_reach(@before, @possible, left, chosen, rival) { word.size == rival[guest].size }
+      }
+
       proof any_anagram_will_do(@before, @possible, left, chosen, portions)
       if sulks + scoring.argument(portions) < ceiling { @consider(portions, sulks) }
     }
@@ -142,7 +153,7 @@ fn Search.explore(edit self, left: [u8], chosen: [Text], sulks: Int, gains: Int,
   for at in 0..@choices[guest].size {
     invariant identical(self, Search { ..old self, best: @best, best_cost: @best_cost })
       and @best_cost <= old @best_cost
-    invariant @best == old @best or every word in @best { @possible.has(word) }
+    invariant @best == old @best or every word in @best { @vocabulary.has(word) }
     invariant every rival: List<Text> {
       if can_reach(@before, @possible, left, chosen, rival) {
         min(@best_cost, ceiling) <= cost(@before, rival)
@@ -173,6 +184,7 @@ fn Search.consider(edit self, portions: [Text], sulks: Int) {
     best: @best,
     best_cost: min(old @best_cost, cost(@before, portions)),
   })
+
   claim @best == old @best or @best == portions
 
   total = sulks + scoring.argument(portions)

@@ -8,9 +8,7 @@ spec fn are_choices_for(had: [u8], possible: [Text], choices: [Choice]) -> Bool 
     any choice in choices { choice.word == word }
   })
     and (every choice in choices {
-      possible.has(choice.word)
-        and choice.loss == lost(had, choice.word)
-        and choice.gain == lost(choice.word, had)
+      choice.loss == lost(had, choice.word) and choice.gain == lost(choice.word, had)
     })
     and every later in 0..choices.size {
       every earlier in 0..later { choices[earlier].loss <= choices[later].loss }
