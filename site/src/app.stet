@@ -13,6 +13,7 @@ import ./help { Help }
 import ./keyboard
 import ./links
 import ./results { Results }
+import ./saves
 import ./scorecard { Scorecard }
 import ./screen
 import ./stage { Stage }
@@ -27,6 +28,10 @@ claim before game.discard_party(agreed) {
 }
 
 claim never uses game.begin except [game.open, game.discard_party]
+
+// No party is saved by a tab that hasn't just looked at what the others have saved.
+claim before game.save() { game.catch_up returned _ }
+claim never uses saves.Saves.remember except [game.save]
 
 // Only serving a round can make a day count, and never opening or saving a finished party.
 claim never uses counted.CountedDays.note_round except [game.serve]

@@ -144,11 +144,109 @@ test "a tab that hasn't heard of two rounds keeps them, whether it types, asks o
   }
 }
 
+type Control = letter | tile | backspace | delete | reset | undo | hint | serve | pick | start_over
+
+fn use_control(tab: BrowserTab, control: Control) {
+  match control {
+    :letter => tab.press("m")
+    :tile => tab.fire_event(css("#tile-3"), "click")
+    :backspace | :delete => tab.press(control.name)
+    :reset => tab.click("Reset")
+    :undo => tab.press("ctrl+z")
+    :hint => tab.click("Hint")
+    :serve => tab.click("Serve")
+    :pick => for cake in [Cake.classic(:winter), :classic(:birthday)] { pick(tab, cake) }
+    :start_over => {
+      tab.click("Birthday")
+      tab.click("Start the Birthday cake over")
+      if tab.count(css("dialog.confirm")) > 0 { tab.click("Keep playing") }
+    }
+  }
+}
+
+// Birthday's last round is ready to serve, and Winter has had one.
+fn shared_start() -> Saves {
+  var nearly = party_after(:classic(:birthday), [
+    "chocolate streamers",
+    "locate streams chore",
+    "locate stem core rash",
+  ])
+  arrange(edit nearly, "lot stem core rash ace")
+  var start = Saves()
+  start.remember(party_after(:classic(:winter), ["fireplace hibernate"]), false)
+  start.remember(nearly, false)
+  start
+}
+
+type News = moved | hinted | finished | began_again
+
+// Another tab serves a round of Winter, and then does something to Birthday.
+fn after_news(news: News) -> Saves {
+  var theirs = shared_start()
+  theirs.remember(
+    party_after(:classic(:winter), ["fireplace hibernate", "pierce beneath flair"]),
+    false,
+  )
+  var birthday = theirs.resume(:classic(:birthday))
+  if news == :began_again { birthday = Party(birthday.cake) }
+  if news is :moved | :began_again { birthday.move_to_end(0, :plate(0)) }
+  if news == :finished { birthday.serve() }
+  theirs.remember(birthday, news is :hinted | :finished)
+  theirs
+}
+
+fn stored_saves(tab: BrowserTab) -> Saves {
+  json.decode<Saves>(tab.stored(:local, save_key) else "")
+}
+
+// It has a move to undo. If the storage was full for that move, its slot has failed.
+fn open_with_undo(was_full: Bool) -> BrowserTab {
+  tab = open_quietly()
+  tab.store(:local, save_key, json.encode(shared_start()))
+  tab.reload()
+  tab.set_storage_full(was_full)
+  tab.press("backspace")
+  tab.press("e")
+  tab.set_storage_full(false)
+  tab
+}
+
+test "whatever a tab does while it's behind, the other's parties, hints and bests stay as saved" {
+  set_time_limit(120s)
+  control = Control.all[each(0..Control.all.size)]
+  theirs = after_news(News.all[each(0..News.all.size)])
+  tab = open_with_undo(each(false, true))
+  tab.store(:local, save_key, json.encode(theirs), is_heard: false)
+  use_control(tab, control)
+  stored = stored_saves(tab)
+  expect stored.progress == theirs.progress and stored.bests == theirs.bests
+  expect portions(tab).map(word => word.replace("empty", ""))
+    == theirs.resume(:classic(:birthday)).plates.portions()
+}
+
+test "a tab that's behind on another cake alone does just what it would have done" {
+  set_time_limit(120s)
+  control = Control.all[each(0..Control.all.size)]
+  was_full = each(false, true)
+  var theirs = shared_start()
+  theirs.remember(Party(:classic(:winter)), true)
+  var outcomes = List<Saves>()
+  for is_heard in [true, false] {
+    tab = open_with_undo(was_full)
+    tab.store(:local, save_key, json.encode(theirs), is_heard: is_heard)
+    use_control(tab, control)
+    outcomes.push(stored_saves(tab))
+    tab.close()
+  }
+
+  expect outcomes[1] == outcomes[0] and outcomes[1].progress["winter"] == theirs.progress["winter"]
+}
+
 type Step = add_letter | change_cake | fill_or_free_storage
 
 // How many letters Bruno has, on each of the first four cakes.
 fn saved_counts(tab: BrowserTab) -> List<Int> {
-  stored = json.decode<Saves>(tab.stored(:local, save_key) else "")
+  stored = stored_saves(tab)
   List.filled_by(4, cake => stored.resume(the_twelve[cake]).plates.portion(0).size)
 }
 
@@ -203,6 +301,16 @@ fn serve_last_round(tab: BrowserTab) {
   tab.click("Serve")
   wait(1s)
   tab.press("escape")
+}
+
+test "a last round that's served too late, and dropped, doesn't count its day" {
+  tab = open_quietly()
+  nearly_finish(tab, "2027-03-01")
+  var theirs = Saves()
+  theirs.remember(Party(cake_of("2027-03-01")), true)
+  tab.store(:local, save_key, json.encode(theirs), is_heard: false)
+  tab.click("Serve")
+  expect portions(tab) == ["empty", "empty"] and bakery_streak(tab) == "Streak 0 Longest 0"
 }
 
 test "a day that counted while the storage was full is saved with everything else" {

@@ -6,7 +6,8 @@ import ./hand
 
 pub type Action = previous_plate | next_plate | remove_letter | clear_plate | serve | hint | undo
 
-pub const commands: List<Command<Action>> = [
+// The claims in app.stet can't be proved through `press` if this is a constant.
+pub live commands: List<Command<Action>> = [
   Command { id: :previous_plate, label: "Previous plate", keys: "left" },
   Command { id: :next_plate, label: "Next plate", keys: "right" },
   Command { id: :remove_letter, label: "Set down the last letter", keys: "backspace" },
@@ -28,7 +29,7 @@ pub fn press(event: KeyEvent) {
   // Enter belongs to a button that has the focus, unless that's just a plate or a letter.
   if event.key == "Enter" and page.exists("button:focus:not(.plate):not(.tile)") { return }
 
-  if @listener.press(event, commands) is some(action) {
+  if @listener.press(event, @commands) is some(action) {
     run(action)
   } else if typed_letter(event) is some(letter) {
     event.prevent_default()

@@ -62,6 +62,9 @@ test "at any width, the help lists every key and no button's tip needs a mouse" 
   tab = open_tab("/")
   tab.resize(each(320, 680, 1280), 800)
   tab.press_in("How to play", "enter")
-  for command in commands { expect tab.is_visible(command.label) }
+  expect tab.texts(css(".keys dt")) == [
+    "Previous plate", "Next plate", "Set down the last letter", "Set down the whole plate", "Serve",
+    "Hint", "Undo",
+  ]
   expect tab.count(css("button[title]")) == 0
 }
