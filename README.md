@@ -37,6 +37,8 @@ The brief left these open, and this is what was decided.
 - Starting over asks first if the party is unfinished and has a served round, and says how many would be lost. It asks again if another tab serves more meanwhile.
 - On a phone of 360 by 640, or 844 by 390, every plate and letter and the four buttons are in view without scrolling. Letters are at least 24 pixels across, except on a plate of more than nine, and the scorecard is a scroll away. Smaller windows get smaller letters, and the smallest have to scroll.
 - Tabs that show the same cake show the same party. A move or a hint in one clears the other's Undo and its hint cards.
+- A tab that has been asleep looks at the save before it writes to it. If another tab has changed its party, it shows that party, and the late move, Undo, hint or serving is dropped. So is starting over, unless it asks first. Picking a cake still works.
+- The page can't guard the moment that a browser takes to pass a save from one tab to another, since there's no lock on the storage. If two tabs save within a few milliseconds, the later save replaces the earlier one. If the system has suspended a tab's whole process, the browser still gives it the old save for the first instant after it wakes, under 30 ms when measured. A move in that instant replaces all that was saved while it slept, bests included.
 - While the browser's storage is full, a notice says that nothing could be saved, and a reload loses those moves. Once there's room, the tab's next move saves them all, and keeps what other tabs saved for other cakes. If another tab has played the same cake meanwhile, the party with more rounds served is kept, or the unsaved one if they're level.
 - A best that's edited by hand isn't checked.
 - A sulking guest with an empty plate says their grumble.
@@ -100,6 +102,7 @@ The proofs are about the functions that hold the rules. Unless a line says other
 - A party that's saved and then reopened has the same tiles in the same order, on the stand and on each plate, in every round. Saving one cake changes no other cake's party, hint or best. Writing the save as JSON and reading it back is only tested.
 - A save that's edited by hand still has to pass the rules for its rounds.
 - Saving a party sets a best only if the party is finished. The best then keeps whichever grumbles are fewer and whichever cherries are more, so it never gets worse.
+- Anywhere on the page, a party is saved only after the step that takes in other tabs' saves has run for that same event. What that step finds, and that a late action is then dropped, is only tested.
 - After the storage has been full, a tab merges its unsaved work with what other tabs saved. That makes no best worse. That it never gives a better one than either side earned is neither proved nor tested.
 - The merge keeps the party of any cake that only one side changed, and just opening a cake for the first time can count as a change. If both changed it, the party with more rounds is kept, or the unsaved one if they're level. The other party is lost, with its hint. When the page merges, and what it compares the two sides with, is only tested.
 
@@ -123,6 +126,7 @@ Each hint after the first round is checked, on every call, to be a real division
 - That the advice in the first round says whether a long word leaves another. Every such word is tried on the twelve and on six days' cakes.
 - The first round's hint, and the order in which a hint's words are given away.
 - That a save comes back through its JSON, and that one from the first release, or one that served a removed word, still opens.
+- That a tab which has missed another's save erases none of it, with each control. A script has Chromium really freeze a tab, and types in it as it wakes.
 - That saving goes on after the storage has been full. Two tabs play while it fills and empties at random.
 - That a small phone shows everything, at both sizes, for two to five guests, and with any number of letters on the stand or on a plate.
 - That the bakery's two buttons stay in view, and never cover the one of the twelve that has the focus.

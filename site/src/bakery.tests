@@ -254,6 +254,15 @@ test "a party that served a word which has since been removed reopens at that ro
   expect tab.count(css("#pick-winter .won")) == 3
 }
 
+test "such a party isn't taken for another tab's, so no move is dropped while the storage is full" {
+  tab = open_saved("\{{older_party}}")
+  tab.set_storage_full(true)
+  tab.visit("/?cake=winter")
+  tab.click(css("#plate-0"))
+  tab.press("backspace")
+  expect portions(tab) == ["palefac", "brine", "their"]
+}
+
 test "the bakery counts only the rounds that such a party reopens with" {
   tab = open_saved("\{{older_party}}")
   tab.click("Birthday")

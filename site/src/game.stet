@@ -29,7 +29,7 @@ pub live counted = @counted_slot.value
 // After a failed save a slot stops hearing other tabs, so this listens to both keys in its place.
 live other_tabs = storage.watch(
   save_key,
-  on.outside_change: if @slot.has_failed or @counted_slot.has_failed { catch_up() },
+  on.outside_change: if @slot.has_failed or @counted_slot.has_failed { _ = catch_up() },
 )
 
 // What the storage held when a save last failed.
@@ -59,9 +59,8 @@ fn first_choice(party: Party) -> Int {
   if party.served.is_empty() { 0 } else { party.plates.guests - 1 }
 }
 
+// This replaces whatever is saved for the cake, so `catch_up` has to come first.
 fn save() {
-  catch_up_on_counted()
-  if @slot.has_failed { retry_failed_save() }
   (current, is_helped) = (copy @party, @had_hint)
   @slot.change(it => it.remember(current, is_helped))
   if @slot.has_failed { @stored_at_failure = read_storage() }
@@ -97,6 +96,7 @@ fn catch_up_on_counted() {
 }
 
 pub fn open(cake: Cake) {
+  _ = catch_up()
   if cake != @party.cake { begin(@saves.resume(cake), @saves.had_hint(cake)) }
 }
 
@@ -111,15 +111,17 @@ pub fn open_linked(cake: Cake) {
 
 // Returns false if the player would rather keep their rounds.
 pub fn start_over() -> ignorable Bool {
-  // A tab that was frozen hasn't been told of the rounds that were served meanwhile.
-  catch_up()
+  var was_behind = catch_up()
   loop {
     rounds = @party.rounds_at_stake()
+
+    // The player hasn't seen this party, and no question would tell them of it.
+    if was_behind and rounds == 0 { return false }
     if rounds > 0 and not await agrees_to_lose(rounds) { return false }
 
     // Another tab may have served a round while the question was up.
-    catch_up()
-    if @party.rounds_at_stake() > rounds { continue }
+    was_behind = catch_up()
+    if was_behind or @party.rounds_at_stake() > rounds { continue }
     discard_party(rounds)
     return true
   }
@@ -142,8 +144,10 @@ fn discard_party(agreed: Int) {
   begin(Party(@party.cake), false)
 }
 
-// Takes in whatever other tabs have saved, if the slot hasn't heard of it.
-fn catch_up() {
+// Takes in whatever other tabs have saved, which a tab that has just woken may not have heard of.
+// Returns true if that changed the party, and then whatever was meant for the old one is dropped.
+fn catch_up() -> Bool {
+  (shown, was_helped) = (copy @party, @had_hint)
   catch_up_on_counted()
   if @slot.has_failed {
     retry_failed_save()
@@ -151,6 +155,8 @@ fn catch_up() {
   } else {
     @slot.read_again()
   }
+
+  @party != shown or @had_hint != was_helped
 }
 
 // Otherwise this tab's next save would wipe out what was played in the other.
@@ -172,12 +178,13 @@ fn show(take next: Party, is_helped: Bool) {
   @history.clear()
 }
 
-// Makes a change that can be undone.
-fn change_to(take changed: Party) {
-  if changed == @party { return }
+// Makes a change that can be undone. Returns false if it's no change, or comes too late.
+fn change_to(take changed: Party) -> ignorable Bool {
+  if changed == @party or catch_up() { return false }
   @history.record(@party)
   @party = changed
   save()
+  true
 }
 
 pub fn choose(guest: Int) { @chosen_guest = guest }
@@ -225,6 +232,7 @@ fn at_start_of_round() -> Party {
 
 // This can take back a whole round, and send its new guest outside again.
 pub fn undo_move() {
+  if catch_up() { return }
   @history.undo(edit @party)
   @chosen_guest = min(@chosen_guest, @party.plates.guests - 1)
   save()
@@ -232,9 +240,8 @@ pub fn undo_move() {
 
 pub fn serve() {
   var changed = @party
-  if not changed.serve() { return }
-  count_day(changed)
-  change_to(changed)
+  if not changed.serve() or not change_to(changed) { return }
+  count_day(@party)
   if @party.is_over() { return }
   @chosen_guest = first_choice(@party)
   doorbell.ring()
@@ -248,7 +255,7 @@ fn count_day(just_served: Party) {
 }
 
 pub fn ask_for_hint() {
-  if not @has_more_hints { return }
+  if not @has_more_hints or catch_up() { return }
   if @hint is none {
     @latest_hint = Hint(@party)
   } else if edit @latest_hint is some(hint) {

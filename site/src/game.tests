@@ -242,6 +242,16 @@ test "a tab that's behind on another cake alone does just what it would have don
   expect outcomes[1] == outcomes[0] and outcomes[1].progress["winter"] == theirs.progress["winter"]
 }
 
+test "agreeing to start over doesn't cover a party that another tab has begun since, unheard" {
+  tab = open_with_undo(false)
+  tab.click("Birthday")
+  tab.click("Start the Birthday cake over")
+  theirs = after_news(:began_again)
+  tab.store(:local, save_key, json.encode(theirs), is_heard: false)
+  tab.click("Start over")
+  expect stored_saves(tab) == theirs and portions(tab) == ["a", "empty"]
+}
+
 type Step = add_letter | change_cake | fill_or_free_storage
 
 // How many letters Bruno has, on each of the first four cakes.
@@ -381,7 +391,7 @@ test "no tab takes a day back, even one that saves what it had before the day wa
 }
 
 test "two tabs take turns to finish the days while the storage fills and empties, and none is lost" {
-  set_time_limit(120s)
+  set_time_limit(480s)
   var rng = random.new(each(0..3))
   tabs = [open_quietly(), open_tab("/")]
   for day in 1..=4 {

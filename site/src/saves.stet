@@ -153,7 +153,11 @@ fn replaces(saved: Progress, unsaved: read Progress?, base: read Progress?) -> B
 
 // Whether what's saved for this party's cake is some other party, or this one at another point.
 pub fn Saves.has_another(self, party: Party, had_hint: Bool) -> Bool {
-  @progress.get(party.cake.name()) is some(saved) and saved != progress_of(party, had_hint)
+  saved = @progress.get(party.cake.name()) else return false
+  own = progress_of(party, had_hint)
+
+  // An older save may not be what it reopens as, such as one that served a word since removed.
+  saved != own and progress_of(@resume(party.cake), saved.had_hint) != own
 }
 
 fn progress_of(party: Party, had_hint: Bool) -> Progress {
