@@ -103,7 +103,7 @@ The proofs are about the functions that hold the rules. Unless a line says other
 - A save that's edited by hand still has to pass the rules for its rounds.
 - Saving a party sets a best only if the party is finished. The best then keeps whichever grumbles are fewer and whichever cherries are more, so it never gets worse.
 - Anywhere on the page, a party is saved only after the step that takes in other tabs' saves has run for that same event. What that step finds, and that a late action is then dropped, is only tested.
-- After the storage has been full, a tab merges its unsaved work with what other tabs saved. That makes no best worse. That it never gives a better one than either side earned is neither proved nor tested.
+- After the storage has been full, a tab merges its unsaved work with what other tabs saved. That makes no best worse, and each best's grumbles and cherries are ones that a side had.
 - The merge keeps the party of any cake that only one side changed, and just opening a cake for the first time can count as a change. If both changed it, the party with more rounds is kept, or the unsaved one if they're level. The other party is lost, with its hint. When the page merges, and what it compares the two sides with, is only tested.
 
 ## What's checked as it runs

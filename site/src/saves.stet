@@ -108,6 +108,11 @@ pub fn Saves.merge(edit self, theirs: Saves, base: Saves) {
       and now.cherries >= best.cherries
   }
 
+  // Each half of a best is one that a side had, so none is better than was earned.
+  claim every name, now in @bests {
+    comes_from(now, (old @bests).get(name), theirs.bests.get(name))
+  }
+
   // A cake that only one side has played gets that side's party.
   claim every name, saved in theirs.progress {
     if (old @progress).get(name) == base.progress.get(name) { @progress.get(name) == saved }
@@ -144,6 +149,11 @@ pub fn Saves.merge(edit self, theirs: Saves, base: Saves) {
 
     if replaces(saved, @progress.get(name), base.progress.get(name)) { @progress[name] = saved }
   }
+}
+
+spec fn comes_from(best: Best, own: Best?, theirs: Best?) -> Bool {
+  (best.grumbles == own?.grumbles or best.grumbles == theirs?.grumbles)
+    and (best.cherries == own?.cherries or best.cherries == theirs?.cherries)
 }
 
 fn replaces(saved: Progress, unsaved: read Progress?, base: read Progress?) -> Bool {
