@@ -32,6 +32,21 @@ test "the twelve accept and suggest the words that they did before the days, but
   expect (suggested.size, fingerprint(suggested.join(" "))) == (4836, 828_948_580)
 }
 
+test "DONUT and RACCOONS can be served on Concert, and its hint is as it was" with test_tabs {
+  (round, price) = each(
+    ("creator donut scorch", "6 grumbles"),
+    ("torch raccoons trued", "10 grumbles, counting the argument"),
+  )
+  tab = open_quietly(address: "/?cake=concert")
+  serve_rounds(tab, ["orchestra conductor"])
+  tab.click("Hint")
+  expect tab.is_visible("The baker's cards show a way with 5 grumbles. Ask again to see a word.")
+  spell(tab, round)
+  expect tab.is_visible("Everyone has a word. Serving now costs {price}.")
+  tab.click("Serve")
+  expect portions(tab).join(" ") == "{round} empty"
+}
+
 test "names, abbreviations and Roman numerals aren't listed" {
   for word in "america avg bldg dept govt london mph obj pkg qty september susan viii xiv".words() {
     expect (word, is_word(word)) == (word, false)
