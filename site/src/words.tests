@@ -47,6 +47,36 @@ test "DONUT and RACCOONS can be served on Concert, and its hint is as it was" wi
   expect portions(tab).join(" ") == "{round} empty"
 }
 
+// These don't come from the dictionary. They're of the kinds that it's likeliest to lack: newer
+// words, foods, and second spellings.
+const ordinary_nouns = """
+  adapter adviser advisor app avatar axe bagel barbecue barista blog blogger burrito catalog
+  cellphone cupcake dialog donut doughnut download email emoji emoticon espresso gamer hashtag hoodie
+  inbox laptop latte meme mocha muffin mustache nacho omelet panini podcast raccoon router selfie
+  smartphone smoothie spreadsheet taco tortilla tweet ukulele upload username vegan webcam website
+  wiki yogurt
+  """
+
+const ordinary_without_plurals = """
+  chai edamame falafel feta gelato gray guacamole hummus kale kimchi matcha miso offline okay online
+  pesto quinoa ramen salsa sushi tahini tofu wasabi
+  """
+
+// The owner picks the words to add, and hasn't ruled on these.
+const known_gaps = "dialogs falafel kimchi matcha mochas panini paninis quinoa tahini"
+
+test "an ordinary word and its plural are listed if any cake can spell them, but for known gaps" {
+  var ordinary = list_words(ordinary_without_plurals)
+  for noun in ordinary_nouns.words() {
+    ordinary += [Text(noun), if noun.ends_with("x") { "{noun}es" } else { "{noun}s" }]
+  }
+
+  cakes = all_cakes().map(cake => cake.letters())
+  missing =
+    ordinary.filter(word => not is_word(word) and cakes.any(letters => can_spell(letters, word)))
+  expect missing.sorted() == list_words(known_gaps)
+}
+
 test "names, abbreviations and Roman numerals aren't listed" {
   for word in "america avg bldg dept govt london mph obj pkg qty september susan viii xiv".words() {
     expect (word, is_word(word)) == (word, false)
