@@ -24,6 +24,7 @@ Should a link open a day that hasn't come yet? A friend in Tokyo can send March 
 The brief left these open, and this is what was decided.
 
 - The word list comes from Vim's English spelling dictionary. **Its license must be checked before the page is published.**
+- No list is perfect. This one may lack a common word, or hold a slur that nobody has spotted.
 - A gap of three or more letters between the biggest and smallest portions starts an argument. The round can still be served, and costs as many extra grumbles as the gap.
 - A word has at least three letters, and is spelled the American way. Two guests may have the same word.
 - A word whose main use is as a slur isn't listed. That's taken to mean one that demeans people for their race, nationality, sexuality, disability or beliefs, or for being immigrants. One that has ordinary uses stays, such as CRIPPLE, PYGMY or POM. Most words that are merely coarse or anatomical are accepted, and no hint offers them. Some are refused, such as ASS and CRAP.
@@ -52,7 +53,7 @@ The brief left these open, and this is what was decided.
 - The bakery's button is marked until today's cake has a best.
 - A day counts when its cake's last round is served on that date, by the device's clock at that moment. Nothing that's played afterward, in any tab, takes it back. A cake that was finished early, as after flying west, counts only if its last round is served again on the day.
 - The streak is the run of counted days that ends today, or yesterday if today hasn't counted yet. The longest run takes in every counted day, even one that's now in the future.
-- A word is accepted, or offered in a hint, on every cake that can spell it or on none. The words that the twelve can spell are as they were.
+- A word is accepted, or offered in a hint, on every cake that can spell it or on none. The words that the twelve can spell change only when the owner names them.
 
 **Links**
 - A copied result's third line is a link: the address that the page is served from, folder included, and then `?cake=2027-03-01` or `?cake=winter`. Nothing else from the sender's address goes into it. The result, with its link, gives away no word.
@@ -114,7 +115,8 @@ Each hint after the first round is checked, on every call, to be a real division
 
 - That each cake has eighteen letters, that its known divisions are real and start no argument, and the baker's scores. The tests serve every division of the twelve and of all 366 recipes, and beat the baker on the six.
 - That no everyday words beat a recipe in any one round, that no letters or long words come back too soon, and that the days' letters never change. That any date has a cake, and a name of its own.
-- That the twelve accept and suggest just the words that they did before the days.
+- That the twelve accept and suggest just the words that they did before the days, apart from six that were added and one that was removed.
+- That about eighty ordinary words, which the dictionary might lack, are listed with their plurals. Nine are known to be missing, such as TAHINI and QUINOA.
 - The date, the mark, the calendar and the streak as the page shows them: over midnight, in Tokyo and Los Angeles, before 2027, by keyboard and on phones.
 - That a counted day outlasts Undo, starting over, a reload, a full storage and another tab's stale save.
 - Links as the page follows them: on a first visit, with other parameters, in a second tab, with a full storage, and that the saved parties, hints, bests and counted days are the same afterward. A script follows one and copies its result on the built site, in a folder.
@@ -151,7 +153,7 @@ It's all in site/src, apart from the script in test.
 | game, today, links, hand, keyboard, screen, doorbell | The state, and the input that changes it |
 | app, stage, seat, portrait, scenery and the rest | The views |
 
-The word list is in site/src/words. It's the American words of Vim's English spelling dictionary, less names and the abbreviations and slurs that were spotted, and cut down to what these cakes can spell. The everyday words were picked by hand. So a new cake needs its words added there, as well as its rows in cakes.stet and its colors in style.css.
+The word list is in site/src/words. It's the American words of Vim's English spelling dictionary, less names and the abbreviations and slurs that were spotted, plus a few ordinary words that it lacks, and cut down to what these cakes can spell. The everyday words were picked by hand. So a new cake needs its words added there, as well as its rows in cakes.stet and its colors in style.css.
 
 The days' recipes are in daily_recipes.txt, one to a line. Their long words were picked by hand, and the rest were found by a search for the cheapest everyday division of each round. Saves and shared results rely on that file, so its lines can't be changed or added to.
 

@@ -19,11 +19,14 @@ expect ["cake", "milk", "jam", "guest", "happy"].all(word => everyday_words.has(
 
 // The owner decides each change to the words that the twelve can spell.
 const removed_from_the_twelve: List<Text> = ["sheenier"]
+const added_to_the_twelve: List<Text> = ["chai", "donut", "gamers", "gelato", "miso", "raccoons"]
 
 test "the twelve accept and suggest the words that they did before the days, but for those changes" {
   cakes = the_twelve.map(cake => cake.letters())
   var accepted = removed_from_the_twelve
+  expect added_to_the_twelve.all(word => is_word(word))
   for word in all_words {
+    if added_to_the_twelve.has(word) { continue }
     if cakes.any(letters => can_spell(letters, word)) { accepted.push(word) }
   }
 

@@ -52,7 +52,8 @@ adulterate adulterated adulterates adulterating adulteration adulterer adulterer
 adulteresses adulteries adulterous adultery adumbrate adumbrates advances advent advents adventures
 adventurist adverb adverbial adverbs adverse adversely adverser adversest adversities adversity
 advert adverted adverting advertise advertised advertiser advertisers advertises advertising
-advertorial advertorials adverts advisement advisers advising advisories advisory advocate advocated
+advertorial advertorials adverts advisement advisers advising advisor advisories advisors advisory
+advocate advocated
 advocates adware adze adzes aegis aerate aerated aerates aerating aeration aerator aerators aerial
 aerialist aerialists aerially aerials aerie aeries aerobatic aerobatics aerobic aerobically aerobics
 aerodrome aerodromes aerodynamic aerodynamics aerogram aerograms aeronautic aeronautical aeronautics
@@ -214,7 +215,7 @@ aver averaged averagely averages averaging averred averring avers averse aversio
 averted averting averts avian aviaries aviary aviation aviators aviatrices avidity avidly avionic
 avionics avocados avocation avoidable avoidably avoidance avoiding avouch avouches avouching avow
 avowal avowals avowed avows await awaits awakened awaking awardee awardees awarding awareness awash
-awed aweigh awesome awesomeness awfuller awfullest awfulness awing awl awls awn awns awoken awry
+awed aweigh awesome awesomeness awfuller awfullest awfulness awing awl awls awn awns awoken awry axe
 axed axes axial axing axiom axletree axletrees axon axons ayah ayahs aye ayes azalea azure azures
 baa baaed baaing baas babe babel babels babes babier babiest baccy bachelors bacillary bacilli
 bacillus backache backbit backbite backbiter backbiters backbites backboard backboards backbones
@@ -501,7 +502,8 @@ ceremonially ceremonials ceremonies ceremonious ceremoniously ceremony cerise ce
 certainly certainties certainty certifiable certified certifies certitude certitudes certs cerulean
 cervical cervices cervix cesarean cesareans cesium cessation cessations cession cessions cesspit
 cesspits cesspool cetacean cetaceans chad chads chafe chafed chafes chaff chaffs chafing chagrin
-chagrined chagrins chaining chainsaw chairing chairlift chairman chairmen chairperson chairpersons
+chagrined chagrins chai chaining chainsaw chairing chairlift chairman chairmen chairperson
+chairpersons
 chairwoman chairwomen chaise chaises chalcedony chalice chalices chalkier chalkiest chalking
 challenged challenger challengers challenges challis chambered chamberlain chamberlains chambers
 chameleons chamois chamomile champagne champagnes champed champers champing championed champions
@@ -985,6 +987,7 @@ doltish doltishly dolts domesticate domesticated domesticates domesticating dome
 domiciled domiciles domiciling dominance dominant dominants dominate dominated dominates dominating
 domination domineer domineered domineering domineers doming dominion dominions don dona donas
 donating donation donations dong donged donging dongle dongles dongs donned donning donnish dons
+donut
 donuts doodah doodahs doodlebug doodlebugs doodler doodlers doodling doolally dooms doomsayer
 doomster doomsters doorbells doormats doormen doorplate doorplates doorsteps dooryard dooryards dopa
 dopamine dope doped doper dopers dopes dopey dopier dopiest dopiness doping dories dork dorkier
@@ -1072,7 +1075,8 @@ embroils embryo embryonic embryos emcee emceed emceeing emcees emend emendation 
 emending emends emergence emergency emergent emerging emerita emeritus emery emetic emetics emigrant
 emigrants emigrate emigrated emigrates emigrating emigration emigrations emigre emigres eminence
 eminences eminent eminently emir emirate emirates emirs emissaries emissary emission emissions
-emitter emitters emitting emo emollient emollients emolument emoluments emos emote emoted emotes
+emitter emitters emitting emo emojis emollient emollients emolument emoluments emos emote emoted
+emotes
 emoticon emoticons emoting emotional emotionalism emotionally emotionless emotive empathetic
 empathize empathizes empathizing emphases emphasize emphasizing emphatic empiric empirical
 empirically empiricism empiricist empiricists employed employees employers emporium emporiums
@@ -1319,7 +1323,8 @@ gaga gaiety gaily gainer gainers gainful gainsaid gainsay gainsayer gainsayers g
 gaiters gaits gal galactic galena gall gallantry gallants galled galleon galleons galleria gallerias
 galleries galling gallium gallivant gallivants galloped gallows galls gallstone gallstones galoot
 galoots galore galosh galoshes gals galumph galumphed galvanic gambit gambits gambol gamekeeper
-gamekeepers gamely gameness gamer gamest gamester gamesters gamete gametes gametic gamier gamiest
+gamekeepers gamely gameness gamer gamers gamest gamester gamesters gamete gametes gametic gamier
+gamiest
 gamin gamine gamines gaminess gamins gamma gammas gammon gammy gamut gamuts gamy ganglia ganglion
 gangrene gangrened gangrenes gangrening gangrenous gangsta gangster ganja gannet gannets gantlet
 gantlets gantries gantry gar garaged garaging garb garbed garbing garble garbled garbles garbling
@@ -1335,7 +1340,8 @@ gathered gatherer gatherers gatherings gating gator gators gauche gauchely gauch
 gaucherie gauchest gaucho gauchos gaudier gaudiest gaudily gaudiness gaudy gaunt gaunter gauntest
 gauntlet gauntlets gauntness gavel gavels gavotte gavottes gawk gawkier gawks gawp gawped gawping
 gawps gay gayer gayest gayness gays gazer gazers gearshift gearshifts gearwheel geddit gee geed
-geeing geek geekier geekiest geeks gees geese geisha gelatin gelatinous gelcap geld gelded gelding
+geeing geek geekier geekiest geeks gees geese geisha gelatin gelatinous gelato gelcap geld gelded
+gelding
 geldings gelds gelid gemstone gemstones gendarme gendarmes gendered genealogist genealogy genera
 generalist generalities generality generally generalship generated generates generating generational
 generations generative generator generators generic generically generics generous generously geneses
@@ -1970,7 +1976,7 @@ misfiles misfiling misfire misfired misfires misfiring misfitted misfortune misf
 misguidance misguide misguides mishandle mishandles mishear misheard mishearing mishears mishit
 mishits misinterpret misinterprets mislabel mislabeled mislabels mislaid mislay mislaying mislays
 misleads mismanage mismanagement mismanages mismatch mismatches misname misnamed misnames misnomer
-misnomers misogamy misogynist misogynistic misogynous misplace misplaced misplacement misplaces
+misnomers miso misogamy misogynist misogynistic misogynous misplace misplaced misplacement misplaces
 misplacing misplay misplayed misplaying misplays misprint misprinted misprints misprision misquote
 misquotes misreading misreads misreport misreporting misreports misrepresent misrepresents misrule
 misruled misrules misruling missal missals misshape misshaped misshapen misshapes misshaping
@@ -2530,7 +2536,7 @@ quiets quietude quietus quietuses quilter quin quince quinces quine quines quini
 quintets quints quip quips quipster quipsters quire quires quirt quirts quittance quitter quitters
 quoin quoins quoit quoited quoits quorate quotation quotations quoth quotient quotients rabbet
 rabbeted rabbets rabbi rabbinate rabbinic rabbinical rabbis rabble rabbles rabid rabidly rabidness
-rabies racecourses racegoer racegoers racehorse racehorses raceme racemes racetracks racial
+rabies raccoons racecourses racegoer racegoers racehorse racehorses raceme racemes racetracks racial
 racialism racialist racialists racially racier raciest racily raciness racing racism racist racists
 racketed racketeer racketeers racketing raconteur raconteurs racy rad radarscope radarscopes radial
 radially radials radiantly radiated radiates radiating radiation radiations radiators radically
