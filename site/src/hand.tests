@@ -64,6 +64,35 @@ test "a letter that's put down where it was isn't tapped as well" {
   expect portions(tab) == ["chocolate", "streamers", "empty"]
 }
 
+// Presses the mouse on a tile, `across` of the way from its left side to its right. It then goes
+// through these points, which are in pixels from where it began, and lets go.
+fn press_and_slip(tab: BrowserTab, id: Int, across: F64, path: [(F64, F64)]) {
+  wait(1s)
+  (tile, stage) = (tab.bounding_box(css("#tile-{id}")), tab.bounding_box(css("#stage")))
+  (x, y) = (tile.x + across * tile.width - stage.x, tile.y + tile.height / 2.0 - stage.y)
+  tab.point_at(css("#stage"), x, y)
+  tab.pointer_down()
+  for (right, down) in path { tab.point_at(css("#stage"), x + right, y + down) }
+  tab.pointer_up()
+}
+
+test "a click that slips moves a letter off the cake, once" {
+  tab = open_tab("/")
+  press_and_slip(tab, 6, 0.5, [(each(5.0, 10.0), 0.0)])
+  expect portions(tab) == ["h", "empty"]
+  tab.click("Undo")
+  expect portions(tab) == ["empty", "empty"] and tab.is_disabled("Undo")
+}
+
+test "a click that slips hands a letter to the chosen guest, and a longer drag doesn't" {
+  tab = open_tab("/")
+  with_three_guests(tab)
+  press_and_slip(tab, 6, 0.3, [(17.0, 0.0)])
+  expect portions(tab) == ["chocolate", "streamers", "empty"]
+  press_and_slip(tab, 6, 0.5, [(8.0, 0.0)])
+  expect portions(tab) == ["cocolate", "streamers", "h"]
+}
+
 test "keys don't move other letters while one is held" {
   tab = open_tab("/")
   with_three_guests(tab)
