@@ -1,5 +1,7 @@
+import math { tau }
+import random
 import test_tabs { BrowserTab, css, open_blank_tab, open_tab, wait }
-import ./player { cut_birthday_cake, portions, serve_rounds, tap_tiles }
+import ./player { cut_birthday_cake, open_quietly, portions, serve_rounds, tap_tiles }
 
 with test_tabs
 
@@ -91,6 +93,45 @@ test "a click that slips hands a letter to the chosen guest, and a longer drag d
   expect portions(tab) == ["chocolate", "streamers", "empty"]
   press_and_slip(tab, 6, 0.5, [(8.0, 0.0)])
   expect portions(tab) == ["cocolate", "streamers", "h"]
+}
+
+fn random_point(edit rng: random.Rng, distance: F64) -> (F64, F64) {
+  angle = tau * rng.float()
+  (distance * angle.cos(), distance * angle.sin())
+}
+
+// The H is on the cake, on the stand, on another guest's plate, or on the chosen one.
+test "any press that stays within 10 pixels is one click, even off its letter, and no other is" {
+  set_time_limit(240s)
+  place = each(0..4)
+  var rng = random.new(place)
+  tab = open_quietly()
+  tab.set_reduced_motion(true)
+  if place > 0 { serve_rounds(tab, ["chocolate streamers"]) }
+  if place == 1 { tap_tiles(tab, [6, 6]) }
+  if place == 3 { tap_tiles(tab, [6]) }
+  before = portions(tab)
+  wait(1s)
+  tap_tiles(tab, [6])
+  clicked = portions(tab)
+  tab.press("ctrl+z")
+  for across in [0.03, 0.5, 0.97] {
+    outward = if across < 0.5 { -2.0 } else { 2.0 }
+    wandering: List<(F64, F64)> = [
+      random_point(edit rng, 10.0),
+      random_point(edit rng, 10.0 * rng.float()),
+    ]
+    for path in [[(outward, 0.0)], wandering, wandering.reversed()] {
+      press_and_slip(tab, 6, across, path)
+      expect portions(tab) == clicked
+      tab.press("ctrl+z")
+      expect portions(tab) == before
+    }
+  }
+
+  // This one is a drag, though it ends where it began.
+  press_and_slip(tab, 6, 0.5, [random_point(edit rng, 10.5), (0.0, 0.0)])
+  expect portions(tab) == before
 }
 
 test "keys don't move other letters while one is held" {
