@@ -31,6 +31,7 @@ The brief left these open, and this is what was decided.
 - A saved party that served a word which has since been removed reopens at the first such round, with that round's letters on their plates. Its best stays.
 - The first two words run clockwise round the cake, since eighteen scrambled letters would be too hard a start. Any two words are accepted.
 - Letters can wait on the cake stand while the player thinks.
+- A mouse press that never strays more than 10 pixels from where it began is a click, even if it ends off its letter. One that goes further is a drag.
 - A finished party wins up to three cherries: for no arguments, for matching the baker, and for no hints. Undo doesn't take back a hint. Starting over makes a new party, which can win the cherry for no hints.
 - A hint is the cheapest division of this round into everyday words, given what was really served last. It doesn't look further ahead.
 - The baker can be beaten on six of the twelve, where the baker's score is 12 and rarer words can do it in 11.
@@ -133,7 +134,7 @@ Each hint after the first round is checked, on every call, to be a real division
 - That a small phone shows everything, at both sizes, for two to five guests, and with any number of letters on the stand or on a plate.
 - That the bakery's two buttons stay in view, and never cover the one of the twelve that has the focus.
 - That each dialog opens at its top in a small window, and that the help lists the keys at any width, except on a phone.
-- The rest of what the page shows and does: dragging, touch, typing, the layout, the guests' remarks, which of them argue, and the final chart.
+- The rest of what the page shows and does: dragging, clicks that slip, touch, typing, the layout, the guests' remarks, which of them argue, and the final chart.
 
 The hint's search is also compared with trying everything, for three to five guests on made-up words.
 

@@ -12,9 +12,22 @@ pub data Held { id: Int, pointer: Point }
 
 pub var held: Held? = none
 
+// A mouse may stray 10 pixels and still click. The hundredth allows for the browser's rounding.
+const longest_slip = 10.01
+
+// A mouse's press on a letter, for as long as it could be a click. `start` is in the window's
+// pixels.
+data Click { id: Int, start: dragging.Point }
+
+var click: Click? = none
+
 live drag = dragging.drag<Int>(
   on.lift: lift(value),
-  on.follow: if @held is some(held) { follow(held.id) },
+  on.follow: if @held is some(held) {
+    follow(held.id)
+  } else if @click is some(click) {
+    lift(click.id)
+  },
   on.drop: put_down(),
   on.cancel: @held = none,
 )
@@ -26,7 +39,13 @@ live landing = find_landing()
 pub live plates = preview()
 
 pub fn press(id: Int, event: PointerEvent) {
-  if not game.party.is_over() { @drag.begin(id, event.handle, on_handle: true) }
+  if game.party.is_over() or not @drag.begin(id, event.handle, on_handle: true) { return }
+  @click = none
+  if event.touch or event.pen { return }
+  @click = Click { id, start: dragging.Point { x: event.client_x, y: event.client_y } }
+
+  // The tile then gets the click, even if the mouse has slipped off it.
+  document.element("#tile-{id}").set_pointer_capture(event.id)
 }
 
 pub fn let_go() {
@@ -35,6 +54,13 @@ pub fn let_go() {
 }
 
 fn lift(id: Int) {
+  if @click is some(Click { start, .. })
+      and (@drag.pointer.x - start.x).hypot(@drag.pointer.y - start.y) <= longest_slip {
+    return
+  }
+
+  @click = none
+
   // Otherwise, letting go over the letter's own tile would count as a tap too.
   @drag.capture_in(document.element("div#stage"))
   follow(id)
