@@ -3,6 +3,14 @@
 import assert from "node:assert/strict";
 import { withChromium } from "./chromium.mjs";
 
+const twelve = "birthday seaside teatime garden circus stargazing concert safari whodunit winter halloween wedding";
+
+// Each phone with each font, and a window of its size with a mouse and the largest.
+const devices = [[360, 640], [390, 844], [844, 390]].flatMap(([width, height]) => [
+  ...[16, 17, 18, 19, 20, 21, 22, 23, 24].map((font) => ({ width, height, font, touch: true })),
+  { width, height, font: 24, touch: false },
+]);
+
 // This runs in the page. It names each match whose box or label goes past a side of the window or
 // of its dialog. If it has to be `whole`, the top and the bottom count too.
 function cutOff(selector, whole) {
@@ -23,7 +31,7 @@ function cutOff(selector, whole) {
 }
 
 await withChromium(async (site, openTab) => {
-  const { send, read } = await openTab("about:blank");
+  const { send, read, serve } = await openTab("about:blank");
   await send("Page.enable");
   await send("Page.addScriptToEvaluateOnNewDocument", {
     source: `{ const now = Date.now, ahead = Date.parse("2027-10-01T12:00Z") - now(); Date.now = () => now() + ahead }`,
@@ -68,4 +76,41 @@ await withChromium(async (site, openTab) => {
     await read(`document.querySelector(".bakery footer").textContent`),
     "Start the September 30, 2027 cake overBack to the party",
   );
+
+  async function expectOnEveryDevice(selector, whole) {
+    for (const device of devices) {
+      await useDevice(device);
+      assert.deepEqual({ ...device, cutOff: await findCutOff(selector, whole) }, { ...device, cutOff: [] });
+    }
+  }
+
+  const click = (selector) => read(`document.querySelector('${selector}').click(), true`);
+
+  // The days have the shortest date and the longest.
+  for (const cake of [...twelve.split(" "), "2027-05-01", "2027-09-30"]) {
+    await open(cake);
+    await expectOnEveryDevice(".page > header button", true);
+  }
+
+  await click(`[aria-label="How to play"]`);
+  await expectOnEveryDevice("dialog button", false);
+
+  await open("2027-10-01");
+  await serve([
+    "lunchtime cornbread",
+    "lichen comrade burnt",
+    "niche cream burnt old",
+    "chin acre burn old met",
+  ]);
+  await expectOnEveryDevice(".results button", false);
+
+  await open("2027-09-30");
+  await serve(["cardboard residence"]);
+  await click(".bakery-button");
+  await expectOnEveryDevice(".bakery button", false);
+  await click(`[aria-label="Previous month"]`);
+  await expectOnEveryDevice(".calendar button", false);
+  await expectOnEveryDevice(".bakery footer button", true);
+  await click(".bakery footer button");
+  await expectOnEveryDevice(".confirm button", false);
 });
