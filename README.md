@@ -38,6 +38,7 @@ The brief left these open, and this is what was decided.
 - Undo can take back a whole round, but doesn't outlast a reload or a change of cake. There's no Redo.
 - Starting over asks first if the party is unfinished and has a served round, and says how many would be lost. It asks again if another tab serves more meanwhile.
 - On a phone of 360 by 640, or 844 by 390, every plate and letter and the four buttons are in view without scrolling. Letters are at least 24 pixels across, except on a plate of more than nine, and the scorecard is a scroll away. Smaller windows get smaller letters, and the smallest have to scroll.
+- On those phones and one of 390 by 844, with the browser's font at 16 to 24 pixels, the header's three buttons are wholly in view, and no dialog's button is cut off at the side. With a font over 16 pixels, the title and the bakery's buttons may wrap.
 - Tabs that show the same cake show the same party. A move or a hint in one clears the other's Undo and its hint cards.
 - A tab that has been asleep looks at the save before it writes to it. If another tab has changed its party, it shows that party, and the late move, Undo, hint or serving is dropped. So is starting over, unless it asks first. Picking a cake still works.
 - The page can't guard the moment that a browser takes to pass a save from one tab to another, since there's no lock on the storage. If two tabs save within a few milliseconds, the later save replaces the earlier one. If the system has suspended a tab's whole process, the browser still gives it the old save for the first instant after it wakes, under 30 ms when measured. A move in that instant replaces all that was saved while it slept, bests included.
@@ -132,6 +133,7 @@ Each hint after the first round is checked, on every call, to be a real division
 - That a tab which has missed another's save erases none of it, with each control. A script has Chromium really freeze a tab, and types in it as it wakes.
 - That saving goes on after the storage has been full. Two tabs play while it fills and empties at random.
 - That a small phone shows everything, at both sizes, for two to five guests, and with any number of letters on the stand or on a plate.
+- That large text cuts off no button in the header or a dialog. A script tries each font size on the three phones.
 - That the bakery's two buttons stay in view, and never cover the one of the twelve that has the focus.
 - That each dialog opens at its top in a small window, and that the help lists the keys at any width, except on a phone.
 - The rest of what the page shows and does: dragging, clicks that slip, touch, typing, the layout, the guests' remarks, which of them argue, and the final chart.
@@ -144,7 +146,7 @@ No test has the dictionary, so none checks that the list has all that the days' 
 
 ## The code
 
-It's all in site/src, apart from the script in test.
+It's all in site/src, apart from the scripts in test.
 
 | Files | Job |
 |-|-|

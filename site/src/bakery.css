@@ -22,6 +22,12 @@ h3 { margin: 14px 0 6px }
 @media (min-width: 640px) { :global(dialog.bakery) { scroll-padding-bottom: 4.5rem } }
 footer { position: sticky; bottom: 0; margin: 0 -8px; padding: 10px 8px; border-top: 1px solid #eadfd8; background: inherit }
 
+/* With a font that's larger than usual, as in style.css, a shelf fits its name and a button wraps. */
+@container (width < calc((1rem - 16px) * 10000)) {
+  .shelves { grid-template-columns: repeat(auto-fill, minmax(max(min(8.5rem, 30%), 5.5em), 1fr)) }
+  footer button { max-width: 100%; padding-block: 4px; line-height: 1.15; white-space: normal }
+}
+
 .bakery-button { position: relative }
 .mark { position: absolute; top: 3px; left: 3px; width: 11px; height: 11px; border: 2px solid #fffdf9; border-radius: 50%; background: #e8385f }
 
