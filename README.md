@@ -11,10 +11,6 @@ It's written in Stet, whose pages are experimental. It has only been tried in Ch
     stet prove
     stet release        # writes the site to site/dist, which can be served from any folder
 
-## Open question
-
-Should a link open a day that hasn't come yet? A friend in Tokyo can send March 2's result while it's still March 1 in Los Angeles. The rule that a later day opens only if it's been begun was kept, so until midnight that link gives "That cake isn't in the bakery."
-
 ## The rules
 
 - A round is served only when every letter is on a plate, and every plate has a word from the list.
@@ -34,10 +30,11 @@ The brief left these open, and this is what was decided.
 - A mouse press that never strays more than 10 pixels from where it began is a click, even if it ends off its letter. One that goes further is a drag.
 - A finished party wins up to three cherries: for no arguments, for matching the baker, and for no hints. Undo doesn't take back a hint. Starting over makes a new party, which can win the cherry for no hints.
 - A hint is the cheapest division of this round into everyday words, given what was really served last. It doesn't look further ahead.
+- A reload clears the hint cards, and the hint still costs its cherry.
 - The baker can be beaten on six of the twelve, where the baker's score is 12 and rarer words can do it in 11.
 - Undo can take back a whole round, but doesn't outlast a reload or a change of cake. There's no Redo.
 - Starting over asks first if the party is unfinished and has a served round, and says how many would be lost. It asks again if another tab serves more meanwhile.
-- On a phone of 360 by 640, or 844 by 390, every plate and letter and the four buttons are in view without scrolling. Letters are at least 24 pixels across, except on a plate of more than nine, and the scorecard is a scroll away. Smaller windows get smaller letters, and the smallest have to scroll.
+- On a phone of 360 by 640, or 844 by 390, every plate and letter and the four buttons are in view without scrolling. Letters are at least 24 pixels across, except on a plate of more than nine, and the scorecard is a scroll away. Smaller windows get smaller letters, and the smallest have to scroll. A notice may lie over the four buttons.
 - On those phones and one of 390 by 844, with the browser's font at 16 to 24 pixels, the header's three buttons are wholly in view, and no dialog's button is cut off at the side. With a font over 16 pixels, the title and the bakery's buttons may wrap.
 - Tabs that show the same cake show the same party. A move or a hint in one clears the other's Undo and its hint cards.
 - A tab that has been asleep looks at the save before it writes to it. If another tab has changed its party, it shows that party, and the late move, Undo, hint or serving is dropped. So is starting over, unless it asks first. Picking a cake still works.
@@ -63,7 +60,7 @@ The brief left these open, and this is what was decided.
 - Whatever else is in the address is ignored, and stays there. If it has `cake` twice, the first is followed.
 - Once the page has opened, `cake` is gone from its address, with no extra step for the Back button.
 - Names are in lower case, and dates are in just the form above. A link that can't be followed opens what would have opened without it, with the notice "That cake isn't in the bakery." In a background tab, the notice waits until the tab is shown.
-- A link to a later day can be followed only if that day has been begun, or is the cake that was last open.
+- A link to a later day can be followed only if that day has been begun, or is the cake that was last open. Otherwise it doesn't open a day that hasn't come, even if it has come for the sender.
 
 ## What's proved
 

@@ -34,6 +34,16 @@ test "a hint goes away when its round is undone" {
   expect tab.count(css(".wish")) == 0
 }
 
+test "a reload clears the hint cards, but not the fact that there was a hint" {
+  tab = open_tab("/")
+  tab.click("Hint")
+  expect tab.count(css(".wish")) == 2
+  tab.reload()
+  tab.press("c")
+  expect tab.count(css(".wish")) == 0
+  expect tab.stored(:local, "one-more-guest")?.contains(`"had_hint":true`) == true
+}
+
 test "a hint doesn't follow the player to another cake" {
   tab = open_tab("/")
   tab.click("Hint")
