@@ -37,7 +37,7 @@ The brief left these open, and this is what was decided.
 - On a phone of 360 by 640, or 844 by 390, every plate and letter and the four buttons are in view without scrolling. Letters are at least 24 pixels across, except on a plate of more than nine, and the scorecard is a scroll away. Smaller windows get smaller letters, and the smallest have to scroll. A notice may lie over the four buttons.
 - On those phones and one of 390 by 844, with the browser's font at 16 to 24 pixels, the header's three buttons are wholly in view, and no dialog's button is cut off at the side. With a font over 16 pixels, the title and the bakery's buttons may wrap.
 - Tabs that show the same cake show the same party. A move or a hint in one clears the other's Undo and its hint cards.
-- A tab that has been asleep looks at the save before it writes to it. If another tab has changed its party, it shows that party, and the late move, Undo, hint or serving is dropped. So is starting over, unless it asks first. Picking a cake still works.
+- A tab looks at the save before it writes to it, so one that has been asleep erases nothing. If another tab has changed its party meanwhile, it shows that party, and drops the late move, Undo, hint or serving. Starting over is dropped too, unless there are rounds to ask about. Picking a cake still works.
 - The page can't guard the moment that a browser takes to pass a save from one tab to another, since there's no lock on the storage. If two tabs save within a few milliseconds, the later save replaces the earlier one. If the system has suspended a tab's whole process, the browser still gives it the old save for the first instant after it wakes, under 30 ms when measured. A move in that instant replaces all that was saved while it slept, bests included.
 - While the browser's storage is full, a notice says that nothing could be saved, and a reload loses those moves. Once there's room, the tab's next move saves them all, and keeps what other tabs saved for other cakes. If another tab has played the same cake meanwhile, the party with more rounds served is kept, or the unsaved one if they're level.
 - A best that's edited by hand isn't checked.
@@ -127,7 +127,7 @@ Each hint after the first round is checked, on every call, to be a real division
 - That the advice in the first round says whether a long word leaves another. Every such word is tried on the twelve and on six days' cakes.
 - The first round's hint, and the order in which a hint's words are given away.
 - That a save comes back through its JSON, and that one from the first release, or one that served a removed word, still opens.
-- That a tab which has missed another's save erases none of it, with each control. A script has Chromium really freeze a tab, and types in it as it wakes.
+- That a tab which has missed another's save erases none of it, whether it types, taps, presses a button or picks a cake. A script has Chromium really freeze a tab, and types in it as it wakes.
 - That saving goes on after the storage has been full. Two tabs play while it fills and empties at random.
 - That a small phone shows everything, at both sizes, for two to five guests, and with any number of letters on the stand or on a plate.
 - That large text cuts off no button in the header or a dialog. A script tries each font size on the three phones.

@@ -109,7 +109,7 @@ pub fn open_linked(cake: Cake) {
   show(@saves.resume(cake), @saves.had_hint(cake))
 }
 
-// Returns false if the player would rather keep their rounds.
+// Returns false if the player would rather keep their rounds, or the press comes too late.
 pub fn start_over() -> ignorable Bool {
   var was_behind = catch_up()
   loop {
