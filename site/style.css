@@ -37,13 +37,14 @@
 }
 
 .page > header {
-  container-type: inline-size;
+  container-type: size;
   position: relative;
   z-index: 1;
   display: flex;
   align-items: center;
   gap: 4px;
   height: var(--header-height);
+  padding-block: calc((var(--header-height) - 48px) / 2);
   padding-inline: clamp(12px, 2vw, 24px);
   background: #fffdf9;
   box-shadow: 0 1px 0 #3d262b1f;
@@ -56,10 +57,11 @@ h1 { margin: 0; color: var(--cherry); font: italic 700 clamp(1.15rem, 4.6vw, 1.7
 .page:is(.shape-short, .shape-sideways) { --header-height: 48px }
 @media (max-width: 370px) { .page > header { gap: 0; padding-inline: 8px 0 } .page > header button { padding-inline: 4px } }
 
-/* This query holds only if the browser's font is larger than the usual 16 pixels. The header can't
-   grow, so its title and the room round its buttons give way to the cake's name. */
-@container (width < calc((1rem - 16px) * 10000)) {
-  h1 { font-size: clamp(18px, 4.6vw, 1.7rem); line-height: 1; white-space: normal }
+/* The header has 48 pixels inside its padding, so this holds if the font is over the usual 16. The
+   title and the room round the buttons then give way to the cake's name. Setting `white-space` here
+   would send every page test to Chromium, which is far slower. */
+@container (max-height: 2.99rem) {
+  h1 { font-size: clamp(18px, 4.6vw, 1.7rem); line-height: 1; text-wrap: wrap }
   .page > header button { min-height: 44px; padding-inline: 8px }
   .page > header button.icon { width: 44px; padding-inline: 0 }
 }
@@ -126,7 +128,7 @@ main {
 }
 
 dialog { color: var(--ink); background: #fffdf9 }
-dialog.roomy { container-type: inline-size; width: min(44rem, 100vw - 16px); max-width: none; padding-inline: min(1.5rem, 24px) }
+dialog.roomy { width: min(44rem, 100vw - 16px); max-width: none; padding-inline: min(1.5rem, 24px) }
 dialog h2 { color: var(--cherry); font: italic 700 1.6rem Georgia, "Liberation Serif", serif }
 /* A dialog whose buttons are all at its end gives its heading the focus, so that it opens at the top. */
 dialog h2:focus-visible { outline: none }

@@ -1,4 +1,8 @@
-.shelves { display: grid; grid-template-columns: repeat(auto-fill, minmax(min(8.5rem, 30%), 1fr)); gap: 8px; margin-block: 12px }
+/* This is 0 with the usual 16-pixel font, and wider than a phone with a larger one. */
+:global(dialog.bakery) { --if-large-text: calc((1rem - 16px) * 1000) }
+
+.shelves { --longest-name: min(5.5em, var(--if-large-text)) }
+.shelves { display: grid; grid-template-columns: repeat(auto-fill, minmax(max(min(8.5rem, 30%), var(--longest-name)), 1fr)); gap: 8px; margin-block: 12px }
 .shelf { display: grid; justify-items: center; gap: 1px; padding: 8px 2px; border-radius: 14px; background: var(--wall); color: var(--ink); text-align: center; cursor: pointer }
 .shelf[aria-current=true] { box-shadow: inset 0 0 0 3px var(--cherry) }
 .shelf > svg { width: 68px; transition: scale 150ms }
@@ -22,11 +26,8 @@ h3 { margin: 14px 0 6px }
 @media (min-width: 640px) { :global(dialog.bakery) { scroll-padding-bottom: 4.5rem } }
 footer { position: sticky; bottom: 0; margin: 0 -8px; padding: 10px 8px; border-top: 1px solid #eadfd8; background: inherit }
 
-/* With a font that's larger than usual, as in style.css, a shelf fits its name and a button wraps. */
-@container (width < calc((1rem - 16px) * 10000)) {
-  .shelves { grid-template-columns: repeat(auto-fill, minmax(max(min(8.5rem, 30%), 5.5em), 1fr)) }
-  footer button { max-width: 100%; padding-block: 4px; line-height: 1.15; white-space: normal }
-}
+/* With the usual font, the longest date's button may reach into the dialog's padding. */
+footer button { max-width: max(100%, 500px - var(--if-large-text)); white-space: normal }
 
 .bakery-button { position: relative }
 .mark { position: absolute; top: 3px; left: 3px; width: 11px; height: 11px; border: 2px solid #fffdf9; border-radius: 50%; background: #e8385f }
