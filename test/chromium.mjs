@@ -27,8 +27,11 @@ export async function withChromium(play) {
   const chromium = spawn(
     process.env.CHROME_PATH ?? "chromium",
     ["--headless", "--no-sandbox", "--remote-debugging-pipe", `--user-data-dir=${profile}`],
-    { stdio: ["ignore", "ignore", "ignore", "pipe", "pipe"], timeout: 240_000 },
+    { stdio: ["ignore", "ignore", "pipe", "pipe", "pipe"], timeout: 240_000 },
   );
+
+  // Its helpers share its stderr, so `close` waits until none of them can write to the profile.
+  chromium.stderr.resume();
   const closed = once(chromium, "close");
 
   // Chromium's protocol is JSON, with a zero byte after each message.
@@ -86,6 +89,6 @@ export async function withChromium(play) {
     chromium.kill();
     await closed;
     server.close();
-    fs.rmSync(profile, { recursive: true, force: true, maxRetries: 10 });
+    await fs.promises.rm(profile, { recursive: true, force: true, maxRetries: 10 });
   }
 }
