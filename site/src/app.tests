@@ -1,7 +1,7 @@
 import json
 import test_tabs { BrowserTab, css, open_blank_tab, open_tab, wait }
 import ./helpers { perfect_party }
-import ./player { cut_birthday_cake, portions, tap_tiles }
+import ./player { cut_birthday_cake, open_quietly, pick, portions, serve_rounds, spell, tap_tiles }
 import ./saves { Saves }
 
 with test_tabs
@@ -60,6 +60,19 @@ test "uneven portions start an argument, which can be served at a price" {
   tab.click("Serve")
   expect portions(tab) == ["chocolate", "stems", "rare", "empty"]
   expect tab.texts(css(".scorecard b")) == ["0", "9", "0", "·", "9"]
+}
+
+test "two guests may have the same word" {
+  tab = open_quietly()
+  pick(tab, :classic(:safari))
+  serve_rounds(tab, ["rhinoceros anteater"])
+  spell(tab, "riches ornate ornate")
+  expect tab.texts(css("#seat-0 .loss")) == ["4 lost"]
+  expect tab.texts(css("#seat-1 .loss")) == ["3 lost"]
+  tab.click("Serve")
+  expect tab.texts(css(".scorecard b")) == ["0", "7", "0", "·", "7"]
+  tab.reload()
+  expect portions(tab) == ["riches", "ornate", "ornate", "empty"]
 }
 
 test "Reset goes back to the doorbell, and Undo goes back past it" {

@@ -5,8 +5,9 @@ import test_tabs { BrowserTab, css, open_tab, wait }
 import ./helpers { cake_of, day_of, the_twelve, arrange, party_after }
 import ./player {
   bakery_streak, finish, in_bakery, open_quietly, serve_known, spell, open_saved, pick, portions,
-  serve_rounds, type_letters,
+  serve_rounds, type_letters, day_label, is_marked,
 }
+import ./stored { days_key, parties_key }
 
 with test_tabs
 
@@ -409,4 +410,67 @@ test "two tabs take turns to finish the days while the storage fills and empties
     tab.reload()
     expect bakery_streak(tab) == "Streak 4 Longest 4"
   }
+}
+
+test "counted days that can't be read leave the party alone, and the next day counts" {
+  tab = open_quietly()
+  serve_rounds(tab, ["chocolate streamers"])
+  tab.store(:local, days_key, "crumbs")
+  tab.reload()
+  expect portions(tab) == ["chocolate", "streamers", "empty"]
+  expect bakery_streak(tab) == "Streak 0 Longest 0"
+  pick(tab, cake_of("2027-03-01"))
+  finish(tab, cake_of("2027-03-01"))
+  tab.reload()
+  expect bakery_streak(tab) == "Streak 1 Longest 1"
+}
+
+test "parties and bests that can't be read leave the counted days alone" {
+  tab = open_quietly()
+  pick(tab, cake_of("2027-03-01"))
+  finish(tab, cake_of("2027-03-01"))
+  tab.store(:local, parties_key, "crumbs")
+  tab.reload()
+  expect tab.is_visible("Birthday") and portions(tab) == ["empty", "empty"] and is_marked(tab)
+  expect bakery_streak(tab) == "Streak 1 Longest 1"
+  expect in_bakery(tab, () => day_label(tab, "2027-03-01"))
+    == "March 1, 2027, counted toward a streak"
+}
+
+test "a drag in a tab that's behind is dropped, and the next move is saved" {
+  tab = open_tab("/")
+  serve_unheard(tab, ["chocolate streamers", "locate streams chore"])
+  tab.drag(css("#tile-6"), css("#plate-1"))
+  expect portions(tab) == ["locate", "streams", "chore", "empty"]
+  expect tab.count(css(".in-hand")) == 0 and tab.is_disabled("Undo")
+  tab.press("m")
+  expect portions(tab) == ["locate", "streas", "chore", "m"]
+  tab.reload()
+  expect portions(tab) == ["locate", "streas", "chore", "m"]
+}
+
+test "rounds, a hint and another cake's moves all wait for the storage to have room" {
+  tab = open_quietly()
+  tab.set_storage_full(true)
+  serve_rounds(tab, ["chocolate streamers", "locate streams chore"])
+  tab.click("Hint")
+  tab.click("Undo")
+  pick(tab, :classic(:winter))
+  type_letters(tab, "fire")
+  pick(tab, :classic(:birthday))
+  expect portions(tab) == ["locate", "streams", "chore"]
+  tab.set_storage_full(false)
+  tab.click("Serve")
+  tab.reload()
+  expect portions(tab) == ["locate", "streams", "chore", "empty"]
+  saved = stored_saves(tab).progress["birthday"]
+  expect saved.served.size == 2 and saved.had_hint
+  pick(tab, :classic(:winter))
+  expect portions(tab) == ["fire", "empty"]
+}
+
+test "silencing the doorbell in one tab silences it in the other" {
+  (first, second) = (open_tab("/"), open_tab("/"))
+  first.click("Silence the doorbell")
+  expect second.is_visible("Turn the doorbell on")
 }

@@ -135,3 +135,38 @@ test "a day's copied result names its date, and has none of its words in it" {
 test "the twelve's copied results have none of their words, except inside those two names" {
   expect the_twelve.flat_map(words_in_copy) == ["ore", "con"]
 }
+
+test "beating the baker with a hint, and then matching without one, keeps the best of each" {
+  set_time_limit(120s)
+  tab = open_quietly()
+  tab.click("Hint")
+  serve_rounds(tab, [
+    "chocolate streamers",
+    "cahoot masters creel",
+    "achoo terms creel sat",
+    "oho term creel sat sac",
+  ])
+  wait(1s)
+  expect tab.is_visible("You beat the baker!") and tab.texts(css(".missed")) == ["No hints"]
+  tab.click("Copy result")
+  expect (tab.copied() else "").lines()[1] == "0 + 5 + 3 + 3 = 11 grumbles (baker 12)"
+
+  tab.click("Try again")
+  finish(tab, :classic(:birthday))
+  expect tab.texts(css(".score b")) == ["12 grumbles"]
+  tab.reload()
+  tab.click("Birthday")
+  expect tab.texts(css("#pick-birthday small")) == ["Best 11, baker 12"]
+  expect tab.count(css("#pick-birthday .won")) == 3
+}
+
+test "the cake after the last of the twelve is the first, as it was left" {
+  tab = open_quietly()
+  serve_rounds(tab, ["chocolate streamers"])
+  pick(tab, :classic(:wedding))
+  finish(tab, :classic(:wedding))
+  tab.click("Next cake")
+  wait(1s)
+  expect tab.is_visible("Birthday") and portions(tab) == ["chocolate", "streamers", "empty"]
+  expect tab.count(css("dialog")) == 0 and tab.is_disabled("Undo")
+}
