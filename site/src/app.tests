@@ -160,7 +160,7 @@ table opener(sheet: Sheet) -> Str {
 test "every dialog opens at its top, however small the window is" {
   set_time_limit(120s)
   var finished = Saves()
-  finished.remember(perfect_party(), false)
+  finished.remember(perfect_party())
   tab = open_blank_tab()
   tab.store(:local, "one-more-guest", json.encode(finished))
   tab.visit("/")

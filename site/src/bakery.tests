@@ -1,6 +1,6 @@
 import json
 import test_tabs { BrowserTab, css, open_tab, wait }
-import ./helpers { party_after }
+import ./helpers { hinted, party_after }
 import ./player { open_saved, portions, serve_rounds, type_letters }
 import ./saves { Saves }
 
@@ -147,10 +147,10 @@ const bakers_rounds: List<Text> = [
 // Opens the bakery on a party that has served the baker's first two rounds, and has had a hint.
 fn open_with_two_rounds() -> BrowserTab {
   var saves = Saves()
-  saves.remember(
-    party_after(:classic(:birthday), ["chocolate streamers", "locate streams chore"]),
-    true,
-  )
+  saves.remember(hinted(party_after(:classic(:birthday), [
+    "chocolate streamers",
+    "locate streams chore",
+  ])))
   tab = open_saved(json.encode(saves))
   tab.click("Birthday")
   tab

@@ -36,7 +36,6 @@ live other_tabs = storage.watch(
 var stored_at_failure = Saves()
 
 pub var party = @saves.resume(@saves.last_open())
-pub var had_hint = @saves.had_hint(@saves.last_open())
 pub var history = undo.History<Party>.new()
 
 pub live can_reset = at_start_of_round().plates.portions() != @party.plates.portions()
@@ -53,7 +52,9 @@ pub live has_more_hints = not @party.is_over()
 tested claim 0 <= @chosen_guest < @party.plates.guests
 
 // Nobody sees a hint without losing its cherry, or sees one that's for another number of guests.
-tested claim if @hint is some(shown) { @had_hint and shown.wishes.size == @party.plates.guests }
+tested claim if @hint is some(shown) {
+  @party.had_hint and shown.wishes.size == @party.plates.guests
+}
 
 fn first_choice(party: Party) -> Int {
   if party.served.is_empty() { 0 } else { party.plates.guests - 1 }
@@ -61,8 +62,8 @@ fn first_choice(party: Party) -> Int {
 
 // This replaces whatever is saved for the cake, so `catch_up` has to come first.
 fn save() {
-  (current, is_helped) = (copy @party, @had_hint)
-  @slot.change(it => it.remember(current, is_helped))
+  current = copy @party
+  @slot.change(it => it.remember(current))
   if @slot.has_failed { @stored_at_failure = read_storage() }
 }
 
@@ -97,7 +98,7 @@ fn catch_up_on_counted() {
 
 pub fn open(cake: Cake) {
   _ = catch_up()
-  if cake != @party.cake { begin(@saves.resume(cake), @saves.had_hint(cake)) }
+  if cake != @party.cake { begin(@saves.resume(cake)) }
 }
 
 // This is for a page that has just loaded, and has nothing unsaved. Unlike `open`, it doesn't save
@@ -106,7 +107,7 @@ pub fn open_linked(cake: Cake) {
   if cake == @party.cake { return }
   @slot.change(it => it.set_last_open(cake))
   if @slot.has_failed { @stored_at_failure = read_storage() }
-  show(@saves.resume(cake), @saves.had_hint(cake))
+  show(@saves.resume(cake))
 }
 
 // Returns false if the player would rather keep their rounds, or the press comes too late.
@@ -141,13 +142,13 @@ fn agrees_to_lose(rounds: Int) -> Bool {
 fn discard_party(agreed: Int) {
   proved require @party.rounds_at_stake() <= agreed
 
-  begin(Party(@party.cake), false)
+  begin(Party(@party.cake))
 }
 
 // Takes in whatever other tabs have saved, which a tab that has just woken may not have heard of.
 // Returns true if that changed the party, and then whatever was meant for the old one is dropped.
 fn catch_up() -> Bool {
-  (shown, was_helped) = (copy @party, @had_hint)
+  shown = copy @party
   catch_up_on_counted()
   if @slot.has_failed {
     retry_failed_save()
@@ -156,23 +157,22 @@ fn catch_up() -> Bool {
     @slot.read_again()
   }
 
-  @party != shown or @had_hint != was_helped
+  @party != shown
 }
 
 // Otherwise this tab's next save would wipe out what was played in the other.
 fn follow_other_tab() {
-  if not @saves.has_another(@party, @had_hint) { return }
-  show(@saves.resume(@party.cake), @saves.had_hint(@party.cake))
+  if not @saves.has_another(@party) { return }
+  show(@saves.resume(@party.cake))
 }
 
-fn begin(take next: Party, is_helped: Bool) {
-  show(next, is_helped)
+fn begin(take next: Party) {
+  show(next)
   save()
 }
 
-fn show(take next: Party, is_helped: Bool) {
+fn show(take next: Party) {
   @party = next
-  @had_hint = is_helped
   @chosen_guest = first_choice(@party)
   @latest_hint = none
   @history.clear()
@@ -230,10 +230,12 @@ fn at_start_of_round() -> Party {
   reset
 }
 
-// This can take back a whole round, and send its new guest outside again.
+// This can take back a whole round, and send its new guest outside again, but never a hint.
 pub fn undo_move() {
   if catch_up() { return }
+  had_hint = @party.had_hint
   @history.undo(edit @party)
+  if had_hint { @party.note_hint() }
   @chosen_guest = min(@chosen_guest, @party.plates.guests - 1)
   save()
 }
@@ -262,6 +264,6 @@ pub fn ask_for_hint() {
     hint.reveal_next(@party.plates.portions())
   }
 
-  @had_hint = true
+  @party.note_hint()
   save()
 }

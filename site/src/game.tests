@@ -2,7 +2,7 @@
 import json
 import random
 import test_tabs { BrowserTab, css, open_tab, wait }
-import ./helpers { cake_of, day_of, the_twelve, arrange, party_after }
+import ./helpers { cake_of, day_of, the_twelve, arrange, hinted, party_after }
 import ./player {
   bakery_streak, finish, in_bakery, open_quietly, serve_known, spell, open_saved, pick, portions,
   serve_rounds, type_letters, day_label, is_marked,
@@ -49,7 +49,7 @@ test "a tab that missed another's save still keeps it" {
   tab.press("c")
   tab.set_storage_full(false)
   var theirs = Saves()
-  theirs.remember(party_after(:classic(:winter), ["fireplace hibernate"]), false)
+  theirs.remember(party_after(:classic(:winter), ["fireplace hibernate"]))
   tab.store(:local, save_key, json.encode(theirs), is_heard: false)
   tab.press("h")
   tab.reload()
@@ -67,7 +67,7 @@ test "a best that was set while the storage was full is saved with the next move
   ])
   arrange(edit nearly, "lot stem core rash ace")
   var start = Saves()
-  start.remember(nearly, false)
+  start.remember(nearly)
   first = open_saved(json.encode(start))
   second = open_tab("/")
   first.set_storage_full(true)
@@ -100,7 +100,7 @@ test "a tab whose save failed follows one that has served more of the same cake"
   tab.press("c")
   tab.set_storage_full(false)
   var theirs = Saves()
-  theirs.remember(party_after(:classic(:birthday), ["chocolate streamers"]), false)
+  theirs.remember(party_after(:classic(:birthday), ["chocolate streamers"]))
   tab.store(:local, save_key, json.encode(theirs))
   expect portions(tab) == ["chocolate", "streamers", "empty"]
   tab.click("Birthday")
@@ -111,7 +111,7 @@ test "a tab whose save failed follows one that has served more of the same cake"
 // A tab that's frozen, or in the back and forward cache, isn't told of another's saves.
 fn serve_unheard(tab: BrowserTab, rounds: [Str]) {
   var theirs = Saves()
-  theirs.remember(party_after(:classic(:birthday), rounds), false)
+  theirs.remember(party_after(:classic(:birthday), rounds))
   tab.store(:local, save_key, json.encode(theirs), is_heard: false)
 }
 
@@ -174,8 +174,8 @@ fn shared_start() -> Saves {
   ])
   arrange(edit nearly, "lot stem core rash ace")
   var start = Saves()
-  start.remember(party_after(:classic(:winter), ["fireplace hibernate"]), false)
-  start.remember(nearly, false)
+  start.remember(party_after(:classic(:winter), ["fireplace hibernate"]))
+  start.remember(nearly)
   start
 }
 
@@ -184,15 +184,13 @@ type News = moved | hinted | finished | began_again
 // Another tab serves a round of Winter, and then does something to Birthday.
 fn after_news(news: News) -> Saves {
   var theirs = shared_start()
-  theirs.remember(
-    party_after(:classic(:winter), ["fireplace hibernate", "pierce beneath flair"]),
-    false,
-  )
+  theirs.remember(party_after(:classic(:winter), ["fireplace hibernate", "pierce beneath flair"]))
   var birthday = theirs.resume(:classic(:birthday))
   if news == :began_again { birthday = Party(birthday.cake) }
   if news is :moved | :began_again { birthday.move_to_end(0, :plate(0)) }
   if news == :finished { birthday.serve() }
-  theirs.remember(birthday, news is :hinted | :finished)
+  if news is :hinted | :finished { birthday.note_hint() }
+  theirs.remember(birthday)
   theirs
 }
 
@@ -230,7 +228,7 @@ test "a tab that's behind on another cake alone does just what it would have don
   control = Control.all[each(0..Control.all.size)]
   was_full = each(false, true)
   var theirs = shared_start()
-  theirs.remember(Party(:classic(:winter)), true)
+  theirs.remember(hinted(Party(:classic(:winter))))
   var outcomes = List<Saves>()
   for is_heard in [true, false] {
     tab = open_with_undo(was_full)
@@ -318,7 +316,7 @@ test "a last round that's served too late, and dropped, doesn't count its day" {
   tab = open_quietly()
   nearly_finish(tab, "2027-03-01")
   var theirs = Saves()
-  theirs.remember(Party(cake_of("2027-03-01")), true)
+  theirs.remember(hinted(Party(cake_of("2027-03-01"))))
   tab.store(:local, save_key, json.encode(theirs), is_heard: false)
   tab.click("Serve")
   expect portions(tab) == ["empty", "empty"] and bakery_streak(tab) == "Streak 0 Longest 0"

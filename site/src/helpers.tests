@@ -41,6 +41,11 @@ pub fn party_after(cake: Cake, rounds: [Str]) -> Party {
   party
 }
 
+pub fn hinted(take party: Party) -> Party {
+  party.note_hint()
+  party
+}
+
 // These rounds of the birthday cake cost 0, 5, 4 and 3, as the baker's do.
 pub fn perfect_party() -> Party {
   party_after(:classic(:birthday), [

@@ -153,7 +153,7 @@ fn open_at(round: Int) -> (BrowserTab, Model) {
   var party = party_after(:classic(:birthday), rounds[..round])
   arrange(edit party, rounds[round])
   var saves = Saves()
-  saves.remember(party, false)
+  saves.remember(party)
   tab = open_blank_tab()
   tab.store(:local, "one-more-guest", json.encode(saves))
   tab.visit("/")

@@ -13,6 +13,7 @@ pub type Party {
   pub readonly cake: Cake,
   pub readonly served: List<Plates>,
   pub readonly plates: Plates,
+  pub readonly had_hint: Bool,
 }
   // One more guest comes for each round, and it's always the same cake.
   claim @served.size <= round_count and @plates.letters == @cake.letters()
@@ -31,8 +32,9 @@ pub type Party {
 
 pub fn Party.new(cake: Cake) -> Party {
   claim result.cake == cake and result.served.is_empty() and result.is_at_start_of_round()
+  claim not result.had_hint
 
-  Party { cake, served: [], plates: Plates(cake.letters()) }
+  Party { cake, served: [], plates: Plates(cake.letters()), had_hint: false }
 }
 
 // A party begins with an uncut cake, and each later round with the plates that were last served.
@@ -71,7 +73,7 @@ pub fn Party.serve(edit self) -> ignorable Bool {
   claim if result { @grumbles_in(@served.size - 1) == old @price_of_serving() }
 
   // The doorbell itself takes nothing from anyone.
-  claim @plates.tiles == old @plates.tiles
+  claim @plates.tiles == old @plates.tiles and @had_hint == old @had_hint
 
   if not @can_serve() { return false }
   @served.push(@plates)
@@ -102,7 +104,7 @@ pub fn Party.last_words(self) -> List<Text> {
 }
 
 pub fn Party.move(edit self, id: Int, place: Place, index: Int) {
-  claim @served == old @served
+  claim @served == old @served and @had_hint == old @had_hint
   claim if @served.size == round_count {
     identical(self, old self)
   } else {
@@ -113,7 +115,7 @@ pub fn Party.move(edit self, id: Int, place: Place, index: Int) {
 }
 
 pub fn Party.move_to_end(edit self, id: Int, place: Place) {
-  claim @served == old @served
+  claim @served == old @served and @had_hint == old @had_hint
   claim if @served.size == round_count {
     identical(self, old self)
   } else {
@@ -125,7 +127,7 @@ pub fn Party.move_to_end(edit self, id: Int, place: Place) {
 
 // Puts every letter back where it was when this round began.
 pub fn Party.reset_round(edit self) {
-  claim @served == old @served and @is_at_start_of_round()
+  claim @served == old @served and @had_hint == old @had_hint and @is_at_start_of_round()
 
   if @is_over() { return }
   @plates = if @served.last() is some(last) {
@@ -133,6 +135,12 @@ pub fn Party.reset_round(edit self) {
   } else {
     Plates(@plates.letters)
   }
+}
+
+pub fn Party.note_hint(edit self) {
+  claim identical(self, Party { ..old self, had_hint: true })
+
+  @had_hint = true
 }
 
 // A round is scored against the one just before it. In the first, nobody has anything to lose.

@@ -57,7 +57,7 @@ test "every cake can be played to the end in the baker's way, for the baker's sc
     }
 
     expect party.is_over() and party.grumbles() == cake.par()
-    expect cherries.count_won(party, false) == 3
+    expect cherries.count_won(party) == 3
   }
 }
 

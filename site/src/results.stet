@@ -37,7 +37,7 @@ pub view Results(on.close, on.bakery) {
     </p>
     <ul>
       for cherry in Cherry.all {
-        is_won = cherry.is_won(@party, game.had_hint)
+        is_won = cherry.is_won(@party)
         <li class.missed={not is_won}>
           <span
             class="cherry"
@@ -77,16 +77,16 @@ fn verdict(over_par: Int) -> Text {
 action copy_result() {
   skip if running
 
-  if await Clipboard.write(summary(game.party, game.had_hint, links.site_address())) {
+  if await Clipboard.write(summary(game.party, links.site_address())) {
     toasts.show("Copied, with no spoilers.", kind: :success)
   } else {
     toasts.show("This browser wouldn't copy it.", kind: :error)
   }
 }
 
-fn summary(party: Party, had_hint: Bool, site: Str) -> Text {
+fn summary(party: Party, site: Str) -> Text {
   rounds = List.filled_by(round_count, round => "{party.grumbles_in(round)}").join(" + ")
-  prizes = "🍒".repeat(cherries.count_won(party, had_hint))
+  prizes = "🍒".repeat(cherries.count_won(party))
   """
     One More Guest: {party.cake.title()} cake 🎂{prizes}
     {rounds} = {party.grumbles()} grumbles (baker {party.cake.par()})

@@ -120,7 +120,7 @@ test "the link has the page's path, and nothing else from the sender's address" 
 // Which of the baker's words are anywhere in the copied result, even inside a longer word.
 fn words_in_copy(cake: Cake) -> List<Text> {
   rounds = [2, 3, 4, 5].map(guests => cake.known_division(guests).join(" "))
-  copied = summary(party_after(cake, rounds), false, "/")
+  copied = summary(party_after(cake, rounds), "/")
   expect copied.contains(cake.title()) and copied.ends_with("\n/?cake={cake.name()}")
   [2, 3, 4, 5]
     .flat_map(guests => cake.known_division(guests))

@@ -61,9 +61,9 @@ pub fn Saves.set_last_open(edit self, cake: Cake) {
   }
 }
 
-pub fn Saves.remember(edit self, party: Party, had_hint: Bool) {
+pub fn Saves.remember(edit self, party: Party) {
   spec name = party.cake.name()
-  spec earned = Best { grumbles: party.grumbles(), cherries: cherries.count_won(party, had_hint) }
+  spec earned = Best { grumbles: party.grumbles(), cherries: cherries.count_won(party) }
 
   // Only a finished party sets a best, and each half of it is the better of the old and the new.
   claim if party.served.size < round_count {
@@ -79,7 +79,7 @@ pub fn Saves.remember(edit self, party: Party, had_hint: Bool) {
 
   // It's this party that's open next time, and no other cake's party or best is touched.
   claim @progress.get(name) is some(progress) and records(progress, party)
-  claim @last_open() == party.cake and @had_hint(party.cake) == had_hint
+  claim @last_open() == party.cake
   claim every other: Text {
     if other != name {
       @bests.get(other) == (old @bests).get(other)
@@ -88,9 +88,9 @@ pub fn Saves.remember(edit self, party: Party, had_hint: Bool) {
   }
 
   @set_last_open(party.cake)
-  @progress[party.cake.name()] = progress_of(party, had_hint)
+  @progress[party.cake.name()] = progress_of(party)
   if not party.is_over() { return }
-  latest = Best { grumbles: party.grumbles(), cherries: cherries.count_won(party, had_hint) }
+  latest = Best { grumbles: party.grumbles(), cherries: cherries.count_won(party) }
   @bests.get_or_insert(party.cake.name(), latest).improve(latest)
 }
 
@@ -162,22 +162,22 @@ fn replaces(saved: Progress, unsaved: read Progress?, base: read Progress?) -> B
 }
 
 // Whether what's saved for this party's cake is some other party, or this one at another point.
-pub fn Saves.has_another(self, party: Party, had_hint: Bool) -> Bool {
+pub fn Saves.has_another(self, party: Party) -> Bool {
   saved = @progress.get(party.cake.name()) else return false
-  own = progress_of(party, had_hint)
+  own = progress_of(party)
 
   // An older save may not be what it reopens as, such as one that served a word since removed.
-  saved != own and progress_of(@resume(party.cake), saved.had_hint) != own
+  saved != own and progress_of(@resume(party.cake)) != own
 }
 
-fn progress_of(party: Party, had_hint: Bool) -> Progress {
-  claim records(result, party) and result.had_hint == had_hint
+fn progress_of(party: Party) -> Progress {
+  claim records(result, party)
 
   Progress {
     served: party.served.map(seating),
     plates: seating(party.plates),
     stand: party.plates.on(:stand).map(tile => tile.id),
-    had_hint,
+    had_hint: party.had_hint,
   }
 }
 
@@ -187,6 +187,7 @@ spec fn records(progress: Progress, party: Party) -> Bool {
     and (every round, plates in party.served { seats(progress.served[round], plates) })
     and seats(progress.plates, party.plates)
     and progress.stand == row(party.plates.tiles, :stand).map(tile => tile.id)
+    and progress.had_hint == party.had_hint
 }
 
 spec fn seats(seating: [List<Int>], plates: Plates) -> Bool {
@@ -205,13 +206,6 @@ fn seating(plates: Plates) -> Seating {
   claim seats(result, plates)
 
   List.filled_by(plates.guests, guest => plates.on(:plate(guest)).map(tile => tile.id))
-}
-
-pub fn Saves.had_hint(self, cake: Cake) -> Bool {
-  // A hint counts against its own cake, and no other.
-  claim result == (@progress.get(cake.name()) is some(saved) and saved.had_hint)
-
-  @progress.get(cake.name())?.had_hint else false
 }
 
 // Only looking at a cake doesn't begin it.
@@ -268,6 +262,9 @@ pub fn Saves.resume(self, cake: Cake) -> Party {
     result.served.is_empty() and result.is_at_start_of_round()
   }
 
+  // A hint counts against its own cake, and no other.
+  claim result.had_hint == (@progress.get(cake.name()) is some(saved) and saved.had_hint)
+
   // A party that was remembered comes back as it was left.
   claim every left: Party {
     if left.cake == cake and @progress.get(cake.name()) is some(saved) and records(saved, left) {
@@ -284,8 +281,10 @@ pub fn Saves.resume(self, cake: Cake) -> Party {
 
   var party = Party(cake)
   progress = @progress.get(cake.name()) else return party
+  if progress.had_hint { party.note_hint() }
   for round, plates in progress.served {
     invariant party.cake == cake and party.served.size == round
+    invariant party.had_hint == progress.had_hint
     invariant every left: Party {
       if left.cake == cake and records(progress, left) { follows(party, left) }
     }
@@ -321,6 +320,7 @@ spec fn follows(party: Party, other: Party) -> Bool {
 fn seat(edit party: Party, plates: Seating) {
   spec is_open = old party.served.size < round_count
   claim party.cake == old party.cake and identical(party.served, old party.served)
+  claim party.had_hint == old party.had_hint
   claim every saved: Plates {
     if is_open
         and saved.letters == party.plates.letters
@@ -362,6 +362,7 @@ fn line_up(edit party: Party, ids: [Int]) {
   spec is_open = old party.served.size < round_count
   spec seated = old party.plates
   claim party.cake == old party.cake and identical(party.served, old party.served)
+  claim party.had_hint == old party.had_hint
   claim every saved: Plates {
     if has_stand(saved, seated, ids) {
       looks_like(party.plates, saved)

@@ -1,15 +1,15 @@
-import ./helpers { cake_of, arrange, party_after, perfect_party }
+import ./helpers { cake_of, arrange, hinted, party_after, perfect_party }
 
 test "a party comes back as it was left, and each cake has its own" {
   var party = party_after(:classic(:birthday), ["chocolate streamers"])
   arrange(edit party, "locate stream oh")
   var saves = Saves {}
-  saves.remember(party, true)
-  saves.remember(Party(:classic(:winter)), false)
+  saves.remember(hinted(party))
+  saves.remember(Party(:classic(:winter)))
   resumed = json.decode<Saves>(json.encode(saves)).resume(:classic(:birthday))
   expect resumed.last_words() == ["chocolate", "streamers"]
   expect resumed.plates.portions() == ["locate", "stream", "oh"]
-  expect saves.had_hint(:classic(:birthday)) and not saves.had_hint(:classic(:winter))
+  expect resumed.had_hint and not saves.resume(:classic(:winter)).had_hint
   expect saves.resume(:classic(:circus)) == Party(:classic(:circus)) and saves.bests.size == 0
 }
 
@@ -34,8 +34,9 @@ test "any party comes back through the saved text" (
     party.move(id, if guest is some(seat) { :plate(seat) } else { :stand }, index)
   }
 
+  if had_hint { party.note_hint() }
   var saves = Saves {}
-  saves.remember(party, had_hint)
+  saves.remember(party)
   loaded = json.decode<Saves>(json.encode(saves))
   expect loaded == saves
   resumed = loaded.resume(loaded.last_open())
@@ -48,7 +49,7 @@ test "any party comes back through the saved text" (
 
 test "a saved round that breaks the rules is refused, and so is all that follows it" {
   var saves = Saves {}
-  saves.remember(perfect_party(), false)
+  saves.remember(perfect_party())
 
   // The newcomer's word in the second round is CHORE, which this makes EROHC.
   saves.progress["birthday"].served[1][2].reverse()
@@ -65,11 +66,11 @@ test "only a better party changes a best" {
     "lot stem core rash ace",
   ])
   var saves = Saves {}
-  saves.remember(rowdy, false)
+  saves.remember(rowdy)
   expect saves.bests.get("birthday") == Best { grumbles: 18, cherries: 1 }
-  saves.remember(perfect_party(), true)
+  saves.remember(hinted(perfect_party()))
   expect saves.bests.get("birthday") == Best { grumbles: 12, cherries: 2 }
-  saves.remember(rowdy, true)
+  saves.remember(hinted(rowdy))
   expect saves.bests.get("birthday") == Best { grumbles: 12, cherries: 2 }
 }
 
@@ -79,7 +80,7 @@ test "a save from the first release still opens" {
   resumed = saves.resume(saves.last_open())
   expect resumed.last_words() == ["chocolate", "streamers"]
   expect resumed.plates.portions() == ["locate", "streams", "ch"]
-  expect saves.had_hint(:classic(:birthday))
+  expect resumed.had_hint
   expect saves.bests.get("winter") == Best { grumbles: 14, cherries: 2 }
   expect resumed.plates.on(:stand).map(tile => tile.id) == [2, 3, 9]
   expect json.encode(saves) == text.replace(`"had_hint"`, `"stand":[],"had_hint"`)
@@ -96,10 +97,10 @@ test "two dates that share a recipe each have their own party" {
   (first, again) = (cake_of("2027-01-01"), cake_of("2028-01-02"))
   expect first.letters() == again.letters()
   var saves = Saves()
-  saves.remember(party_after(first, [first.known_division(2).join(" ")]), true)
+  saves.remember(hinted(party_after(first, [first.known_division(2).join(" ")])))
   expect saves.last_open() == first and saves.resume(first).served.size == 1
-  expect saves.resume(again) == Party(again) and not saves.had_hint(again)
-  saves.remember(Party(:classic(:winter)), false)
+  expect saves.resume(again) == Party(again) and not saves.resume(again).had_hint
+  saves.remember(Party(:classic(:winter)))
   expect saves.last_open() == :classic(:winter)
 }
 
@@ -110,7 +111,7 @@ OlderSaves is Json
 test "a tab with the older release keeps the days' parties" {
   cake = cake_of("2027-03-01")
   var saves = Saves()
-  saves.remember(party_after(cake, [cake.known_division(2).join(" ")]), false)
+  saves.remember(party_after(cake, [cake.known_division(2).join(" ")]))
   resaved = json.encode(json.decode<OlderSaves>(json.encode(saves)))
   expect json.decode<Saves>(resaved).resume(cake).served.size == 1
 }

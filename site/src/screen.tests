@@ -12,7 +12,7 @@ fn open_on_phone(width: Int, height: Int, guests: Int) -> BrowserTab {
   rounds =
     List.filled_by(guests - 2, round => Cake.classic(:birthday).known_division(round + 2).join(" "))
   var saves = Saves()
-  saves.remember(party_after(:classic(:birthday), rounds), false)
+  saves.remember(party_after(:classic(:birthday), rounds))
   tab = open_blank_tab()
   tab.add_touch_screen()
   tab.set_reduced_motion(true)
