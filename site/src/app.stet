@@ -3,6 +3,7 @@ import site
 import widgets/dialog
 import widgets/toasts
 import widgets/tooltips
+import ./autosave
 import ./bakery { Bakery, BakeryButton }
 import ./controls { Controls }
 import ./counted
@@ -30,8 +31,8 @@ claim before game.discard_party(agreed) {
 claim never uses game.begin except [game.open, game.discard_party]
 
 // No party is saved by a tab that hasn't just looked at what the others have saved.
-claim before game.save() { game.catch_up returned _ }
-claim never uses saves.Saves.remember except [game.save]
+claim before autosave.save(_) { game.catch_up returned _ }
+claim never uses saves.Saves.remember except [autosave.save]
 
 // Only serving a round can make a day count, and never opening or saving a finished party.
 claim never uses counted.CountedDays.note_round except [game.serve]

@@ -1,6 +1,7 @@
 // The shop window, where the player picks a cake.
 import icons { Icon }
 import widgets/dialog
+import ./autosave
 import ./cakes { Cake, Classic }
 import ./calendar { Calendar }
 import ./game
@@ -9,7 +10,7 @@ import ./streak { Streak }
 import ./today
 
 pub view BakeryButton(on.open) {
-  live is_marked = today.day is some(day) and not game.saves.bests.has(Cake.daily(day).name())
+  live is_marked = today.day is some(day) and not autosave.saves.bests.has(Cake.daily(day).name())
 
   <button
     class="ghost bakery-button"
@@ -35,7 +36,7 @@ pub view Bakery(on.close) {
 
   <dialog.Dialog class="roomy bakery" aria-label="The bakery" on.close={on.close()}>
     <h2>"Pick a cake"</h2>
-    if game.saves.last_day_to_open(today.date) is some(last_day) {
+    if autosave.saves.last_day_to_open(today.date) is some(last_day) {
       <div class="daily">
         if today.day is some(day) {
           <section class="today">
@@ -66,8 +67,8 @@ pub view Bakery(on.close) {
 }
 
 view Shelf(cake: Cake, on.pick) {
-  live best = game.saves.bests.get(cake.name())
-  live rounds = game.saves.resume(cake).served.size
+  live best = autosave.saves.bests.get(cake.name())
+  live rounds = autosave.saves.resume(cake).served.size
 
   <button
     id="pick-{cake.name()}"

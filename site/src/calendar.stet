@@ -1,6 +1,7 @@
 // The days' cakes, a month at a time.
 import icons { Icon }
 import time { YearMonth }
+import ./autosave
 import ./cakes { Cake, CakeDay, first_day }
 import ./cherries { Cherry }
 import ./game
@@ -57,9 +58,9 @@ pub view Calendar(last_day: CakeDay, on.pick: Cake) {
 
 view Day(day: CakeDay, on.pick) {
   live cake = Cake.daily(day)
-  live best = game.saves.bests.get(@cake.name())
-  live is_begun = game.saves.has_begun(@cake)
-  live has_counted = game.counted.has(day)
+  live best = autosave.saves.bests.get(@cake.name())
+  live is_begun = autosave.saves.has_begun(@cake)
+  live has_counted = autosave.counted.has(day)
   live status = if @best is some(best) {
     ", finished with {best.cherries} of {Cherry.all.size} cherries"
   } else if @is_begun {
@@ -76,7 +77,7 @@ view Day(day: CakeDay, on.pick) {
     style.grid-column={day.weekday() % 7 + 1}
     aria-label="{@cake.title()}{@status}{if @has_counted { ", counted toward a streak" } else { "" }}"
     aria-current={if day == today.date { some("date") } else { none }}
-    disabled={not game.saves.can_open(day, today.date)}
+    disabled={not autosave.saves.can_open(day, today.date)}
     on.click={on.pick()}
   >
     <b>

@@ -1,41 +1,18 @@
-// The party that's being played, and everything that the player can do to it.
-import json
-import storage
+// The party that's being played, and everything that the player can do to it. autosave.stet keeps
+// it in the browser.
 import extra/undo
 import widgets/dialog
+import ./autosave
 import ./cakes { Cake }
-import ./counted { CountedDays }
 import ./doorbell
 import ./hints { Hint }
 import ./layout { Landing }
 import ./party { Party }
 import ./plates { Place }
-import ./saves { Saves }
 import ./today
 import ./typing
 
-const save_key = "one-more-guest"
-
-live slot = storage.slot(save_key, Saves(), on.outside_change: follow_other_tab())
-pub live saves = @slot.value
-
-// The days have a key of their own, since a tab that still has the release from before them drops
-// the fields that it doesn't know whenever it saves.
-const counted_key = "{save_key}-counted"
-
-live counted_slot = storage.slot(counted_key, CountedDays())
-pub live counted = @counted_slot.value
-
-// After a failed save a slot stops hearing other tabs, so this listens to both keys in its place.
-live other_tabs = storage.watch(
-  save_key,
-  on.outside_change: if @slot.has_failed or @counted_slot.has_failed { _ = catch_up() },
-)
-
-// What the storage held when a save last failed.
-var stored_at_failure = Saves()
-
-pub var party = @saves.resume(@saves.last_open())
+pub var party = autosave.saves.resume(autosave.saves.last_open())
 pub var history = undo.History<Party>.new()
 
 pub live can_reset = at_start_of_round().plates.portions() != @party.plates.portions()
@@ -56,58 +33,41 @@ tested claim if @hint is some(shown) {
   @party.had_hint and shown.wishes.size == @party.plates.guests
 }
 
+task follow_other_tabs {
+  restart on autosave.outside_changes
+
+  show_saved_party()
+}
+
+// Every change to the party begins here. Returns true if another tab has changed it without this
+// one hearing, and then whatever was meant for the old party has to be dropped.
+fn catch_up() -> Bool {
+  autosave.catch_up()
+  show_saved_party()
+}
+
+// Returns false if it's on the table already.
+fn show_saved_party() -> ignorable Bool {
+  if not autosave.saves.has_another(@party) { return false }
+  show(autosave.saves.resume(@party.cake))
+  true
+}
+
 fn first_choice(party: Party) -> Int {
   if party.served.is_empty() { 0 } else { party.plates.guests - 1 }
 }
 
-// This replaces whatever is saved for the cake, so `catch_up` has to come first.
-fn save() {
-  current = copy @party
-  @slot.change(it => it.remember(current))
-  if @slot.has_failed { @stored_at_failure = read_storage() }
-}
-
-// A slot that has failed refuses every `change` once another tab has saved, so as not to erase
-// that. It has to be `set` to a value that has both tabs' work.
-fn retry_failed_save() {
-  stored = read_storage()
-  var merged = copy @saves
-  merged.merge(stored, @stored_at_failure)
-  @stored_at_failure = stored
-  @slot.set(merged)
-}
-
-fn read_storage() -> Saves {
-  text = Storage.get(:local, save_key) else return Saves()
-  json.try_decode<Saves>(text) else Saves()
-}
-
-// Whatever this tab has missed, the days that are stored already are kept.
-fn save_counted(take days: CountedDays) {
-  if Storage.get(:local, counted_key) is some(text)
-      and json.try_decode<CountedDays>(text) is some(stored) {
-    days.merge(stored)
-  }
-
-  @counted_slot.set(days)
-}
-
-fn catch_up_on_counted() {
-  if @counted_slot.has_failed { save_counted(@counted) } else { @counted_slot.read_again() }
-}
-
 pub fn open(cake: Cake) {
   _ = catch_up()
-  if cake != @party.cake { begin(@saves.resume(cake)) }
+  if cake != @party.cake { begin(autosave.saves.resume(cake)) }
 }
 
 // This is for a page that has just loaded, and has nothing unsaved. Unlike `open`, it doesn't save
 // the party that it resumes, which may have fewer rounds than the save if a word has been removed.
 pub fn open_linked(cake: Cake) {
   if cake == @party.cake { return }
-  @slot.change(it => it.set_last_open(cake))
-  if @slot.has_failed { @stored_at_failure = read_storage() }
-  show(@saves.resume(cake))
+  autosave.set_last_open(cake)
+  show(autosave.saves.resume(cake))
 }
 
 // Returns false if the player would rather keep their rounds, or the press comes too late.
@@ -145,30 +105,9 @@ fn discard_party(agreed: Int) {
   begin(Party(@party.cake))
 }
 
-// Takes in whatever other tabs have saved, which a tab that has just woken may not have heard of.
-// Returns true if that changed the party, and then whatever was meant for the old one is dropped.
-fn catch_up() -> Bool {
-  shown = copy @party
-  catch_up_on_counted()
-  if @slot.has_failed {
-    retry_failed_save()
-    follow_other_tab()
-  } else {
-    @slot.read_again()
-  }
-
-  @party != shown
-}
-
-// Otherwise this tab's next save would wipe out what was played in the other.
-fn follow_other_tab() {
-  if not @saves.has_another(@party) { return }
-  show(@saves.resume(@party.cake))
-}
-
 fn begin(take next: Party) {
   show(next)
-  save()
+  autosave.save(@party)
 }
 
 fn show(take next: Party) {
@@ -183,7 +122,7 @@ fn change_to(take changed: Party) -> ignorable Bool {
   if changed == @party or catch_up() { return false }
   @history.record(@party)
   @party = changed
-  save()
+  autosave.save(@party)
   true
 }
 
@@ -237,23 +176,17 @@ pub fn undo_move() {
   @history.undo(edit @party)
   if had_hint { @party.note_hint() }
   @chosen_guest = min(@chosen_guest, @party.plates.guests - 1)
-  save()
+  autosave.save(@party)
 }
 
 pub fn serve() {
   var changed = @party
   if not changed.serve() or not change_to(changed) { return }
-  count_day(@party)
+  today.refresh()
+  autosave.count_day(@party, today.date)
   if @party.is_over() { return }
   @chosen_guest = first_choice(@party)
   doorbell.ring()
-}
-
-fn count_day(just_served: Party) {
-  today.refresh()
-  var days = @counted
-  days.note_round(just_served, today.date)
-  if days != @counted { save_counted(days) }
 }
 
 pub fn ask_for_hint() {
@@ -265,5 +198,5 @@ pub fn ask_for_hint() {
   }
 
   @party.note_hint()
-  save()
+  autosave.save(@party)
 }

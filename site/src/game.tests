@@ -7,6 +7,7 @@ import ./player {
   bakery_streak, finish, in_bakery, open_quietly, serve_known, spell, open_saved, pick, portions,
   serve_rounds, type_letters, day_label, is_marked,
 }
+import ./saves { Saves }
 import ./stored { days_key, parties_key }
 
 with test_tabs
@@ -36,7 +37,7 @@ test "a tab saves again after the storage has been cleared to make room" {
   tab.press("c")
   tab.set_storage_full(true)
   tab.click("Hint")
-  tab.store(:local, save_key, none)
+  tab.store(:local, parties_key, none)
   tab.set_storage_full(false)
   tab.press("h")
   tab.reload()
@@ -50,7 +51,7 @@ test "a tab that missed another's save still keeps it" {
   tab.set_storage_full(false)
   var theirs = Saves()
   theirs.remember(party_after(:classic(:winter), ["fireplace hibernate"]))
-  tab.store(:local, save_key, json.encode(theirs), is_heard: false)
+  tab.store(:local, parties_key, json.encode(theirs), is_heard: false)
   tab.press("h")
   tab.reload()
   expect portions(tab) == ["ch", "empty"]
@@ -101,7 +102,7 @@ test "a tab whose save failed follows one that has served more of the same cake"
   tab.set_storage_full(false)
   var theirs = Saves()
   theirs.remember(party_after(:classic(:birthday), ["chocolate streamers"]))
-  tab.store(:local, save_key, json.encode(theirs))
+  tab.store(:local, parties_key, json.encode(theirs))
   expect portions(tab) == ["chocolate", "streamers", "empty"]
   tab.click("Birthday")
   tab.click("Start the Birthday cake over")
@@ -112,7 +113,7 @@ test "a tab whose save failed follows one that has served more of the same cake"
 fn serve_unheard(tab: BrowserTab, rounds: [Str]) {
   var theirs = Saves()
   theirs.remember(party_after(:classic(:birthday), rounds))
-  tab.store(:local, save_key, json.encode(theirs), is_heard: false)
+  tab.store(:local, parties_key, json.encode(theirs), is_heard: false)
 }
 
 test "starting over asks about rounds that this tab was never told of" {
@@ -195,13 +196,13 @@ fn after_news(news: News) -> Saves {
 }
 
 fn stored_saves(tab: BrowserTab) -> Saves {
-  json.decode<Saves>(tab.stored(:local, save_key) else "")
+  json.decode<Saves>(tab.stored(:local, parties_key) else "")
 }
 
 // It has a move to undo. If the storage was full for that move, its slot has failed.
 fn open_with_undo(was_full: Bool) -> BrowserTab {
   tab = open_quietly()
-  tab.store(:local, save_key, json.encode(shared_start()))
+  tab.store(:local, parties_key, json.encode(shared_start()))
   tab.reload()
   tab.set_storage_full(was_full)
   tab.press("backspace")
@@ -215,7 +216,7 @@ test "whatever a tab does while it's behind, the other's parties, hints and best
   control = Control.all[each(0..Control.all.size)]
   theirs = after_news(News.all[each(0..News.all.size)])
   tab = open_with_undo(each(false, true))
-  tab.store(:local, save_key, json.encode(theirs), is_heard: false)
+  tab.store(:local, parties_key, json.encode(theirs), is_heard: false)
   use_control(tab, control)
   stored = stored_saves(tab)
   expect stored.progress == theirs.progress and stored.bests == theirs.bests
@@ -232,7 +233,7 @@ test "a tab that's behind on another cake alone does just what it would have don
   var outcomes = List<Saves>()
   for is_heard in [true, false] {
     tab = open_with_undo(was_full)
-    tab.store(:local, save_key, json.encode(theirs), is_heard: is_heard)
+    tab.store(:local, parties_key, json.encode(theirs), is_heard: is_heard)
     use_control(tab, control)
     outcomes.push(stored_saves(tab))
     tab.close()
@@ -246,7 +247,7 @@ test "agreeing to start over doesn't cover a party that another tab has begun si
   tab.click("Birthday")
   tab.click("Start the Birthday cake over")
   theirs = after_news(:began_again)
-  tab.store(:local, save_key, json.encode(theirs), is_heard: false)
+  tab.store(:local, parties_key, json.encode(theirs), is_heard: false)
   tab.click("Start over")
   expect stored_saves(tab) == theirs and portions(tab) == ["a", "empty"]
 }
@@ -317,7 +318,7 @@ test "a last round that's served too late, and dropped, doesn't count its day" {
   nearly_finish(tab, "2027-03-01")
   var theirs = Saves()
   theirs.remember(hinted(Party(cake_of("2027-03-01"))))
-  tab.store(:local, save_key, json.encode(theirs), is_heard: false)
+  tab.store(:local, parties_key, json.encode(theirs), is_heard: false)
   tab.click("Serve")
   expect portions(tab) == ["empty", "empty"] and bakery_streak(tab) == "Streak 0 Longest 0"
 }
@@ -360,7 +361,7 @@ test "a tab that wasn't told of a counted day keeps it when it counts another" {
   nearly_finish(tab, "2027-03-01")
   tab.store(
     :local,
-    counted_key,
+    days_key,
     "\{\"numbers\":[{day_of("2027-02-28").day_number()}]}",
     is_heard: false,
   )
@@ -375,13 +376,13 @@ test "a tab that wasn't told of a counted day keeps it when it counts another" {
 test "no tab takes a day back, even one that saves what it had before the day was finished" {
   (first, second) = (open_quietly(), open_tab("/"))
   nearly_finish(first, "2027-03-01")
-  earlier = first.stored(:local, save_key)
+  earlier = first.stored(:local, parties_key)
   pick(second, cake_of("2027-03-01"))
   serve_last_round(first)
   second.press("escape")
   second.click("March 1, 2027")
   second.click("Start the March 1, 2027 cake over")
-  second.store(:local, save_key, earlier)
+  second.store(:local, parties_key, earlier)
   for tab in [first, second] {
     expect bakery_streak(tab) == "Streak 1 Longest 1"
     tab.reload()
@@ -471,4 +472,14 @@ test "silencing the doorbell in one tab silences it in the other" {
   (first, second) = (open_tab("/"), open_tab("/"))
   first.click("Silence the doorbell")
   expect second.is_visible("Turn the doorbell on")
+}
+
+test "a tab in the background follows each of another's moves, even one that's taken back" {
+  (hidden, other) = (open_tab("/"), open_tab("/"))
+  hidden.press("c")
+  hidden.hide()
+  other.press("h")
+  other.press("ctrl+z")
+  hidden.show()
+  expect portions(hidden) == ["c", "empty"] and hidden.is_disabled("Undo")
 }

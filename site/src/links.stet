@@ -2,6 +2,7 @@
 import browser
 import url
 import widgets/toasts
+import ./autosave
 import ./cakes { Cake }
 import ./game
 import ./saves
@@ -19,10 +20,10 @@ pub fn follow() {
   // No party, hint, best or counted day is written.
   claim never uses saves.Saves.remember
   claim never uses saves.Saves.merge
-  claim never uses game.save_counted
+  claim never uses autosave.write_counted
 
   name = take_name_from_address() else return
-  if game.saves.linked_cake(name, today.date) is some(cake) { return game.open_linked(cake) }
+  if autosave.saves.linked_cake(name, today.date) is some(cake) { return game.open_linked(cake) }
 
   // In a tab that was opened in the background, the notice would be gone before anyone looked.
   while not Window.is_visible() { await Window.wait_for(["visibilitychange"]) }
