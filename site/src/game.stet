@@ -72,20 +72,20 @@ pub fn open_linked(cake: Cake) {
 
 // Returns false if the player would rather keep their rounds, or the press comes too late.
 pub fn start_over() -> ignorable Bool {
-  var was_behind = catch_up()
+  if try_to_discard(0) { return true }
   loop {
+    // With no rounds to ask about, nothing would tell the player that the party has changed.
     rounds = @party.rounds_at_stake()
-
-    // The player hasn't seen this party, and no question would tell them of it.
-    if was_behind and rounds == 0 { return false }
-    if rounds > 0 and not await agrees_to_lose(rounds) { return false }
-
-    // Another tab may have served a round while the question was up.
-    was_behind = catch_up()
-    if was_behind or @party.rounds_at_stake() > rounds { continue }
-    discard_party(rounds)
-    return true
+    if rounds == 0 or not await agrees_to_lose(rounds) { return false }
+    if try_to_discard(rounds) { return true }
   }
+}
+
+// Agreeing doesn't cover a party that the player hasn't seen, or a round that's been served since.
+fn try_to_discard(agreed: Int) -> Bool {
+  if catch_up() or @party.rounds_at_stake() > agreed { return false }
+  discard_party(agreed)
+  true
 }
 
 fn agrees_to_lose(rounds: Int) -> Bool {
