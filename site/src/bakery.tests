@@ -1,6 +1,6 @@
 import json
 import test_tabs { BrowserTab, css, open_tab, wait }
-import ./helpers { hinted, party_after }
+import ./helpers { bakers_rounds, hinted, party_after, rowdy_rounds }
 import ./player { open_saved, portions, serve_rounds, type_letters }
 import ./saves { Saves }
 
@@ -39,12 +39,7 @@ test "picking the cake that's already out leaves its hint and its Undo alone" {
 test "starting over brings back the whole cake, and keeps the best score" {
   set_time_limit(120s)
   tab = open_tab("/")
-  serve_rounds(tab, [
-    "chocolate streamers",
-    "chocolate stems rare",
-    "locate stem core rash",
-    "lot stem core rash ace",
-  ])
+  serve_rounds(tab, rowdy_rounds)
   tab.reload()
   tab.click("Birthday")
   tab.click("Start the Birthday cake over")
@@ -83,7 +78,7 @@ test "a tab that was left open doesn't wipe out the rounds that were served in a
   set_time_limit(120s)
   forgotten = open_tab("/")
   tab = open_tab("/")
-  serve_rounds(tab, ["chocolate streamers", "locate streams chore"])
+  serve_rounds(tab, bakers_rounds[..2])
   forgotten.press("ctrl+z")
   tab.reload()
   expect portions(tab) == ["locate", "streams", "chore", "empty"]
@@ -130,19 +125,12 @@ test "moves that couldn't be saved aren't given up for an older save" {
 test "one click doesn't wipe out the rounds that have been served" {
   set_time_limit(120s)
   tab = open_tab("/")
-  serve_rounds(tab, ["chocolate streamers", "locate streams chore"])
+  serve_rounds(tab, bakers_rounds[..2])
   tab.click("Birthday")
   tab.click("Start the Birthday cake over")
   tab.reload()
   expect portions(tab) == ["locate", "streams", "chore", "empty"]
 }
-
-const bakers_rounds: List<Text> = [
-  "chocolate streamers",
-  "locate streams chore",
-  "locate stem core rash",
-  "lot stem core rash ace",
-]
 
 // Opens the bakery on a party that has served the baker's first two rounds, and has had a hint.
 fn open_with_two_rounds() -> BrowserTab {
@@ -161,7 +149,7 @@ fn question(tab: BrowserTab) -> List<Text> { tab.texts(css("dialog.confirm :is(h
 test "declining to start over leaves the party, its hint, its Undo and its save alone" {
   set_time_limit(120s)
   tab = open_tab("/")
-  serve_rounds(tab, ["chocolate streamers", "locate streams chore"])
+  serve_rounds(tab, bakers_rounds[..2])
   tab.click("Hint")
   saved = tab.stored(:local, "one-more-guest")
   tab.click("Birthday")

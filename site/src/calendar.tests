@@ -1,7 +1,7 @@
-import test_tabs { BrowserTab, css, wait }
+import test_tabs { BrowserTab, css }
 import ./helpers { cake_of }
 import ./player {
-  day_label, pick_day, bakery_button, clock_at, finish, icing, open_quietly, pick, portions,
+  bakery_button, clock_at, day_label, finish, icing, open_quietly, pick, pick_day, portions,
   serve_known,
 }
 

@@ -1,15 +1,9 @@
-import ./cakes { Cake }
-import ./helpers { day_of, party_after }
-
-fn party_with(cake: Cake, rounds: Int) -> Party {
-  divisions = List.filled_by(rounds, round => cake.known_division(round + 2).join(" "))
-  party_after(cake, divisions)
-}
+import ./helpers { day_of, known_party }
 
 fn counted_on(dates: Str) -> CountedDays {
   var counted = CountedDays()
   for date in dates.words() {
-    counted.note_round(party_with(:daily(day_of(date)), 4), day_of(date))
+    counted.note_round(known_party(:daily(day_of(date))), day_of(date))
   }
 
   counted
@@ -18,14 +12,14 @@ fn counted_on(dates: Str) -> CountedDays {
 test "only the last round of today's cake counts" {
   today = day_of("2027-03-02")
   var counted = CountedDays()
-  counted.note_round(party_with(:classic(:birthday), 4), today)
-  counted.note_round(party_with(:daily(today), 3), today)
+  counted.note_round(known_party(:classic(:birthday)), today)
+  counted.note_round(known_party(:daily(today), rounds: 3), today)
   for date in ["2027-03-01", "2027-03-03", "2028-03-02"] {
-    counted.note_round(party_with(:daily(day_of(date)), 4), today)
+    counted.note_round(known_party(:daily(day_of(date))), today)
   }
 
   expect counted == CountedDays()
-  counted.note_round(party_with(:daily(today), 4), today)
+  counted.note_round(known_party(:daily(today)), today)
   expect counted.has(today) and counted.streak(today) == 1 and counted.longest_run() == 1
 }
 

@@ -2,10 +2,10 @@
 import json
 import random
 import test_tabs { BrowserTab, css, open_tab, wait }
-import ./helpers { cake_of, day_of, the_twelve, arrange, hinted, party_after }
+import ./helpers { about_to_serve, bakers_rounds, cake_of, day_of, hinted, party_after, the_twelve }
 import ./player {
-  bakery_streak, finish, in_bakery, open_quietly, serve_known, spell, open_saved, pick, portions,
-  serve_rounds, type_letters, day_label, is_marked,
+  bakery_streak, day_label, finish, in_bakery, is_marked, nearly_finish, open_quietly, open_saved,
+  pick, portions, serve_rounds, type_letters,
 }
 import ./saves { Saves }
 import ./stored { days_key, parties_key }
@@ -61,12 +61,7 @@ test "a tab that missed another's save still keeps it" {
 
 test "a best that was set while the storage was full is saved with the next move" {
   set_time_limit(120s)
-  var nearly = party_after(:classic(:birthday), [
-    "chocolate streamers",
-    "locate streams chore",
-    "locate stem core rash",
-  ])
-  arrange(edit nearly, "lot stem core rash ace")
+  nearly = about_to_serve(:classic(:birthday), bakers_rounds)
   var start = Saves()
   start.remember(nearly)
   first = open_saved(json.encode(start))
@@ -125,14 +120,14 @@ test "starting over asks about rounds that this tab was never told of" {
   serve_unheard(tab, ["chocolate streamers"])
   tab.click("Start the Birthday cake over")
   expect tab.is_visible("You'll lose the 1 round that you've served.")
-  serve_unheard(tab, ["chocolate streamers", "locate streams chore"])
+  serve_unheard(tab, bakers_rounds[..2])
   tab.click("Start over")
   expect tab.is_visible("You'll lose the 2 rounds that you've served.")
 }
 
 test "a tab that hasn't heard of two rounds keeps them, whether it types, asks or picks a cake" {
   (tab, other) = (open_tab("/"), open_tab("/"))
-  serve_unheard(tab, ["chocolate streamers", "locate streams chore"])
+  serve_unheard(tab, bakers_rounds[..2])
   match each("type", "hint", "pick") {
     "type" => tab.press("m")
     "hint" => tab.click("Hint")
@@ -168,12 +163,7 @@ fn use_control(tab: BrowserTab, control: Control) {
 
 // Birthday's last round is ready to serve, and Winter has had one.
 fn shared_start() -> Saves {
-  var nearly = party_after(:classic(:birthday), [
-    "chocolate streamers",
-    "locate streams chore",
-    "locate stem core rash",
-  ])
-  arrange(edit nearly, "lot stem core rash ace")
+  nearly = about_to_serve(:classic(:birthday), bakers_rounds)
   var start = Saves()
   start.remember(party_after(:classic(:winter), ["fireplace hibernate"]))
   start.remember(nearly)
@@ -297,14 +287,6 @@ test "whenever the storage has room, a move saves all of its tab's parties and l
       expect tab.count(css(`.tile[aria-label$="plate"]`)) == played[open_cakes[at]]
     }
   }
-}
-
-// Opens a day's cake, and gets its last round ready to serve.
-fn nearly_finish(tab: BrowserTab, date: Str) {
-  cake = cake_of(date)
-  pick(tab, cake)
-  serve_known(tab, cake, 2, 4)
-  spell(tab, cake.known_division(5).join(" "))
 }
 
 fn serve_last_round(tab: BrowserTab) {
@@ -438,7 +420,7 @@ test "parties and bests that can't be read leave the counted days alone" {
 
 test "a drag in a tab that's behind is dropped, and the next move is saved" {
   tab = open_tab("/")
-  serve_unheard(tab, ["chocolate streamers", "locate streams chore"])
+  serve_unheard(tab, bakers_rounds[..2])
   tab.drag(css("#tile-6"), css("#plate-1"))
   expect portions(tab) == ["locate", "streams", "chore", "empty"]
   expect tab.count(css(".in-hand")) == 0 and tab.is_disabled("Undo")
@@ -451,7 +433,7 @@ test "a drag in a tab that's behind is dropped, and the next move is saved" {
 test "rounds, a hint and another cake's moves all wait for the storage to have room" {
   tab = open_quietly()
   tab.set_storage_full(true)
-  serve_rounds(tab, ["chocolate streamers", "locate streams chore"])
+  serve_rounds(tab, bakers_rounds[..2])
   tab.click("Hint")
   tab.click("Undo")
   pick(tab, :classic(:winter))

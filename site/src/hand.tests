@@ -1,6 +1,7 @@
 import math { tau }
 import random
 import test_tabs { BrowserTab, css, open_blank_tab, open_tab, wait }
+import ./helpers { bakers_rounds }
 import ./player { cut_birthday_cake, open_quietly, portions, serve_rounds, tap_tiles }
 
 with test_tabs
@@ -148,12 +149,7 @@ test "keys don't move other letters while one is held" {
 test "a letter can't be picked up once the party is over" {
   set_time_limit(120s)
   tab = open_tab("/")
-  serve_rounds(tab, [
-    "chocolate streamers",
-    "locate streams chore",
-    "locate stem core rash",
-    "lot stem core rash ace",
-  ])
+  serve_rounds(tab, bakers_rounds)
   wait(3s)
   tab.press("escape")
   hold_over(tab, 6, 0)

@@ -41,19 +41,44 @@ pub fn party_after(cake: Cake, rounds: [Str]) -> Party {
   party
 }
 
-pub fn hinted(take party: Party) -> Party {
-  party.note_hint()
+// The last of these rounds is on the plates, and the others have been served.
+pub fn about_to_serve(cake: Cake, rounds: [Str]) -> Party {
+  var party = party_after(cake, rounds[..rounds.size - 1])
+  arrange(edit party, rounds[rounds.size - 1])
   party
 }
 
+// The baker's way through a cake, from two guests to five.
+pub fn known_rounds(cake: Cake) -> List<Text> {
+  [2, 3, 4, 5].map(guests => cake.known_division(guests).join(" "))
+}
+
+// A party that has served this many rounds in the baker's way.
+pub fn known_party(cake: Cake, rounds: Int = 4) -> Party {
+  party_after(cake, known_rounds(cake)[..rounds])
+}
+
 // These rounds of the birthday cake cost 0, 5, 4 and 3, as the baker's do.
-pub fn perfect_party() -> Party {
-  party_after(:classic(:birthday), [
-    "chocolate streamers",
-    "locate streams chore",
-    "locate stem core rash",
-    "lot stem core rash ace",
-  ])
+pub const bakers_rounds: List<Text> = [
+  "chocolate streamers",
+  "locate streams chore",
+  "locate stem core rash",
+  "lot stem core rash ace",
+]
+
+// These cost 0, 9, 6 and 3, and have an argument in the second round.
+pub const rowdy_rounds: List<Text> = [
+  "chocolate streamers",
+  "chocolate stems rare",
+  "locate stem core rash",
+  "lot stem core rash ace",
+]
+
+pub fn perfect_party() -> Party { party_after(:classic(:birthday), bakers_rounds) }
+
+pub fn hinted(take party: Party) -> Party {
+  party.note_hint()
+  party
 }
 
 // These two share nothing with scoring.stet, so that a slip there can't hide from the tests.

@@ -1,6 +1,6 @@
 import json
 import test_tabs { BrowserTab, css, open_blank_tab, open_tab, wait }
-import ./helpers { cake_of, day_of, hinted, party_after, perfect_party }
+import ./helpers { cake_of, day_of, hinted, known_party, party_after, perfect_party }
 import ./player {
   bakery_button, bakery_streak, clock_at, finish, icing, open_quietly, open_saved, pick, portions,
   serve_rounds, streak,
@@ -152,9 +152,7 @@ test "no link changes a saved party, hint, best or counted day" {
   before.remember(hinted(party_after(cake_of("2027-02-14"), ["earthworm armadillo"])))
 
   // Today's cake was finished early, so it hasn't counted.
-  march_1 = cake_of("2027-03-01")
-  rounds = [2, 3, 4, 5].map(guests => march_1.known_division(guests).join(" "))
-  before.remember(party_after(march_1, rounds))
+  before.remember(known_party(cake_of("2027-03-01")))
   tab = open_saved(json.encode(before))
   days = "\{\"numbers\":[{day_of("2027-02-27").day_number()}]}"
   tab.store(:local, "one-more-guest-counted", days)

@@ -2,7 +2,7 @@
 import json
 import random
 import test_tabs { BrowserTab, css, open_blank_tab, open_tab }
-import ./helpers { arrange, party_after, plain_cost, plain_sulks }
+import ./helpers { about_to_serve, plain_cost, plain_sulks, rowdy_rounds }
 import ./player { portions }
 import ./saves { Saves }
 import ./words
@@ -144,14 +144,7 @@ fn play(tab: BrowserTab, step: Step) {
 
 // Opens a party in which this round is ready to be served. Its second round has an argument.
 fn open_at(round: Int) -> (BrowserTab, Model) {
-  rounds = [
-    "chocolate streamers",
-    "chocolate stems rare",
-    "locate stem core rash",
-    "lot stem core rash ace",
-  ]
-  var party = party_after(:classic(:birthday), rounds[..round])
-  arrange(edit party, rounds[round])
+  party = about_to_serve(:classic(:birthday), rowdy_rounds[..round + 1])
   var saves = Saves()
   saves.remember(party)
   tab = open_blank_tab()

@@ -1,5 +1,8 @@
 import ./cherries
-import ./helpers { all_cakes, the_twelve, arrange, party_after, perfect_party }
+import ./helpers {
+  all_cakes, arrange, known_party, known_rounds, party_after, perfect_party, rowdy_rounds,
+  the_twelve,
+}
 
 test "a round isn't served with a letter left over, a non-word or an empty plate" {
   var party = Party(:classic(:birthday))
@@ -15,11 +18,7 @@ test "a round isn't served with a letter left over, a non-word or an empty plate
 }
 
 test "the score adds up each round's sulks and arguments" {
-  party = party_after(:classic(:birthday), [
-    "chocolate streamers",
-    "chocolate stems rare",
-    "locate stem core rash",
-  ])
+  party = party_after(:classic(:birthday), rowdy_rounds[..3])
 
   // RARE is four letters from STREAMERS, and five fewer than CHOCOLATE. Then CHOCOLATE loses three
   // letters, STEMS loses an S, and RARE loses an A and an R.
@@ -50,12 +49,7 @@ test "a reset goes back to the start of the round" {
 test "every cake can be played to the end in the baker's way, for the baker's score" {
   set_time_limit(120s)
   for cake in all_cakes() {
-    var party = Party(cake)
-    for guests in 2..=5 {
-      arrange(edit party, cake.known_division(guests).join(" "))
-      expect party.serve()
-    }
-
+    party = known_party(cake)
     expect party.is_over() and party.grumbles() == cake.par()
     expect cherries.count_won(party) == 3
   }
@@ -99,7 +93,7 @@ table beats_the_baker(cake: Cake) -> Str? {
 test "the baker can be beaten on each of the six cakes where the score to match is 12" {
   for cake in the_twelve.filter(cake => cake.par() == 12) {
     later = beats_the_baker(cake) else panic("no way is known")
-    rounds = "{cake.known_division(2).join(" ")}, {later}"
+    rounds = "{known_rounds(cake)[0]}, {later}"
     party = party_after(cake, rounds.split_text(", ").list())
     expect party.is_over() and party.grumbles() == 11
   }

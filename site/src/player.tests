@@ -3,6 +3,7 @@ import clock { FakeClock }
 import test_tabs { BrowserTab, css, open_blank_tab, wait }
 import time
 import ./cakes { Cake }
+import ./helpers { cake_of, known_rounds }
 
 // Where the tests' tabs find the page.
 pub const site = "https://page.test/"
@@ -86,13 +87,21 @@ pub fn open_quietly(zone: Str = "UTC", browser: Str = "tab", address: Str = "/")
 
 // Serves the baker's divisions for this many guests, and for each number up to `to`.
 pub fn serve_known(tab: BrowserTab, cake: Cake, from: Int, to: Int) {
-  for guests in from..=to { serve_rounds(tab, [cake.known_division(guests).join(" ")]) }
+  serve_rounds(tab, known_rounds(cake)[from - 2..to - 1])
 }
 
 // Plays the rest of the cake that's on the table, and waits for its results.
 pub fn finish(tab: BrowserTab, cake: Cake, from: Int = 2) {
   serve_known(tab, cake, from, 5)
   wait(1s)
+}
+
+// Opens a day's cake, and gets its last round ready to serve.
+pub fn nearly_finish(tab: BrowserTab, date: Str) {
+  cake = cake_of(date)
+  pick(tab, cake)
+  serve_known(tab, cake, 2, 4)
+  spell(tab, known_rounds(cake)[3])
 }
 
 pub fn is_marked(tab: BrowserTab) -> Bool { tab.count(css(".mark")) > 0 }

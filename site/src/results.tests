@@ -1,17 +1,12 @@
 import test_tabs { BrowserTab, css, open_tab, wait }
 import ./cakes { Cake }
-import ./helpers { cake_of, cakes_from, party_after, the_twelve }
+import ./helpers { bakers_rounds, cake_of, cakes_from, known_party, rowdy_rounds, the_twelve }
 import ./player { finish, open_quietly, pick, portions, serve_rounds, site }
 
 with test_tabs
 
 fn finish_rowdy_party(tab: BrowserTab) {
-  serve_rounds(tab, [
-    "chocolate streamers",
-    "chocolate stems rare",
-    "locate stem core rash",
-    "lot stem core rash ace",
-  ])
+  serve_rounds(tab, rowdy_rounds)
   wait(1s)
 }
 
@@ -47,23 +42,17 @@ test "the results read back the words, the costs and the letters that moved" {
 
 test "a hint costs its cherry, even after an undo and a reload, until the cake is started over" {
   set_time_limit(120s)
-  rounds = [
-    "chocolate streamers",
-    "locate streams chore",
-    "locate stem core rash",
-    "lot stem core rash ace",
-  ]
   tab = open_tab("/")
   tab.press("c")
   tab.click("Hint")
   tab.click("Undo")
   tab.reload()
-  serve_rounds(tab, rounds)
+  serve_rounds(tab, bakers_rounds)
   wait(1s)
   expect tab.is_visible("A perfect host!") and tab.texts(css(".missed")) == ["No hints"]
 
   tab.click("Try again")
-  serve_rounds(tab, rounds)
+  serve_rounds(tab, bakers_rounds)
   wait(1s)
   expect tab.count(css(".missed")) == 0 and tab.count(css(".won")) == 3
   tab.click("Next cake")
@@ -119,8 +108,7 @@ test "the link has the page's path, and nothing else from the sender's address" 
 
 // Which of the baker's words are anywhere in the copied result, even inside a longer word.
 fn words_in_copy(cake: Cake) -> List<Text> {
-  rounds = [2, 3, 4, 5].map(guests => cake.known_division(guests).join(" "))
-  copied = summary(party_after(cake, rounds), "/")
+  copied = summary(known_party(cake), "/")
   expect copied.contains(cake.title()) and copied.ends_with("\n/?cake={cake.name()}")
   [2, 3, 4, 5]
     .flat_map(guests => cake.known_division(guests))

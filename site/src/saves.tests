@@ -1,4 +1,4 @@
-import ./helpers { cake_of, arrange, hinted, party_after, perfect_party }
+import ./helpers { arrange, cake_of, hinted, known_party, party_after, perfect_party, rowdy_rounds }
 
 test "a party comes back as it was left, and each cake has its own" {
   var party = party_after(:classic(:birthday), ["chocolate streamers"])
@@ -24,12 +24,7 @@ test "any party comes back through the saved text" (
   moves: List<Move>,
   had_hint: Bool,
 ) {
-  var party = Party(cake)
-  for round in 0..rounds {
-    arrange(edit party, cake.known_division(round + 2).join(" "))
-    expect party.serve()
-  }
-
+  var party = known_party(cake, rounds: rounds)
   for (id, guest, index) in moves {
     party.move(id, if guest is some(seat) { :plate(seat) } else { :stand }, index)
   }
@@ -58,13 +53,7 @@ test "a saved round that breaks the rules is refused, and so is all that follows
 }
 
 test "only a better party changes a best" {
-  // This costs 0, 9, 6 and 3, and has an argument in its second round.
-  rowdy = party_after(:classic(:birthday), [
-    "chocolate streamers",
-    "chocolate stems rare",
-    "locate stem core rash",
-    "lot stem core rash ace",
-  ])
+  rowdy = party_after(:classic(:birthday), rowdy_rounds)
   var saves = Saves {}
   saves.remember(rowdy)
   expect saves.bests.get("birthday") == Best { grumbles: 18, cherries: 1 }
@@ -97,7 +86,7 @@ test "two dates that share a recipe each have their own party" {
   (first, again) = (cake_of("2027-01-01"), cake_of("2028-01-02"))
   expect first.letters() == again.letters()
   var saves = Saves()
-  saves.remember(hinted(party_after(first, [first.known_division(2).join(" ")])))
+  saves.remember(hinted(known_party(first, rounds: 1)))
   expect saves.last_open() == first and saves.resume(first).served.size == 1
   expect saves.resume(again) == Party(again) and not saves.resume(again).had_hint
   saves.remember(Party(:classic(:winter)))
@@ -111,7 +100,7 @@ OlderSaves is Json
 test "a tab with the older release keeps the days' parties" {
   cake = cake_of("2027-03-01")
   var saves = Saves()
-  saves.remember(party_after(cake, [cake.known_division(2).join(" ")]))
+  saves.remember(known_party(cake, rounds: 1))
   resaved = json.encode(json.decode<OlderSaves>(json.encode(saves)))
   expect json.decode<Saves>(resaved).resume(cake).served.size == 1
 }

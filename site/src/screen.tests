@@ -1,7 +1,6 @@
 import json
 import test_tabs { BoundingBox, BrowserTab, css, open_blank_tab, wait }
-import ./cakes { Cake }
-import ./helpers { cake_of, party_after, the_twelve }
+import ./helpers { cake_of, known_party, the_twelve }
 import ./player { bakery_button, clock_at, finish, pick, portions, serve_rounds, spell }
 import ./saves { Saves }
 
@@ -9,10 +8,8 @@ with test_tabs
 
 // Opens the birthday party just as the last of these guests has come.
 fn open_on_phone(width: Int, height: Int, guests: Int) -> BrowserTab {
-  rounds =
-    List.filled_by(guests - 2, round => Cake.classic(:birthday).known_division(round + 2).join(" "))
   var saves = Saves()
-  saves.remember(party_after(:classic(:birthday), rounds))
+  saves.remember(known_party(:classic(:birthday), rounds: guests - 2))
   tab = open_blank_tab()
   tab.add_touch_screen()
   tab.set_reduced_motion(true)

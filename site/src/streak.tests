@@ -1,9 +1,9 @@
 import test_tabs { BrowserTab, css, wait }
 import time
-import ./helpers { cake_of, party_after }
+import ./helpers { cake_of }
 import ./player {
-  streak, in_bakery, bakery_streak, bakery_button, clock_at, day_label, finish, is_marked,
-  open_quietly, open_saved, pick, pick_day, portions, serve_known, serve_rounds, site, spell,
+  bakery_button, bakery_streak, clock_at, day_label, finish, in_bakery, is_marked, nearly_finish,
+  open_quietly, open_saved, pick, pick_day, portions, serve_known, serve_rounds, site, streak,
 }
 
 with test_tabs
@@ -105,9 +105,7 @@ test "midnight leaves the party alone, though its day can no longer count"
 test "it's the very moment of serving that decides" with Clock = clock_at("2027-03-01T23:50:17Z") {
   (moment, days) = each(("2027-03-01T23:59:58Z", 1), ("2027-03-02T00:00:01Z", 0))
   tab = open_quietly()
-  pick(tab, march_1)
-  serve_known(tab, march_1, 2, 4)
-  spell(tab, march_1.known_division(5).join(" "))
+  nearly_finish(tab, "2027-03-01")
   wait_until(moment)
   tab.click("Serve")
   expect bakery_streak(tab) == "Streak {days} Longest {days}"
