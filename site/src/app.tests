@@ -1,8 +1,8 @@
-import json
-import test_tabs { BrowserTab, css, open_blank_tab, open_tab, wait }
+import test_tabs { BrowserTab, css, open_tab, wait }
 import ./helpers { perfect_party }
-import ./player { cut_birthday_cake, open_quietly, pick, portions, serve_rounds, spell, tap_tiles }
-import ./saves { Saves }
+import ./player {
+  cut_birthday_cake, open_parties, open_quietly, pick, portions, serve_rounds, spell, tap_tiles,
+}
 
 with test_tabs
 
@@ -159,11 +159,7 @@ table opener(sheet: Sheet) -> Str {
 
 test "every dialog opens at its top, however small the window is" {
   set_time_limit(120s)
-  var finished = Saves()
-  finished.remember(perfect_party())
-  tab = open_blank_tab()
-  tab.store(:local, "one-more-guest", json.encode(finished))
-  tab.visit("/")
+  tab = open_parties([perfect_party()])
   wait(1s)
   for (width, height) in [(1366, 620), (844, 390), (320, 480)] {
     tab.resize(width, height)

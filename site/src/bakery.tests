@@ -1,8 +1,7 @@
-import json
 import test_tabs { BrowserTab, css, open_tab, wait }
-import ./helpers { bakers_rounds, hinted, party_after, rowdy_rounds }
-import ./player { open_saved, portions, serve_rounds, type_letters }
-import ./saves { Saves }
+import ./helpers { bakers_rounds, hinted, known_party, rowdy_rounds }
+import ./player { open_parties, open_saved, portions, serve_rounds, type_letters }
+import ./stored { older_winter, older_winter_field, parties_key, stored_text }
 
 with test_tabs
 
@@ -68,7 +67,7 @@ test "two tabs with different cakes keep each other's parties" {
 
 test "a save that can't be read gives a fresh cake" {
   tab = open_tab("/")
-  tab.store(:local, "one-more-guest", "crumbs")
+  tab.store(:local, parties_key, "crumbs")
   tab.reload()
   type_letters(tab, "cat")
   expect portions(tab) == ["cat", "empty"]
@@ -102,7 +101,7 @@ test "a hint costs its cherry in every tab, and goes from them all when one star
   second = open_tab("/")
   first.click("Hint")
   second.press("c")
-  expect second.stored(:local, "one-more-guest")?.contains(`"had_hint":true`) == true
+  expect stored_text(second)?.contains(`"had_hint":true`) == true
   first.click("Hint")
   expect first.count(css(".wish")) == 2
   second.click("Birthday")
@@ -134,12 +133,7 @@ test "one click doesn't wipe out the rounds that have been served" {
 
 // Opens the bakery on a party that has served the baker's first two rounds, and has had a hint.
 fn open_with_two_rounds() -> BrowserTab {
-  var saves = Saves()
-  saves.remember(hinted(party_after(:classic(:birthday), [
-    "chocolate streamers",
-    "locate streams chore",
-  ])))
-  tab = open_saved(json.encode(saves))
+  tab = open_parties([hinted(known_party(:classic(:birthday), rounds: 2))])
   tab.click("Birthday")
   tab
 }
@@ -151,14 +145,14 @@ test "declining to start over leaves the party, its hint, its Undo and its save 
   tab = open_tab("/")
   serve_rounds(tab, bakers_rounds[..2])
   tab.click("Hint")
-  saved = tab.stored(:local, "one-more-guest")
+  saved = stored_text(tab)
   tab.click("Birthday")
   for is_escaping in [false, true] {
     tab.click("Start the Birthday cake over")
     expect question(tab)
       == ["Start the Birthday cake over?", "You'll lose the 2 rounds that you've served."]
     if is_escaping { tab.press("escape") } else { tab.click("Keep playing") }
-    expect question(tab).is_empty() and tab.stored(:local, "one-more-guest") == saved
+    expect question(tab).is_empty() and stored_text(tab) == saved
   }
 
   tab.click("Back to the party")
@@ -171,7 +165,7 @@ test "declining to start over leaves the party, its hint, its Undo and its save 
 test "a double click or a second Enter doesn't agree to start over" {
   set_time_limit(120s)
   tab = open_with_two_rounds()
-  saved = tab.stored(:local, "one-more-guest")
+  saved = stored_text(tab)
 
   // In a low window, the question opens close to the pointer.
   for (width, height) in [(1280, 800), (360, 640), (844, 390), (360, 200)] {
@@ -184,7 +178,7 @@ test "a double click or a second Enter doesn't agree to start over" {
 
   tab.focus("Start the Birthday cake over")
   for _ in 0..4 { tab.press("enter") }
-  expect tab.stored(:local, "one-more-guest") == saved
+  expect stored_text(tab) == saved
 }
 
 test "agreeing to start over makes a new party, which can win the cherry for no hints" {
@@ -227,12 +221,9 @@ test "agreeing to lose two rounds doesn't cover a third that another tab has ser
   expect portions(other) == ["locate", "stem", "core", "rash", "empty"]
 }
 
-// This served FIREPLACE HIBERNATE, and then PALEFACE BRINE THEIR.
-const older_party = `"progress":{"winter":{"served":[[[13,5,8,3,17,0,1,2,7],[4,14,6,12,15,9,10,11,16]],[[17,1,0,3,13,10,2,7],[6,8,5,9,12],[11,4,16,14,15]]],"plates":[[17,1,0,3],[6,8,5,9,12],[11,4,16,14,15],[13,10]],"stand":[2,7],"had_hint":false}}`
-
 test "a party that served a word which has since been removed reopens at that round" {
   best = `"bests":{"winter":{"grumbles":12,"cherries":3}}`
-  tab = open_saved("\{\"cake\":\"winter\",{older_party},{best}}")
+  tab = open_saved("\{\"cake\":\"winter\",{older_winter_field},{best}}")
   expect portions(tab) == ["paleface", "brine", "their"] and tab.is_disabled("Serve")
   tab.press("backspace")
   tab.reload()
@@ -243,7 +234,7 @@ test "a party that served a word which has since been removed reopens at that ro
 }
 
 test "such a party isn't taken for another tab's, so no move is dropped while the storage is full" {
-  tab = open_saved("\{{older_party}}")
+  tab = open_saved(older_winter)
   tab.set_storage_full(true)
   tab.visit("/?cake=winter")
   tab.click(css("#plate-0"))
@@ -252,7 +243,7 @@ test "such a party isn't taken for another tab's, so no move is dropped while th
 }
 
 test "the bakery counts only the rounds that such a party reopens with" {
-  tab = open_saved("\{{older_party}}")
+  tab = open_saved(older_winter)
   tab.click("Birthday")
   expect tab.texts(css("#pick-winter small")) == ["1 round served"]
 }

@@ -2,13 +2,18 @@
 import json
 import random
 import test_tabs { BrowserTab, css, open_tab, wait }
-import ./helpers { about_to_serve, bakers_rounds, cake_of, day_of, hinted, party_after, the_twelve }
+import ./helpers {
+  about_to_serve, bakers_rounds, cake_of, hinted, known_party, party_after, the_twelve,
+}
 import ./player {
-  bakery_streak, day_label, finish, in_bakery, is_marked, nearly_finish, open_quietly, open_saved,
-  pick, portions, serve_rounds, type_letters,
+  bakery_streak, day_label, finish, in_bakery, is_marked, nearly_finish, open_parties, open_quietly,
+  open_saved, pick, portions, quiet_blank_tab, serve_rounds, type_letters,
 }
 import ./saves { Saves }
-import ./stored { days_key, parties_key }
+import ./stored {
+  counted_text, days_key, parties_key, save_elsewhere, save_unheard, saves_of, serve_unheard,
+  stored_saves, stored_text,
+}
 
 with test_tabs
 
@@ -49,9 +54,7 @@ test "a tab that missed another's save still keeps it" {
   tab.set_storage_full(true)
   tab.press("c")
   tab.set_storage_full(false)
-  var theirs = Saves()
-  theirs.remember(party_after(:classic(:winter), ["fireplace hibernate"]))
-  tab.store(:local, parties_key, json.encode(theirs), is_heard: false)
+  save_unheard(tab, party_after(:classic(:winter), ["fireplace hibernate"]))
   tab.press("h")
   tab.reload()
   expect portions(tab) == ["ch", "empty"]
@@ -61,10 +64,7 @@ test "a tab that missed another's save still keeps it" {
 
 test "a best that was set while the storage was full is saved with the next move" {
   set_time_limit(120s)
-  nearly = about_to_serve(:classic(:birthday), bakers_rounds)
-  var start = Saves()
-  start.remember(nearly)
-  first = open_saved(json.encode(start))
+  first = open_parties([about_to_serve(:classic(:birthday), bakers_rounds)])
   second = open_tab("/")
   first.set_storage_full(true)
   first.click("Serve")
@@ -95,20 +95,12 @@ test "a tab whose save failed follows one that has served more of the same cake"
   tab.set_storage_full(true)
   tab.press("c")
   tab.set_storage_full(false)
-  var theirs = Saves()
-  theirs.remember(party_after(:classic(:birthday), ["chocolate streamers"]))
-  tab.store(:local, parties_key, json.encode(theirs))
+  theirs = saves_of([party_after(:classic(:birthday), ["chocolate streamers"])])
+  save_elsewhere(tab, theirs, is_heard: true)
   expect portions(tab) == ["chocolate", "streamers", "empty"]
   tab.click("Birthday")
   tab.click("Start the Birthday cake over")
   expect tab.is_visible("You'll lose the 1 round that you've served.")
-}
-
-// A tab that's frozen, or in the back and forward cache, isn't told of another's saves.
-fn serve_unheard(tab: BrowserTab, rounds: [Str]) {
-  var theirs = Saves()
-  theirs.remember(party_after(:classic(:birthday), rounds))
-  tab.store(:local, parties_key, json.encode(theirs), is_heard: false)
 }
 
 test "starting over asks about rounds that this tab was never told of" {
@@ -163,11 +155,10 @@ fn use_control(tab: BrowserTab, control: Control) {
 
 // Birthday's last round is ready to serve, and Winter has had one.
 fn shared_start() -> Saves {
-  nearly = about_to_serve(:classic(:birthday), bakers_rounds)
-  var start = Saves()
-  start.remember(party_after(:classic(:winter), ["fireplace hibernate"]))
-  start.remember(nearly)
-  start
+  saves_of([
+    known_party(:classic(:winter), rounds: 1),
+    about_to_serve(:classic(:birthday), bakers_rounds),
+  ])
 }
 
 type News = moved | hinted | finished | began_again
@@ -175,7 +166,7 @@ type News = moved | hinted | finished | began_again
 // Another tab serves a round of Winter, and then does something to Birthday.
 fn after_news(news: News) -> Saves {
   var theirs = shared_start()
-  theirs.remember(party_after(:classic(:winter), ["fireplace hibernate", "pierce beneath flair"]))
+  theirs.remember(known_party(:classic(:winter), rounds: 2))
   var birthday = theirs.resume(:classic(:birthday))
   if news == :began_again { birthday = Party(birthday.cake) }
   if news is :moved | :began_again { birthday.move_to_end(0, :plate(0)) }
@@ -185,15 +176,9 @@ fn after_news(news: News) -> Saves {
   theirs
 }
 
-fn stored_saves(tab: BrowserTab) -> Saves {
-  json.decode<Saves>(tab.stored(:local, parties_key) else "")
-}
-
 // It has a move to undo. If the storage was full for that move, its slot has failed.
 fn open_with_undo(was_full: Bool) -> BrowserTab {
-  tab = open_quietly()
-  tab.store(:local, parties_key, json.encode(shared_start()))
-  tab.reload()
+  tab = open_saved(json.encode(shared_start()), tab: quiet_blank_tab())
   tab.set_storage_full(was_full)
   tab.press("backspace")
   tab.press("e")
@@ -206,7 +191,7 @@ test "whatever a tab does while it's behind, the other's parties, hints and best
   control = Control.all[each(0..Control.all.size)]
   theirs = after_news(News.all[each(0..News.all.size)])
   tab = open_with_undo(each(false, true))
-  tab.store(:local, parties_key, json.encode(theirs), is_heard: false)
+  save_elsewhere(tab, theirs, is_heard: false)
   use_control(tab, control)
   stored = stored_saves(tab)
   expect stored.progress == theirs.progress and stored.bests == theirs.bests
@@ -223,7 +208,7 @@ test "a tab that's behind on another cake alone does just what it would have don
   var outcomes = List<Saves>()
   for is_heard in [true, false] {
     tab = open_with_undo(was_full)
-    tab.store(:local, parties_key, json.encode(theirs), is_heard: is_heard)
+    save_elsewhere(tab, theirs, is_heard: is_heard)
     use_control(tab, control)
     outcomes.push(stored_saves(tab))
     tab.close()
@@ -237,7 +222,7 @@ test "agreeing to start over doesn't cover a party that another tab has begun si
   tab.click("Birthday")
   tab.click("Start the Birthday cake over")
   theirs = after_news(:began_again)
-  tab.store(:local, parties_key, json.encode(theirs), is_heard: false)
+  save_elsewhere(tab, theirs, is_heard: false)
   tab.click("Start over")
   expect stored_saves(tab) == theirs and portions(tab) == ["a", "empty"]
 }
@@ -298,9 +283,7 @@ fn serve_last_round(tab: BrowserTab) {
 test "a last round that's served too late, and dropped, doesn't count its day" {
   tab = open_quietly()
   nearly_finish(tab, "2027-03-01")
-  var theirs = Saves()
-  theirs.remember(hinted(Party(cake_of("2027-03-01"))))
-  tab.store(:local, parties_key, json.encode(theirs), is_heard: false)
+  save_unheard(tab, hinted(Party(cake_of("2027-03-01"))))
   tab.click("Serve")
   expect portions(tab) == ["empty", "empty"] and bakery_streak(tab) == "Streak 0 Longest 0"
 }
@@ -341,12 +324,7 @@ test "a day that couldn't be saved is kept by the first save after midnight, whi
 test "a tab that wasn't told of a counted day keeps it when it counts another" {
   tab = open_quietly()
   nearly_finish(tab, "2027-03-01")
-  tab.store(
-    :local,
-    days_key,
-    "\{\"numbers\":[{day_of("2027-02-28").day_number()}]}",
-    is_heard: false,
-  )
+  tab.store(:local, days_key, counted_text("2027-02-28"), is_heard: false)
   tab.set_storage_full(each(false, true))
   serve_last_round(tab)
   tab.set_storage_full(false)
@@ -358,7 +336,7 @@ test "a tab that wasn't told of a counted day keeps it when it counts another" {
 test "no tab takes a day back, even one that saves what it had before the day was finished" {
   (first, second) = (open_quietly(), open_tab("/"))
   nearly_finish(first, "2027-03-01")
-  earlier = first.stored(:local, parties_key)
+  earlier = stored_text(first)
   pick(second, cake_of("2027-03-01"))
   serve_last_round(first)
   second.press("escape")

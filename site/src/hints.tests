@@ -1,5 +1,6 @@
 import test_tabs { css, open_tab }
 import ./player { serve_rounds, spell, type_letters }
+import ./stored { stored_text }
 
 with test_tabs
 
@@ -41,7 +42,7 @@ test "a reload clears the hint cards, but not the fact that there was a hint" {
   tab.reload()
   tab.press("c")
   expect tab.count(css(".wish")) == 0
-  expect tab.stored(:local, "one-more-guest")?.contains(`"had_hint":true`) == true
+  expect stored_text(tab)?.contains(`"had_hint":true`) == true
 }
 
 test "a hint doesn't follow the player to another cake" {

@@ -1,11 +1,12 @@
 import json
 import test_tabs { BrowserTab, css, open_blank_tab, open_tab, wait }
-import ./helpers { cake_of, day_of, hinted, known_party, party_after, perfect_party }
+import ./helpers { cake_of, hinted, known_party, party_after, perfect_party }
 import ./player {
   bakery_button, bakery_streak, clock_at, finish, icing, open_quietly, open_saved, pick, portions,
   serve_rounds, streak,
 }
 import ./saves { Saves }
+import ./stored { counted_text, days_key, older_winter, stored_saves, stored_text }
 
 with test_tabs
 
@@ -86,10 +87,10 @@ test "a link that can't be followed opens what would have opened, with a notice"
   tab = open_tab("/?cake={name}")
   expect on_table(tab) == "Birthday" and tab.is_visible(notice)
   pick(tab, :classic(:circus))
-  saved = tab.stored(:local, "one-more-guest")
+  saved = stored_text(tab)
   tab.visit("/?cake={name}")
   expect on_table(tab) == "Circus" and tab.is_visible(notice) and tab.address() == "/"
-  expect tab.stored(:local, "one-more-guest") == saved
+  expect stored_text(tab) == saved
   tab.reload()
   expect on_table(tab) == "Circus" and not tab.is_visible(notice)
 }
@@ -143,9 +144,6 @@ test "a link to the cake that another tab is playing leaves that tab its hint an
   expect portions(first) == ["empty", "empty"]
 }
 
-// This served FIREPLACE HIBERNATE, and then PALEFACE BRINE THEIR, which is now refused.
-const older_winter = `{"progress":{"winter":{"served":[[[13,5,8,3,17,0,1,2,7],[4,14,6,12,15,9,10,11,16]],[[17,1,0,3,13,10,2,7],[6,8,5,9,12],[11,4,16,14,15]]],"plates":[[17,1,0,3],[6,8,5,9,12],[11,4,16,14,15],[13,10]],"stand":[2,7],"had_hint":false}}}`
-
 test "no link changes a saved party, hint, best or counted day" {
   var before = json.decode<Saves>(older_winter)
   before.remember(hinted(perfect_party()))
@@ -153,15 +151,14 @@ test "no link changes a saved party, hint, best or counted day" {
 
   // Today's cake was finished early, so it hasn't counted.
   before.remember(known_party(cake_of("2027-03-01")))
-  tab = open_saved(json.encode(before))
-  days = "\{\"numbers\":[{day_of("2027-02-27").day_number()}]}"
-  tab.store(:local, "one-more-guest-counted", days)
+  days = counted_text("2027-02-27")
+  tab = open_saved(json.encode(before), days: days)
   for name in ["winter", "birthday", "2027-02-14", "2027-03-01", "2027-03-01", "garden", "wintr"] {
     tab.visit("/?cake={name}")
     wait(1s)
-    after = json.decode<Saves>(tab.stored(:local, "one-more-guest") else "")
+    after = stored_saves(tab)
     expect after.progress == before.progress and after.bests == before.bests
-    expect tab.stored(:local, "one-more-guest-counted") == days
+    expect tab.stored(:local, days_key) == days
     expect after.last_open().name() == name or name == "wintr"
   }
 

@@ -1,10 +1,9 @@
 // The page is played beside a plain model of the rules, which keeps a list of tiles for each plate.
-import json
 import random
-import test_tabs { BrowserTab, css, open_blank_tab, open_tab }
+import test_tabs { BrowserTab, css, open_tab }
 import ./helpers { about_to_serve, plain_cost, plain_sulks, rowdy_rounds }
-import ./player { portions }
-import ./saves { Saves }
+import ./player { open_parties, portions }
+import ./stored { saves_of, stored_saves }
 import ./words
 
 with test_tabs
@@ -145,13 +144,8 @@ fn play(tab: BrowserTab, step: Step) {
 // Opens a party in which this round is ready to be served. Its second round has an argument.
 fn open_at(round: Int) -> (BrowserTab, Model) {
   party = about_to_serve(:classic(:birthday), rowdy_rounds[..round + 1])
-  var saves = Saves()
-  saves.remember(party)
-  tab = open_blank_tab()
-  tab.store(:local, "one-more-guest", json.encode(saves))
-  tab.visit("/")
-
-  progress = saves.progress["birthday"]
+  tab = open_parties([party])
+  progress = saves_of([party]).progress["birthday"]
   var model = Model { now: Table { served: progress.served, plates: progress.plates } }
   model.choose_newcomer()
   (tab, model)
@@ -167,7 +161,7 @@ fn expect_agreement(tab: BrowserTab, model: Model) {
   expect table.is_over() or tab.is_disabled("Serve") != table.can_serve()
 
   // Every step is saved at once.
-  saved = json.decode<Saves>(tab.stored(:local, "one-more-guest") else "").progress["birthday"]
+  saved = stored_saves(tab).progress["birthday"]
   expect Table { served: saved.served, plates: saved.plates } == table
   expect saved.had_hint == model.had_hint
 }

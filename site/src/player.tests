@@ -1,19 +1,42 @@
 // The steps and questions that the page tests share.
 import clock { FakeClock }
+import json
 import test_tabs { BrowserTab, css, open_blank_tab, wait }
 import time
 import ./cakes { Cake }
 import ./helpers { cake_of, known_rounds }
+import ./party { Party }
+import ./stored { days_key, muted_key, parties_key, saves_of }
 
 // Where the tests' tabs find the page.
 pub const site = "https://page.test/"
 
-// Opens the page in a browser that has this save already.
-pub fn open_saved(save: Str) -> BrowserTab {
-  tab = open_blank_tab()
-  tab.store(:local, "one-more-guest", save)
-  tab.visit("/")
+// With the doorbell off, a test can serve rounds without needing Chromium, which is much slower.
+pub fn quiet_blank_tab(zone: Str = "UTC", browser: Str = "tab") -> BrowserTab {
+  tab = open_blank_tab(browser: browser)
+  tab.set_time_zone(zone)
+  tab.store(:local, muted_key, "true")
   tab
+}
+
+pub fn open_quietly(zone: Str = "UTC", browser: Str = "tab", address: Str = "/") -> BrowserTab {
+  tab = quiet_blank_tab(zone: zone, browser: browser)
+  tab.visit(address)
+  tab
+}
+
+// Opens the page in a browser that has this save, and these counted days, already. Pass a blank
+// `tab` if it has to be set up first.
+pub fn open_saved(save: Str, days: Str? = none, tab: BrowserTab? = none) -> BrowserTab {
+  opened = tab else open_blank_tab()
+  opened.store(:local, parties_key, save)
+  opened.store(:local, days_key, days)
+  opened.visit("/")
+  opened
+}
+
+pub fn open_parties(parties: [Party], tab: BrowserTab? = none) -> BrowserTab {
+  open_saved(json.encode(saves_of(parties)), tab: tab)
 }
 
 // The letters on each plate, as a screen reader would give them.
@@ -74,15 +97,6 @@ pub fn icing(tab: BrowserTab) -> Text { tab.texts(css(".tile")).join("").lower_a
 // A test that doesn't provide this begins on March 1, 2027, just after 09:00 UTC.
 pub fn clock_at(moment: Str) -> FakeClock {
   FakeClock { ms: (time.parse(moment) else panic("that isn't a moment")).ms() }
-}
-
-// With the doorbell off, a test can serve rounds without needing Chromium, which is much slower.
-pub fn open_quietly(zone: Str = "UTC", browser: Str = "tab", address: Str = "/") -> BrowserTab {
-  tab = open_blank_tab(browser: browser)
-  tab.set_time_zone(zone)
-  tab.store(:local, "one-more-guest-muted", "true")
-  tab.visit(address)
-  tab
 }
 
 // Serves the baker's divisions for this many guests, and for each number up to `to`.

@@ -1,11 +1,10 @@
 import ./helpers { arrange, cake_of, hinted, known_party, party_after, perfect_party, rowdy_rounds }
+import ./stored { saves_of }
 
 test "a party comes back as it was left, and each cake has its own" {
   var party = party_after(:classic(:birthday), ["chocolate streamers"])
   arrange(edit party, "locate stream oh")
-  var saves = Saves {}
-  saves.remember(hinted(party))
-  saves.remember(Party(:classic(:winter)))
+  saves = saves_of([hinted(party), Party(:classic(:winter))])
   resumed = json.decode<Saves>(json.encode(saves)).resume(:classic(:birthday))
   expect resumed.last_words() == ["chocolate", "streamers"]
   expect resumed.plates.portions() == ["locate", "stream", "oh"]
@@ -30,8 +29,7 @@ test "any party comes back through the saved text" (
   }
 
   if had_hint { party.note_hint() }
-  var saves = Saves {}
-  saves.remember(party)
+  saves = saves_of([party])
   loaded = json.decode<Saves>(json.encode(saves))
   expect loaded == saves
   resumed = loaded.resume(loaded.last_open())
@@ -43,8 +41,7 @@ test "any party comes back through the saved text" (
 }
 
 test "a saved round that breaks the rules is refused, and so is all that follows it" {
-  var saves = Saves {}
-  saves.remember(perfect_party())
+  var saves = saves_of([perfect_party()])
 
   // The newcomer's word in the second round is CHORE, which this makes EROHC.
   saves.progress["birthday"].served[1][2].reverse()
@@ -54,8 +51,7 @@ test "a saved round that breaks the rules is refused, and so is all that follows
 
 test "only a better party changes a best" {
   rowdy = party_after(:classic(:birthday), rowdy_rounds)
-  var saves = Saves {}
-  saves.remember(rowdy)
+  var saves = saves_of([rowdy])
   expect saves.bests.get("birthday") == Best { grumbles: 18, cherries: 1 }
   saves.remember(hinted(perfect_party()))
   expect saves.bests.get("birthday") == Best { grumbles: 12, cherries: 2 }
@@ -85,8 +81,7 @@ test "a save that's been tampered with still gives a whole cake" (progress: Prog
 test "two dates that share a recipe each have their own party" {
   (first, again) = (cake_of("2027-01-01"), cake_of("2028-01-02"))
   expect first.letters() == again.letters()
-  var saves = Saves()
-  saves.remember(hinted(known_party(first, rounds: 1)))
+  var saves = saves_of([hinted(known_party(first, rounds: 1))])
   expect saves.last_open() == first and saves.resume(first).served.size == 1
   expect saves.resume(again) == Party(again) and not saves.resume(again).had_hint
   saves.remember(Party(:classic(:winter)))
@@ -99,8 +94,7 @@ OlderSaves is Json
 
 test "a tab with the older release keeps the days' parties" {
   cake = cake_of("2027-03-01")
-  var saves = Saves()
-  saves.remember(known_party(cake, rounds: 1))
+  saves = saves_of([known_party(cake, rounds: 1)])
   resaved = json.encode(json.decode<OlderSaves>(json.encode(saves)))
   expect json.decode<Saves>(resaved).resume(cake).served.size == 1
 }

@@ -1,22 +1,18 @@
-import json
 import test_tabs { BoundingBox, BrowserTab, css, open_blank_tab, wait }
 import ./helpers { cake_of, known_party, the_twelve }
-import ./player { bakery_button, clock_at, finish, pick, portions, serve_rounds, spell }
-import ./saves { Saves }
+import ./player {
+  bakery_button, clock_at, finish, open_parties, pick, portions, serve_rounds, spell,
+}
 
 with test_tabs
 
 // Opens the birthday party just as the last of these guests has come.
 fn open_on_phone(width: Int, height: Int, guests: Int) -> BrowserTab {
-  var saves = Saves()
-  saves.remember(known_party(:classic(:birthday), rounds: guests - 2))
   tab = open_blank_tab()
   tab.add_touch_screen()
   tab.set_reduced_motion(true)
   tab.resize(width, height)
-  tab.store(:local, "one-more-guest", json.encode(saves))
-  tab.visit("/")
-  tab
+  open_parties([known_party(:classic(:birthday), rounds: guests - 2)], tab: tab)
 }
 
 fn is_within(box: BoundingBox, width: Int, height: Int) -> Bool {

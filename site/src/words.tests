@@ -1,6 +1,10 @@
 import test_tabs
-import ./helpers { all_cakes, the_twelve, can_spell, day_of, fingerprint }
-import ./player { bakery_button, clock_at, day_label, open_quietly, portions, serve_rounds, spell }
+import ./helpers { all_cakes, can_spell, fingerprint, the_twelve }
+import ./player {
+  bakery_button, clock_at, day_label, open_quietly, open_saved, portions, quiet_blank_tab,
+  serve_rounds, spell,
+}
+import ./stored { counted_text, stored_text }
 
 expect is_word("chocolate") and is_word("ace") and is_word("gnu")
 expect not is_word("") and not is_word("at") and not is_word("choco") and not is_word("ace act")
@@ -144,19 +148,12 @@ const older_march_14 = `{"day":"2027-03-14","progress":{"2027-03-14":{"served":[
 
 test "a day that served a slur reopens at that round, and keeps its best and its place in a streak"
     with test_tabs, Clock = clock_at("2027-10-01T09:00:00Z") {
-  tab = open_quietly()
-  tab.store(:local, "one-more-guest", older_march_14)
-  tab.store(
-    :local,
-    "one-more-guest-counted",
-    "\{\"numbers\":[{day_of("2027-03-14").day_number()}]}",
-  )
-  tab.reload()
+  tab = open_saved(older_march_14, days: counted_text("2027-03-14"), tab: quiet_blank_tab())
   expect portions(tab) == ["coloreds", "elusive", "fit"] and tab.is_disabled("Serve")
   tab.press("backspace")
   tab.reload()
   expect portions(tab) == ["coloreds", "elusive", "fi"]
-  expect tab.stored(:local, "one-more-guest")?.contains(`"2027-03-14":{"grumbles":14,`) == true
+  expect stored_text(tab)?.contains(`"2027-03-14":{"grumbles":14,`) == true
   tab.click(bakery_button)
   for _ in 3..10 { tab.click("Previous month") }
   expect day_label(tab, "2027-03-14")
