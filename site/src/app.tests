@@ -1,14 +1,15 @@
 import test_tabs { BrowserTab, css, open_tab, wait }
 import ./helpers { perfect_party }
 import ./player {
-  cut_birthday_cake, open_parties, open_quietly, pick, portions, serve_rounds, spell, tap_tiles,
+  cut_birthday_cake, icing, open_parties, open_quietly, pick, portions, serve_rounds, spell,
+  tap_tiles,
 }
 
 with test_tabs
 
 test "the cake loses a slice for each letter that's tapped, and gets it back" {
   tab = open_tab("/")
-  expect tab.texts(css(".tile")).join("").lower_ascii() == "amerschocolatestre"
+  expect icing(tab) == "amerschocolatestre"
   expect portions(tab) == ["empty", "empty"] and tab.count(css(".slice")) == 18
   tap_tiles(tab, [5, 0, 12])
   expect portions(tab) == ["cat", "empty"] and tab.count(css(".slice")) == 15
@@ -130,8 +131,7 @@ test "the page stands up to aimless clicking" {
 
 test "the page fits a small phone, even on the cake with the longest name" {
   tab = open_tab("/")
-  tab.click("Birthday")
-  tab.click(css("#pick-stargazing"))
+  pick(tab, :classic(:stargazing))
   tab.resize(320, 640)
   wait(2s)
   expect not tab.overflows_horizontally(css("header"))

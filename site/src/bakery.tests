@@ -1,6 +1,9 @@
 import test_tabs { BrowserTab, css, open_tab, wait }
 import ./helpers { bakers_rounds, hinted, known_party, rowdy_rounds }
-import ./player { open_parties, open_saved, portions, serve_rounds, type_letters }
+import ./player {
+  icing, on_table, open_parties, open_saved, pick, portions, question, serve_rounds,
+  start_birthday_over, type_letters,
+}
 import ./stored { older_winter, older_winter_field, parties_key, stored_text }
 
 with test_tabs
@@ -15,11 +18,11 @@ test "a party survives a reload and a visit to another cake" {
   tab.click("Birthday")
   expect tab.texts(css("#pick-birthday small")) == ["1 round served"]
   tab.click(css("#pick-winter"))
-  expect tab.texts(css(".tile")).join("").lower_ascii() == "lacehibernatefirep"
+  expect icing(tab) == "lacehibernatefirep"
   expect tab.is_disabled("Undo")
   tab.reload()
-  tab.click("Winter")
-  tab.click(css("#pick-birthday"))
+  expect on_table(tab) == "Winter"
+  pick(tab, :classic(:birthday))
   expect portions(tab) == ["cocolate", "stremers", "ha"]
   expect tab.texts(css(".total b")) == ["2"]
 }
@@ -28,8 +31,7 @@ test "picking the cake that's already out leaves its hint and its Undo alone" {
   tab = open_tab("/")
   type_letters(tab, "ch")
   tab.click("Hint")
-  tab.click("Birthday")
-  tab.click(css("#pick-birthday"))
+  pick(tab, :classic(:birthday))
   expect tab.count(css(".wish")) == 2
   tab.click("Undo")
   expect portions(tab) == ["c", "empty"]
@@ -40,8 +42,7 @@ test "starting over brings back the whole cake, and keeps the best score" {
   tab = open_tab("/")
   serve_rounds(tab, rowdy_rounds)
   tab.reload()
-  tab.click("Birthday")
-  tab.click("Start the Birthday cake over")
+  start_birthday_over(tab)
   expect portions(tab) == ["empty", "empty"] and tab.count(css(".slice")) == 18
   tab.click("Birthday")
   expect tab.texts(css("#pick-birthday small")) == ["Best 18, baker 12"]
@@ -51,17 +52,15 @@ test "starting over brings back the whole cake, and keeps the best score" {
 test "two tabs with different cakes keep each other's parties" {
   first = open_tab("/")
   second = open_tab("/")
-  second.click("Birthday")
-  second.click(css("#pick-winter"))
+  pick(second, :classic(:winter))
   for (one, other) in [("c", "f"), ("h", "i")] {
     first.press(one)
     second.press(other)
   }
 
   first.reload()
-  expect portions(first) == ["fi", "empty"]
-  first.click("Winter")
-  first.click(css("#pick-birthday"))
+  expect on_table(first) == "Winter" and portions(first) == ["fi", "empty"]
+  pick(first, :classic(:birthday))
   expect portions(first) == ["ch", "empty"]
 }
 
@@ -88,8 +87,7 @@ test "a tab keeps its party, its hint and its Undo while another plays a differe
   second = open_tab("/")
   type_letters(first, "ch")
   first.click("Hint")
-  second.click("Birthday")
-  second.click(css("#pick-winter"))
+  pick(second, :classic(:winter))
   second.press("f")
   expect first.count(css(".wish")) == 2
   first.click("Undo")
@@ -104,8 +102,7 @@ test "a hint costs its cherry in every tab, and goes from them all when one star
   expect stored_text(second)?.contains(`"had_hint":true`) == true
   first.click("Hint")
   expect first.count(css(".wish")) == 2
-  second.click("Birthday")
-  second.click("Start the Birthday cake over")
+  start_birthday_over(second)
   expect first.count(css(".wish")) == 0 and portions(first) == ["empty", "empty"]
 }
 
@@ -116,8 +113,7 @@ test "moves that couldn't be saved aren't given up for an older save" {
   first.set_storage_full(true)
   first.press("h")
   first.set_storage_full(false)
-  second.click("Birthday")
-  second.click(css("#pick-winter"))
+  pick(second, :classic(:winter))
   expect portions(first) == ["ch", "empty"]
 }
 
@@ -125,8 +121,7 @@ test "one click doesn't wipe out the rounds that have been served" {
   set_time_limit(120s)
   tab = open_tab("/")
   serve_rounds(tab, bakers_rounds[..2])
-  tab.click("Birthday")
-  tab.click("Start the Birthday cake over")
+  start_birthday_over(tab)
   tab.reload()
   expect portions(tab) == ["locate", "streams", "chore", "empty"]
 }
@@ -137,8 +132,6 @@ fn open_with_two_rounds() -> BrowserTab {
   tab.click("Birthday")
   tab
 }
-
-fn question(tab: BrowserTab) -> List<Text> { tab.texts(css("dialog.confirm :is(h2, p)")) }
 
 test "declining to start over leaves the party, its hint, its Undo and its save alone" {
   set_time_limit(120s)
@@ -203,8 +196,7 @@ test "agreeing to start over makes a new party, which can win the cherry for no 
 test "a party with nothing served starts over without a question" {
   tab = open_tab("/")
   type_letters(tab, "choc")
-  tab.click("Birthday")
-  tab.click("Start the Birthday cake over")
+  start_birthday_over(tab)
   expect tab.count(css("dialog")) == 0 and portions(tab) == ["empty", "empty"]
 }
 

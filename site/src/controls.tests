@@ -1,11 +1,10 @@
 import test_tabs { css, open_tab }
-import ./helpers { cakes_from, the_twelve, arrange, can_spell }
-import ./player { serve_rounds, spell, type_letters }
+import ./helpers { arrange, cakes_from, can_spell, the_twelve }
+import ./player { pick, serve_rounds, spell, type_letters }
 
 test "the player isn't sent looking for a second word that isn't there" with test_tabs {
   tab = open_tab("/")
-  tab.click("Birthday")
-  tab.click(css("#pick-halloween"))
+  pick(tab, :classic(:halloween))
 
   // This runs clockwise too, but it takes the S of SCARECROW.
   type_letters(tab, "nightmares")
@@ -19,8 +18,7 @@ test "the player isn't sent looking for a second word that isn't there" with tes
 test "a slur can't be served" with test_tabs {
   set_time_limit(120s)
   tab = open_tab("/")
-  tab.click("Birthday")
-  tab.click(css("#pick-winter"))
+  pick(tab, :classic(:winter))
   serve_rounds(tab, ["fireplace hibernate"])
   spell(tab, "paleface brine their")
   expect tab.is_disabled("Serve")

@@ -7,7 +7,7 @@ import ./helpers {
 }
 import ./player {
   bakery_streak, day_label, finish, in_bakery, is_marked, nearly_finish, open_parties, open_quietly,
-  open_saved, pick, portions, quiet_blank_tab, serve_rounds, type_letters,
+  open_saved, pick, portions, quiet_blank_tab, serve_rounds, start_birthday_over, type_letters,
 }
 import ./saves { Saves }
 import ./stored {
@@ -85,8 +85,7 @@ test "a round that couldn't be saved isn't lost to a tab that starts over withou
   first.set_storage_full(true)
   serve_rounds(first, ["chocolate streamers"])
   first.set_storage_full(false)
-  second.click("Birthday")
-  second.click("Start the Birthday cake over")
+  start_birthday_over(second)
   for tab in [first, second] { expect portions(tab) == ["chocolate", "streamers", "empty"] }
 }
 
@@ -98,8 +97,7 @@ test "a tab whose save failed follows one that has served more of the same cake"
   theirs = saves_of([party_after(:classic(:birthday), ["chocolate streamers"])])
   save_elsewhere(tab, theirs, is_heard: true)
   expect portions(tab) == ["chocolate", "streamers", "empty"]
-  tab.click("Birthday")
-  tab.click("Start the Birthday cake over")
+  start_birthday_over(tab)
   expect tab.is_visible("You'll lose the 1 round that you've served.")
 }
 
@@ -146,8 +144,7 @@ fn use_control(tab: BrowserTab, control: Control) {
     :serve => tab.click("Serve")
     :pick => for cake in [Cake.classic(:winter), :classic(:birthday)] { pick(tab, cake) }
     :start_over => {
-      tab.click("Birthday")
-      tab.click("Start the Birthday cake over")
+      start_birthday_over(tab)
       if tab.count(css("dialog.confirm")) > 0 { tab.click("Keep playing") }
     }
   }
@@ -219,8 +216,7 @@ test "a tab that's behind on another cake alone does just what it would have don
 
 test "agreeing to start over doesn't cover a party that another tab has begun since, unheard" {
   tab = open_with_undo(false)
-  tab.click("Birthday")
-  tab.click("Start the Birthday cake over")
+  start_birthday_over(tab)
   theirs = after_news(:began_again)
   save_elsewhere(tab, theirs, is_heard: false)
   tab.click("Start over")

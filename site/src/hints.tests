@@ -1,5 +1,5 @@
 import test_tabs { css, open_tab }
-import ./player { serve_rounds, spell, type_letters }
+import ./player { pick, serve_rounds, spell, type_letters }
 import ./stored { stored_text }
 
 with test_tabs
@@ -49,7 +49,6 @@ test "a hint doesn't follow the player to another cake" {
   tab = open_tab("/")
   tab.click("Hint")
   expect tab.count(css(".wish")) == 2
-  tab.click("Birthday")
-  tab.click(css("#pick-winter"))
+  pick(tab, :classic(:winter))
   expect tab.count(css(".wish")) == 0
 }

@@ -1,9 +1,9 @@
 import json
-import test_tabs { BrowserTab, css, open_blank_tab, open_tab, wait }
+import test_tabs { css, open_blank_tab, open_tab, wait }
 import ./helpers { cake_of, hinted, known_party, party_after, perfect_party }
 import ./player {
-  bakery_button, bakery_streak, clock_at, finish, icing, open_quietly, open_saved, pick, portions,
-  serve_rounds, streak,
+  bakery_button, bakery_streak, clock_at, finish, icing, on_table, open_quietly, open_saved, pick,
+  portions, serve_rounds, streak,
 }
 import ./saves { Saves }
 import ./stored { counted_text, days_key, older_winter, stored_saves, stored_text }
@@ -11,8 +11,6 @@ import ./stored { counted_text, days_key, older_winter, stored_saves, stored_tex
 with test_tabs
 
 const notice = "That cake isn't in the bakery."
-
-fn on_table(tab: BrowserTab) -> Text { tab.texts(bakery_button).join("") }
 
 test "a link opens a day's cake on a first visit, and finishing it starts a streak" {
   tab = open_quietly(address: "/?cake=2027-03-01")

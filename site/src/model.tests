@@ -2,7 +2,7 @@
 import random
 import test_tabs { BrowserTab, css, open_tab }
 import ./helpers { about_to_serve, plain_cost, plain_sulks, rowdy_rounds }
-import ./player { open_parties, portions }
+import ./player { on_table, open_parties, pick, portions, start_birthday_over }
 import ./stored { saves_of, stored_saves }
 import ./words
 
@@ -121,14 +121,12 @@ fn play(tab: BrowserTab, step: Step) {
     :hint => tab.press("?")
     :reload => tab.reload()
     :look_away => {
-      tab.click("Birthday")
-      tab.click(css("#pick-winter"))
-      tab.click("Winter")
-      tab.click(css("#pick-birthday"))
+      pick(tab, :classic(:winter))
+      expect on_table(tab) == "Winter"
+      pick(tab, :classic(:birthday))
     }
     :start_over(answer) => {
-      tab.click("Birthday")
-      tab.click("Start the Birthday cake over")
+      start_birthday_over(tab)
       if tab.count(css("dialog.confirm")) == 0 { return }
       match answer {
         :agree => tab.click("Start over")

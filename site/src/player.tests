@@ -86,10 +86,20 @@ pub fn serve_rounds(tab: BrowserTab, rounds: [Str]) {
 
 pub const bakery_button = css(`[data-tip="Pick a cake"]`)
 
+pub fn on_table(tab: BrowserTab) -> Text { tab.texts(bakery_button).join("") }
+
 pub fn pick(tab: BrowserTab, cake: Cake) {
   tab.click(bakery_button)
   tab.click(css("#pick-{cake.name()}"))
 }
+
+// This stops at the question, if one is asked.
+pub fn start_birthday_over(tab: BrowserTab) {
+  tab.click("Birthday")
+  tab.click("Start the Birthday cake over")
+}
+
+pub fn question(tab: BrowserTab) -> List<Text> { tab.texts(css("dialog.confirm :is(h2, p)")) }
 
 // The letters round the cake, clockwise from the top.
 pub fn icing(tab: BrowserTab) -> Text { tab.texts(css(".tile")).join("").lower_ascii() }

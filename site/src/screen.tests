@@ -104,8 +104,7 @@ test "on a small phone, neither the doorbell nor the longest words cover anythin
   set_time_limit(120s)
   (width, height) = each((360, 640), (844, 390))
   tab = open_on_phone(width, height, 2)
-  tab.click("Birthday")
-  tab.click(css("#pick-safari"))
+  pick(tab, :classic(:safari))
   for _ in 0..3 { tab.press("?") }
   expect tab.texts(css(".wish")).join(" ").lower_ascii() == "rhinoceros anteater"
   expect_all_in_view(tab, width, height)

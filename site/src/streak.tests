@@ -2,8 +2,9 @@ import test_tabs { BrowserTab, css, wait }
 import time
 import ./helpers { cake_of }
 import ./player {
-  bakery_button, bakery_streak, clock_at, day_label, finish, in_bakery, is_marked, nearly_finish,
-  open_quietly, open_saved, pick, pick_day, portions, serve_known, serve_rounds, site, streak,
+  bakery_button, bakery_streak, clock_at, day_label, finish, icing, in_bakery, is_marked,
+  nearly_finish, open_quietly, open_saved, pick, pick_day, portions, question, serve_known,
+  serve_rounds, site, streak,
 }
 
 with test_tabs
@@ -86,7 +87,7 @@ test "midnight leaves the party alone, though its day can no longer count"
   expect tab.texts(css(".shelf b"))[0] == "March 2, 2027"
   expect day_label(tab, "2027-03-01") == "March 1, 2027, begun"
   tab.click("Start the March 1, 2027 cake over")
-  expect tab.texts(css("dialog.confirm :is(h2, p)"))
+  expect question(tab)
     == ["Start the March 1, 2027 cake over?", "You'll lose the 2 rounds that you've served."]
   tab.click("Keep playing")
   tab.click("Back to the party")
@@ -135,7 +136,7 @@ test "a cake that's finished a day early doesn't count, even when it's open on i
     with Clock = clock_at("2027-03-01T20:00:00Z") {
   tokyo = open_quietly(zone: "Asia/Tokyo")
   pick_day(tokyo, "2027-03-01")
-  expect player.icing(tokyo) == march_1.letters()
+  expect icing(tokyo) == march_1.letters()
   pick(tokyo, march_2)
   serve_known(tokyo, march_2, 2, 2)
   tokyo.close()
