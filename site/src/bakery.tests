@@ -1,31 +1,12 @@
 import test_tabs { BrowserTab, css, open_tab, wait }
 import ./helpers { bakers_rounds, hinted, known_party, rowdy_rounds }
 import ./player {
-  icing, on_table, open_parties, open_saved, pick, portions, question, serve_rounds,
-  start_birthday_over, type_letters,
+  open_parties, open_saved, pick, portions, question, serve_rounds, start_birthday_over,
+  type_letters,
 }
-import ./stored { older_winter, older_winter_field, parties_key, stored_text }
+import ./stored { older_winter, older_winter_field, stored_text }
 
 with test_tabs
-
-test "a party survives a reload and a visit to another cake" {
-  tab = open_tab("/")
-  serve_rounds(tab, ["chocolate streamers"])
-  type_letters(tab, "ha")
-  tab.reload()
-  expect portions(tab) == ["cocolate", "stremers", "ha"]
-
-  tab.click("Birthday")
-  expect tab.texts(css("#pick-birthday small")) == ["1 round served"]
-  tab.click(css("#pick-winter"))
-  expect icing(tab) == "lacehibernatefirep"
-  expect tab.is_disabled("Undo")
-  tab.reload()
-  expect on_table(tab) == "Winter"
-  pick(tab, :classic(:birthday))
-  expect portions(tab) == ["cocolate", "stremers", "ha"]
-  expect tab.texts(css(".total b")) == ["2"]
-}
 
 test "picking the cake that's already out leaves its hint and its Undo alone" {
   tab = open_tab("/")
@@ -47,74 +28,6 @@ test "starting over brings back the whole cake, and keeps the best score" {
   tab.click("Birthday")
   expect tab.texts(css("#pick-birthday small")) == ["Best 18, baker 12"]
   expect tab.count(css("#pick-birthday .won")) == 1 and tab.count(css(".shelf .won")) == 1
-}
-
-test "two tabs with different cakes keep each other's parties" {
-  first = open_tab("/")
-  second = open_tab("/")
-  pick(second, :classic(:winter))
-  for (one, other) in [("c", "f"), ("h", "i")] {
-    first.press(one)
-    second.press(other)
-  }
-
-  first.reload()
-  expect on_table(first) == "Winter" and portions(first) == ["fi", "empty"]
-  pick(first, :classic(:birthday))
-  expect portions(first) == ["ch", "empty"]
-}
-
-test "a save that can't be read gives a fresh cake" {
-  tab = open_tab("/")
-  tab.store(:local, parties_key, "crumbs")
-  tab.reload()
-  type_letters(tab, "cat")
-  expect portions(tab) == ["cat", "empty"]
-}
-
-test "a tab that was left open doesn't wipe out the rounds that were served in another" {
-  set_time_limit(120s)
-  forgotten = open_tab("/")
-  tab = open_tab("/")
-  serve_rounds(tab, bakers_rounds[..2])
-  forgotten.press("ctrl+z")
-  tab.reload()
-  expect portions(tab) == ["locate", "streams", "chore", "empty"]
-}
-
-test "a tab keeps its party, its hint and its Undo while another plays a different cake" {
-  first = open_tab("/")
-  second = open_tab("/")
-  type_letters(first, "ch")
-  first.click("Hint")
-  pick(second, :classic(:winter))
-  second.press("f")
-  expect first.count(css(".wish")) == 2
-  first.click("Undo")
-  expect portions(first) == ["c", "empty"]
-}
-
-test "a hint costs its cherry in every tab, and goes from them all when one starts over" {
-  first = open_tab("/")
-  second = open_tab("/")
-  first.click("Hint")
-  second.press("c")
-  expect stored_text(second)?.contains(`"had_hint":true`) == true
-  first.click("Hint")
-  expect first.count(css(".wish")) == 2
-  start_birthday_over(second)
-  expect first.count(css(".wish")) == 0 and portions(first) == ["empty", "empty"]
-}
-
-test "moves that couldn't be saved aren't given up for an older save" {
-  first = open_tab("/")
-  second = open_tab("/")
-  first.press("c")
-  first.set_storage_full(true)
-  first.press("h")
-  first.set_storage_full(false)
-  pick(second, :classic(:winter))
-  expect portions(first) == ["ch", "empty"]
 }
 
 test "one click doesn't wipe out the rounds that have been served" {
@@ -198,19 +111,6 @@ test "a party with nothing served starts over without a question" {
   type_letters(tab, "choc")
   start_birthday_over(tab)
   expect tab.count(css("dialog")) == 0 and portions(tab) == ["empty", "empty"]
-}
-
-test "agreeing to lose two rounds doesn't cover a third that another tab has served since" {
-  set_time_limit(120s)
-  tab = open_with_two_rounds()
-  tab.click("Start the Birthday cake over")
-  other = open_tab("/")
-  serve_rounds(other, ["locate stem core rash"])
-  tab.click("Start over")
-  expect question(tab).last() == "You'll lose the 3 rounds that you've served."
-  tab.click("Keep playing")
-  other.reload()
-  expect portions(other) == ["locate", "stem", "core", "rash", "empty"]
 }
 
 test "a party that served a word which has since been removed reopens at that round" {

@@ -128,6 +128,12 @@ pub fn nearly_finish(tab: BrowserTab, date: Str) {
   spell(tab, known_rounds(cake)[3])
 }
 
+pub fn serve_last_round(tab: BrowserTab) {
+  tab.click("Serve")
+  wait(1s)
+  tab.press("escape")
+}
+
 pub fn is_marked(tab: BrowserTab) -> Bool { tab.count(css(".mark")) > 0 }
 
 pub fn day_label(tab: BrowserTab, date: Str) -> Text { tab.name_of(css("#day-{date}")) }
