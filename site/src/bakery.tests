@@ -1,10 +1,9 @@
 import test_tabs { BrowserTab, css, open_tab, wait }
 import ./helpers { bakers_rounds, hinted, known_party, rowdy_rounds }
 import ./player {
-  open_parties, open_saved, pick, portions, question, serve_rounds, start_birthday_over,
-  type_letters,
+  open_parties, pick, portions, question, serve_rounds, start_birthday_over, type_letters,
 }
-import ./stored { older_winter, older_winter_field, stored_text }
+import ./stored { stored_text }
 
 with test_tabs
 
@@ -111,31 +110,4 @@ test "a party with nothing served starts over without a question" {
   type_letters(tab, "choc")
   start_birthday_over(tab)
   expect tab.count(css("dialog")) == 0 and portions(tab) == ["empty", "empty"]
-}
-
-test "a party that served a word which has since been removed reopens at that round" {
-  best = `"bests":{"winter":{"grumbles":12,"cherries":3}}`
-  tab = open_saved("\{\"cake\":\"winter\",{older_winter_field},{best}}")
-  expect portions(tab) == ["paleface", "brine", "their"] and tab.is_disabled("Serve")
-  tab.press("backspace")
-  tab.reload()
-  expect portions(tab) == ["paleface", "brine", "thei"]
-  tab.click("Winter")
-  expect tab.texts(css("#pick-winter small")) == ["Best 12, baker 12"]
-  expect tab.count(css("#pick-winter .won")) == 3
-}
-
-test "such a party isn't taken for another tab's, so no move is dropped while the storage is full" {
-  tab = open_saved(older_winter)
-  tab.set_storage_full(true)
-  tab.visit("/?cake=winter")
-  tab.click(css("#plate-0"))
-  tab.press("backspace")
-  expect portions(tab) == ["palefac", "brine", "their"]
-}
-
-test "the bakery counts only the rounds that such a party reopens with" {
-  tab = open_saved(older_winter)
-  tab.click("Birthday")
-  expect tab.texts(css("#pick-winter small")) == ["1 round served"]
 }

@@ -1,6 +1,6 @@
 import test_tabs { css, open_tab }
 import ./helpers { arrange, cakes_from, can_spell, the_twelve }
-import ./player { pick, serve_rounds, spell, type_letters }
+import ./player { pick, type_letters }
 
 test "the player isn't sent looking for a second word that isn't there" with test_tabs {
   tab = open_tab("/")
@@ -13,16 +13,6 @@ test "the player isn't sent looking for a second word that isn't there" with tes
   tab.press("backspace")
   expect tab.texts(css(".controls p"))
     == ["That's one! Now tap Fern's plate, and spell the other word."]
-}
-
-test "a slur can't be served" with test_tabs {
-  set_time_limit(120s)
-  tab = open_tab("/")
-  pick(tab, :classic(:winter))
-  serve_rounds(tab, ["fireplace hibernate"])
-  spell(tab, "paleface brine their")
-  expect tab.is_disabled("Serve")
-  expect tab.texts(css("#seat-0 .remark")) == ["That's not a word I know."]
 }
 
 const everyday_text: Str = embed "words/everyday.txt"

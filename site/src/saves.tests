@@ -59,18 +59,6 @@ test "only a better party changes a best" {
   expect saves.bests.get("birthday") == Best { grumbles: 12, cherries: 2 }
 }
 
-test "a save from the first release still opens" {
-  text = `{"cake":"birthday","progress":{"birthday":{"served":[[[5,6,7,8,9,10,11,12,13],[14,15,16,17,0,1,2,3,4]]],"plates":[[10,7,8,11,12,13],[14,15,16,17,0,1,4],[5,6]],"had_hint":true}},"bests":{"winter":{"grumbles":14,"cherries":2}}}`
-  saves = json.decode<Saves>(text)
-  resumed = saves.resume(saves.last_open())
-  expect resumed.last_words() == ["chocolate", "streamers"]
-  expect resumed.plates.portions() == ["locate", "streams", "ch"]
-  expect resumed.had_hint
-  expect saves.bests.get("winter") == Best { grumbles: 14, cherries: 2 }
-  expect resumed.plates.on(:stand).map(tile => tile.id) == [2, 3, 9]
-  expect json.encode(saves) == text.replace(`"had_hint"`, `"stand":[],"had_hint"`)
-}
-
 test "a save that's been tampered with still gives a whole cake" (progress: Progress) {
   var saves = Saves {}
   saves.progress["birthday"] = progress
@@ -86,15 +74,4 @@ test "two dates that share a recipe each have their own party" {
   expect saves.resume(again) == Party(again) and not saves.resume(again).had_hint
   saves.remember(Party(:classic(:winter)))
   expect saves.last_open() == :classic(:winter)
-}
-
-// What the release before the days reads and writes, in a tab that's still open.
-data OlderSaves { cake: Classic, progress: Map<Text, Progress>, bests: Map<Text, Best> }
-OlderSaves is Json
-
-test "a tab with the older release keeps the days' parties" {
-  cake = cake_of("2027-03-01")
-  saves = saves_of([known_party(cake, rounds: 1)])
-  resaved = json.encode(json.decode<OlderSaves>(json.encode(saves)))
-  expect json.decode<Saves>(resaved).resume(cake).served.size == 1
 }

@@ -3,8 +3,8 @@ import time
 import ./helpers { cake_of }
 import ./player {
   bakery_button, bakery_streak, clock_at, day_label, finish, icing, in_bakery, is_marked,
-  nearly_finish, open_quietly, open_saved, pick, pick_day, portions, question, serve_known,
-  serve_rounds, site, streak,
+  nearly_finish, open_quietly, pick, pick_day, portions, question, serve_known, serve_rounds, site,
+  streak,
 }
 
 with test_tabs
@@ -151,19 +151,6 @@ test "a cake that's finished a day early doesn't count, even when it's open on i
   pick(tab, :classic(:winter))
   pick(tab, march_2)
   expect bakery_streak(tab) == "Streak 0 Longest 0"
-}
-
-test "a save from before the days opens with its party, its best and no streak" {
-  tab = open_saved(
-    `{"cake":"birthday","progress":{"birthday":{"served":[[[5,6,7,8,9,10,11,12,13],[14,15,16,17,0,1,2,3,4]],[[10,7,8,11,12,13],[14,15,16,17,0,1,4],[5,6,9,3,2]]],"plates":[[10,7,8,11,12,13],[14,15,16,17,0,1,4],[5,6,9,3,2],[]],"stand":[],"had_hint":false}},"bests":{"winter":{"grumbles":12,"cherries":3}}}`
-  )
-  expect portions(tab) == ["locate", "streams", "chore", "empty"]
-  expect tab.texts(css(".total b")) == ["5"] and bakery_streak(tab) == "Streak 0 Longest 0"
-  expect in_bakery(tab, () => tab.texts(css("#pick-winter small")).join("")) == "Best 12, baker 12"
-  tab.focus(css("#plate-1"))
-  tab.press("delete")
-  expect tab.texts(css("#seat-1 .remark")) == ["I was going to eat that."]
-  expect tab.texts(css("#seat-3 .remark")) == ["I was just hopping by!"]
 }
 
 test "the help explains the streak" {

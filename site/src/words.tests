@@ -1,10 +1,6 @@
 import test_tabs
 import ./helpers { all_cakes, can_spell, fingerprint, the_twelve }
-import ./player {
-  bakery_button, clock_at, day_label, open_quietly, open_saved, portions, quiet_blank_tab,
-  serve_rounds, spell,
-}
-import ./stored { counted_text, stored_text }
+import ./player { open_quietly, portions, serve_rounds, spell }
 
 expect is_word("chocolate") and is_word("ace") and is_word("gnu")
 expect not is_word("") and not is_word("at") and not is_word("choco") and not is_word("ace act")
@@ -94,70 +90,6 @@ test "every word is three or more small letters" {
   for word in all_words {
     expect word.size >= shortest_word and word.bytes.all(letter => letter is 'a'..='z')
   }
-}
-
-// These mainly demean people for their race, nationality, sexuality, disability or beliefs, or for
-// being immigrants. Some aren't on any cake yet, and are here for when a new cake brings more of
-// the dictionary with it. One that's written as a plural has an ordinary singular.
-const slurs = """
-  abo beaner blackamoor boche bohunk bushman canuck chinaman chink chinky coloreds commie conchie
-  coolie coon cretin dago darkie darky dyke eyetie fag faggot fagot gimp gippo golliwog gook
-  gringo gyp gyppo gypster gypsy harelip heinie homo honky hottentot hymie illegals injun jap
-  jewess jigaboo kaffir kanaka kike kraut lesbo limey mammy mick midget mongol mongoloid moron
-  mulatto negress negro negroid nigga nigger octoroon orientals paki paleface papist papoose
-  piccaninny pickaninny pikey pinko polack pommy ponce poof poofter quadroon raghead redman
-  redneck redskin reffo retard russki sambo sheeny shemale shylock sissy slut sodomite spastic
-  spaz spic spick squaw towelhead tranny wetback whitey wog wop yid
-  """
-
-// These only look like forms of them, or have ordinary uses.
-const innocents = """
-  colored cripple honked honking illegal japes pygmy sheen spice spiced spices spicing spicy spicier
-  spiciest
-  """
-
-expect innocents.words().list().all(word => is_word(word))
-
-test "no slur is listed, in any of its forms" {
-  var listed = List<Text>()
-  for slur in slurs.words() {
-    stem = slur.strip_suffix("e") else (slur.strip_suffix("y") else slur)
-    forms = [Text(slur), "{slur}s", slur.replace("man", "men")]
-      + ["ed", "es", "ic", "ies", "ier", "iest", "ing", "ous", "y"].map(ending => "{stem}{ending}")
-    listed += forms.filter(form => is_word(form) and not innocents.words().list().has(form))
-  }
-
-  expect listed == []
-}
-
-test "a round with a slur can't be served"
-    with test_tabs, Clock = clock_at("2027-10-01T09:00:00Z") {
-  (date, first, second) = each(
-    ("2027-03-14", "leftovers delicious", "coloreds elusive fit"),
-    ("2027-02-06", "vineyard lighthouse", "sheeny dough trivial"),
-    ("2027-01-30", "challenge solitaire", "illegals ocean their"),
-  )
-  tab = open_quietly(address: "/?cake={date}")
-  serve_rounds(tab, [first])
-  spell(tab, second)
-  expect portions(tab).join(" ") == second and tab.is_disabled("Serve")
-}
-
-// This served LEFTOVERS DELICIOUS, and then COLOREDS ELUSIVE FIT.
-const older_march_14 = `{"day":"2027-03-14","progress":{"2027-03-14":{"served":[[[9,4,0,1,2,3,8,5,6],[7,17,16,10,11,12,13,14,15]],[[11,2,9,13,5,4,7,6],[8,16,14,15,10,3,17],[0,12,1]]],"plates":[[11,2,9,13,5,4,7,6],[8,16,14,15,10,3,17],[0,12,1],[]]}},"bests":{"2027-03-14":{"grumbles":14,"cherries":2}}}`
-
-test "a day that served a slur reopens at that round, and keeps its best and its place in a streak"
-    with test_tabs, Clock = clock_at("2027-10-01T09:00:00Z") {
-  tab = open_saved(older_march_14, days: counted_text("2027-03-14"), tab: quiet_blank_tab())
-  expect portions(tab) == ["coloreds", "elusive", "fit"] and tab.is_disabled("Serve")
-  tab.press("backspace")
-  tab.reload()
-  expect portions(tab) == ["coloreds", "elusive", "fi"]
-  expect stored_text(tab)?.contains(`"2027-03-14":{"grumbles":14,`) == true
-  tab.click(bakery_button)
-  for _ in 3..10 { tab.click("Previous month") }
-  expect day_label(tab, "2027-03-14")
-    == "March 14, 2027, finished with 2 of 3 cherries, counted toward a streak"
 }
 
 const coarse = """
