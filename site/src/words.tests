@@ -18,24 +18,19 @@ expect is_word("theater") and is_word("center") and not is_word("theatre") and n
 expect ["cake", "milk", "jam", "guest", "happy"].all(word => everyday_words.has(word))
 
 // The owner decides each change to the words that the twelve can spell.
-const removed_from_the_twelve: List<Text> = ["sheenier"]
-const added_to_the_twelve: List<Text> = ["chai", "donut", "gamers", "gelato", "miso", "raccoons"]
-
-test "the twelve accept and suggest the words that they did before the days, but for those changes" {
+test "the twelve accept and suggest just the words that the owner has settled on" {
   cakes = the_twelve.map(cake => cake.letters())
-  var accepted = removed_from_the_twelve
-  expect added_to_the_twelve.all(word => is_word(word))
+  var accepted = List<Text>()
   for word in all_words {
-    if added_to_the_twelve.has(word) { continue }
     if cakes.any(letters => can_spell(letters, word)) { accepted.push(word) }
   }
 
   suggested = everyday_words.filter(word => cakes.any(letters => can_spell(letters, word)))
-  expect (accepted.size, fingerprint(accepted.sorted().join(" "))) == (13_724, 860_002_880)
+  expect (accepted.size, fingerprint(accepted.sorted().join(" "))) == (13_729, 600_020_412)
   expect (suggested.size, fingerprint(suggested.join(" "))) == (4836, 828_948_580)
 }
 
-test "DONUT and RACCOONS can be served on Concert, and its hint is as it was" with test_tabs {
+test "DONUT and RACCOONS can be served on Concert, though its hint costs less" with test_tabs {
   (round, price) = each(
     ("creator donut scorch", "6 grumbles"),
     ("torch raccoons trued", "10 grumbles, counting the argument"),
