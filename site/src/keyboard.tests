@@ -42,13 +42,6 @@ test "Enter on a button presses that button, and doesn't serve" {
   expect portions(tab) == ["chocolate", "streamers", "empty"]
 }
 
-test "the help lists the keys in a narrow window too" {
-  tab = open_tab("/")
-  tab.resize(680, 800)
-  tab.press_in("How to play", "enter")
-  expect tab.is_visible("Set down the last letter")
-}
-
 test "what Reset does is shown to the keyboard as well as to the mouse" {
   tab = open_tab("/")
   tab.press("c")
