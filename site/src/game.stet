@@ -48,7 +48,7 @@ fn catch_up() -> Bool {
 
 // Returns false if it's on the table already.
 fn show_saved_party() -> ignorable Bool {
-  if not autosave.saves.has_another(@party) { return false }
+  if not autosave.saves.party_differs_from(@party) { return false }
   show(autosave.saves.resume(@party.cake))
   true
 }
