@@ -37,14 +37,12 @@
 }
 
 .page > header {
-  container-type: size;
   position: relative;
   z-index: 1;
   display: flex;
   align-items: center;
   gap: 4px;
   height: var(--header-height);
-  padding-block: calc((var(--header-height) - 48px) / 2);
   padding-inline: clamp(12px, 2vw, 24px);
   background: #fffdf9;
   box-shadow: 0 1px 0 #3d262b1f;
@@ -57,13 +55,19 @@ h1 { margin: 0; color: var(--cherry); font: italic 700 clamp(1.15rem, 4.6vw, 1.7
 .page:is(.shape-short, .shape-sideways) { --header-height: 48px }
 @media (max-width: 370px) { .page > header { gap: 0; padding-inline: 8px 0 } .page > header button { padding-inline: 4px } }
 
-/* The header has 48 pixels inside its padding, so this holds if the font is over the usual 16. The
-   title and the room round the buttons then give way to the cake's name. Setting `white-space` here
-   would send every page test to Chromium, which is far slower. */
-@container (max-height: 2.99rem) {
+/* Large text, which is any font over the usual 16 pixels. CSS can't ask about the font, so this asks
+   about a width that's zero or less with the usual one, and wider than any window with a larger one.
+   Setting `white-space` here would send every page test to Chromium, which is far slower. */
+.page > header, dialog.bakery { container-type: inline-size }
+@container (max-width: calc((1rem - 16px) * 100000)) {
+  /* The title and the room round the buttons give way to the cake's name. */
   h1 { font-size: clamp(18px, 4.6vw, 1.7rem); line-height: 1; text-wrap: wrap }
   .page > header button { min-height: 44px; padding-inline: 8px }
   .page > header button.icon { width: 44px; padding-inline: 0 }
+
+  /* In the bakery, each shelf is as wide as the longest name, and the footer's buttons wrap. */
+  .shelves { --longest-name: 5.5em }
+  .bakery footer { --widest-button: 100% }
 }
 
 /* The room is as large as the window allows, and --unit is one of the units in layout.stet. */

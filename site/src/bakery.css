@@ -1,8 +1,12 @@
-/* This is 0 with the usual 16-pixel font, and wider than a phone with a larger one. */
-:global(dialog.bakery) { --if-large-text: calc((1rem - 16px) * 1000) }
+/* The footer stays in view, and the scroll's padding keeps the focus clear of its one or two rows. */
+:global(dialog.bakery) { padding-bottom: 0; scroll-padding-bottom: 7.5rem }
+@media (min-width: 640px) { :global(dialog.bakery) { scroll-padding-bottom: 4.5rem } }
+footer { position: sticky; bottom: 0; margin: 0 -8px; padding: 10px 8px; border-top: 1px solid #eadfd8; background: inherit }
 
-.shelves { --longest-name: min(5.5em, var(--if-large-text)) }
-.shelves { display: grid; grid-template-columns: repeat(auto-fill, minmax(max(min(8.5rem, 30%), var(--longest-name)), 1fr)); gap: 8px; margin-block: 12px }
+/* style.css sets --widest-button and --longest-name for large text. With the usual font, the longest
+   date's button stays on one line, and may reach into the dialog's padding. */
+footer button { max-width: var(--widest-button, none); white-space: normal }
+.shelves { display: grid; grid-template-columns: repeat(auto-fill, minmax(max(min(8.5rem, 30%), var(--longest-name, 0px)), 1fr)); gap: 8px; margin-block: 12px }
 .shelf { display: grid; justify-items: center; gap: 1px; padding: 8px 2px; border-radius: 14px; background: var(--wall); color: var(--ink); text-align: center; cursor: pointer }
 .shelf[aria-current=true] { box-shadow: inset 0 0 0 3px var(--cherry) }
 .shelf > svg { width: 68px; transition: scale 150ms }
@@ -20,14 +24,6 @@ h3 { margin: 14px 0 6px }
 @media (min-width: 640px) { .daily:has(.today) { grid-template-columns: 2fr 3fr } .today .shelf > svg { width: 120px } }
 /* Today's cake gets the first focus, which would scroll the heading away if it reached the footer. */
 @media (max-height: 600px) { .today { grid-template-rows: none; align-content: start } .today .shelf > svg { width: 68px } }
-
-/* The footer stays in view, and the scroll's padding keeps the focus clear of its one or two rows. */
-:global(dialog.bakery) { padding-bottom: 0; scroll-padding-bottom: 7.5rem }
-@media (min-width: 640px) { :global(dialog.bakery) { scroll-padding-bottom: 4.5rem } }
-footer { position: sticky; bottom: 0; margin: 0 -8px; padding: 10px 8px; border-top: 1px solid #eadfd8; background: inherit }
-
-/* With the usual font, the longest date's button may reach into the dialog's padding. */
-footer button { max-width: max(100%, 500px - var(--if-large-text)); white-space: normal }
 
 .bakery-button { position: relative }
 .mark { position: absolute; top: 3px; left: 3px; width: 11px; height: 11px; border: 2px solid #fffdf9; border-radius: 50%; background: #e8385f }
