@@ -118,7 +118,9 @@ fn show(take next: Party) {
 }
 
 // Makes a change that can be undone. Returns false if it's no change, or comes too late.
-fn change_to(take changed: Party) -> ignorable Bool {
+fn change(make_change: fn(edit Party)) -> ignorable Bool {
+  var changed = @party
+  make_change(edit changed)
   if changed == @party or catch_up() { return false }
   @history.record(@party)
   @party = changed
@@ -132,36 +134,27 @@ pub fn choose(guest: Int) { @chosen_guest = guest }
 pub fn tap(id: Int) {
   tile = @party.plates.tile(id) else return
   chosen = Place.plate(@chosen_guest)
-  move_to_end(id, if tile.place == chosen { :stand } else { chosen })
+  change(it => it.move_to_end(id, if tile.place == chosen { :stand } else { chosen }))
 }
 
-fn move_to_end(id: Int, place: Place) {
-  drop(id, Landing { place, index: @party.plates.tiles.size })
-}
-
-pub fn drop(id: Int, landing: Landing) {
-  var changed = @party
-  changed.move(id, landing.place, landing.index)
-  change_to(changed)
-}
+pub fn drop(id: Int, landing: Landing) { change(it => it.move(id, landing.place, landing.index)) }
 
 pub fn type_letter(letter: u8) {
   tile = typing.tile_for(@party.plates, @chosen_guest, letter) else return
-  move_to_end(tile.id, :plate(@chosen_guest))
+  change(it => it.move_to_end(tile.id, :plate(@chosen_guest)))
 }
 
 pub fn remove_last_letter() {
   tile = @party.plates.on(:plate(@chosen_guest)).last() else return
-  move_to_end(tile.id, :stand)
+  change(it => it.move_to_end(tile.id, :stand))
 }
 
 pub fn clear_plate() {
-  var changed = @party
-  for tile in @party.plates.on(:plate(@chosen_guest)) { changed.move_to_end(tile.id, :stand) }
-  change_to(changed)
+  tiles = @party.plates.on(:plate(@chosen_guest))
+  change(it => for tile in tiles { it.move_to_end(tile.id, :stand) })
 }
 
-pub fn reset_round() { change_to(at_start_of_round()) }
+pub fn reset_round() { change(it => it.reset_round()) }
 
 fn at_start_of_round() -> Party {
   var reset = @party
@@ -180,8 +173,7 @@ pub fn undo_move() {
 }
 
 pub fn serve() {
-  var changed = @party
-  if not changed.serve() or not change_to(changed) { return }
+  if not change(it => it.serve()) { return }
   today.refresh()
   autosave.count_day(@party, today.date)
   if @party.is_over() { return }

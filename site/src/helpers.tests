@@ -1,6 +1,7 @@
 import time { Date }
 import ./cakes { Cake, CakeDay, Classic }
 import ./party { Party }
+import ./plates { Place, Plates }
 
 pub const the_twelve: List<Cake> = Classic.all.map(classic => Cake.classic(classic))
 
@@ -17,6 +18,11 @@ pub fn cakes_from(date: Str, days: Int) -> List<Cake> {
 // The twelve, each of the days' recipes, and two days on which those have come round again.
 pub fn all_cakes() -> List<Cake> {
   the_twelve + cakes_from("2027-01-01", 366) + [cake_of("2028-02-29"), cake_of("2040-01-01")]
+}
+
+// For plates that belong to no party.
+pub fn put_last(edit plates: Plates, id: Int, place: Place) {
+  plates.move(id, place, plates.tiles.size)
 }
 
 // Clears the plates, and spells a word on each, as in "locate streams chore".

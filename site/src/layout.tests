@@ -1,3 +1,5 @@
+import ./helpers { put_last }
+
 test "letters stay on their plate and never overlap, however many it holds" {
   for shape in Shape.all {
     for guests in 2..=5 {
@@ -26,7 +28,7 @@ test "every plate and the stand are in the room, and a letter that's dropped on 
       room = Area(shape.width / 2.0, shape.height / 2.0, shape.width, shape.height)
       places = [Place.stand] + List.filled_by(guests, guest => Place.plate(guest))
       for place in places {
-        for id in 0..18 { plates.move_to_end(id, place) }
+        for id in 0..18 { put_last(edit plates, id, place) }
         for tile in plates.tiles {
           center = layout.tile(plates, tile).center
           expect room.has(center) and layout.landing(plates, tile.id, center)?.place == place
@@ -50,7 +52,7 @@ test "the icing runs clockwise from the top, with room for each letter" (shape: 
 
 test "a letter lands in the gap that it's held over" (shape: Shape) {
   var plates = Plates("catdog")
-  for id in 0..6 { plates.move_to_end(id, :plate(id / 3)) }
+  for id in 0..6 { put_last(edit plates, id, :plate(id / 3)) }
   layout = Layout { shape, guests: 2 }
   middle = layout.plate(1).center
   for (offset, index) in [(-120.0, 0), (-20.0, 1), (20.0, 2), (120.0, 3)] {
@@ -76,7 +78,7 @@ test "a drop changes the plates just when it moves a letter on the screen" (
 ) {
   var plates = Plates("amerschocolatestre")
   for _ in 2..guests { plates = plates.with_one_more() }
-  for (id, seat) in plated { plates.move_to_end(id, :plate(seat % guests)) }
+  for (id, seat) in plated { put_last(edit plates, id, :plate(seat % guests)) }
   layout = Layout { shape, guests }
   spots = spots_by_id(layout, plates)
   for spot in spots {

@@ -216,9 +216,3 @@ fn position(tiles: [Tile], place: Place, index: Int) -> Int {
 
   tiles.size
 }
-
-pub fn Plates.move_to_end(edit self, id: Int, place: Place) {
-  claim is_moved(old self, self, id, place, @tiles.size)
-
-  @move(id, place, @tiles.size)
-}

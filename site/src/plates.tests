@@ -1,6 +1,8 @@
+import ./helpers { put_last }
+
 fn cat_and_dog() -> Plates {
   var plates = Plates("catdog")
-  for id in 0..6 { plates.move_to_end(id, :plate(id / 3)) }
+  for id in 0..6 { put_last(edit plates, id, :plate(id / 3)) }
   plates
 }
 
@@ -14,14 +16,14 @@ test "a letter moves within a plate, between plates and back to the stand" {
   expect plates.portions() == ["act", "dog"]
   plates.move(2, :plate(1), 2)
   expect plates.portions() == ["ac", "dotg"]
-  plates.move_to_end(5, :stand)
+  put_last(edit plates, 5, :stand)
   expect plates.portions() == ["ac", "dot"] and not plates.is_stand_empty()
 }
 
 test "a move that goes nowhere changes nothing, so there's nothing to undo" {
   var plates = cat_and_dog()
   plates.move(1, :plate(0), 1)
-  plates.move_to_end(2, :plate(0))
+  put_last(edit plates, 2, :plate(0))
   plates.move(1, :plate(2), 0)
   plates.move(6, :plate(1), 0)
   expect plates == cat_and_dog()

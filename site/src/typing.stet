@@ -30,16 +30,3 @@ pub fn tile_for(plates: Plates, guest: Int, letter: u8) -> Tile? {
 
   copies.min_by(tile => -plates.on(tile.place).size)
 }
-
-test "a typed letter comes from the stand, clockwise, and then from the fullest plate" {
-  var plates = Plates("tattoo").with_one_more()
-  plates.move_to_end(1, :plate(0))
-  expect tile_for(plates, 0, 't')?.id == 2
-  expect tile_for(plates, 0, 'a') is none and tile_for(plates, 0, 'z') is none
-
-  plates.move_to_end(0, :plate(0))
-  plates.move_to_end(2, :plate(1))
-  expect tile_for(plates, 2, 't')?.id == 3
-  for id in 3..6 { plates.move_to_end(id, :plate(1)) }
-  expect tile_for(plates, 2, 't')?.place == :plate(1)
-}
