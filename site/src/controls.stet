@@ -44,7 +44,7 @@ fn advice(party: Party) -> Text {
     return "Everyone is fed, and there isn't a letter left over."
   }
 
-  if party.can_serve() { return price_of_serving(party) }
+  if party.can_serve() { return serving_advice(party) }
   if game.hint is some(hint) and not party.served.is_empty() {
     more = if game.has_more_hints { " Ask again to see a word." } else { "" }
     return "The baker's cards show a way with {hint.grumbles} grumbles.{more}"
@@ -63,12 +63,12 @@ fn advice(party: Party) -> Text {
     return "Every letter needs a plate, and the cake stand still has {left}."
   }
 
-  unhappy =
-    portions.find_where(portion => not words.is_word(portion)) else return "Everyone is fed."
+  unhappy = portions.find_where(portion => not words.is_word(portion))
+    else panic("the round could have been served")
   "{name_of(unhappy)} doesn't have a word yet. Rearranging a plate is free."
 }
 
-fn price_of_serving(party: Party) -> Text {
+fn serving_advice(party: Party) -> Text {
   portions = party.plates.portions()
   cost = party.price_of_serving()
   if cost == 0 { return "Everyone has a word. Serve when you're ready!" }
