@@ -1,5 +1,6 @@
 import test_tabs { css, open_tab, wait }
-import ./player { portions, serve_rounds, type_letters }
+import ./helpers { bakers_rounds }
+import ./player { open_quietly, portions, serve_rounds, type_letters }
 
 with test_tabs
 
@@ -26,6 +27,29 @@ test "the newcomer's word can be typed straight off the other plates" {
   type_letters(tab, "harm")
   expect portions(tab) == ["cocolate", "steers", "harm"]
   expect tab.is_focused(css("#plate-2"))
+}
+
+test "the README's keys play Birthday to the end, at the costs that it gives" {
+  tab = open_quietly()
+  rounds = [
+    ("chocolate right streamers", 0),
+    ("right delete locate right delete streams right chore", 5),
+    ("left left delete stem right delete core right rash", 4),
+    ("right delete lot left ace", 3),
+  ]
+  for round, (steps, cost) in rounds {
+    for step in steps.words() {
+      if step is "left" | "right" | "delete" { tab.press(step) } else { type_letters(tab, step) }
+    }
+
+    expect portions(tab).join(" ") == bakers_rounds[round]
+    tab.press("enter")
+    expect tab.texts(css(".scorecard b"))[round] == "{cost}"
+  }
+
+  wait(1s)
+  expect tab.texts(css(".score b")) == ["12 grumbles"] and tab.is_visible("A perfect host!")
+  expect tab.count(css(".results .won")) == 3
 }
 
 test "Enter on a button presses that button, and doesn't serve" {
