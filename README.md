@@ -37,7 +37,7 @@ The proofs are about the functions that hold the rules. Unless a line says other
 - **Days.** A day counts exactly when the last round of today's cake is served, and nothing on the page but serving uses that rule. No rule removes a day, and merging two tabs' days gives just those that either had. The streak and the longest run follow the rules below, though looking up whether a day has counted is only tested.
 - **Opening a day.** Today, earlier days and a later one with a served round may be opened. A later one that has never been opened may not. One that has been opened, but has no served round, is only tested.
 - **Links.** A link finds just the cake with exactly its name. It works for the twelve and each day that may be opened, and not for a later day that has never been opened. Following one never uses the code that saves a party or a counted day, and noting the last open cake changes no party, hint or best. That it saves nothing else is only tested, as is reading and tidying the address.
-- **Saves.** A party reopens with its hint and the same tiles in the same order, in every round, though the JSON in between is only tested. Saving one cake changes no other. A save that's edited by hand still has to pass the rules for its rounds. Only a finished party sets a best, and a best never gets worse.
+- **Saves.** A party reopens with the same tiles in the same order, in every round, and knows whether it had a hint. The JSON in between is only tested. Saving one cake changes no other cake's party, hint or best. A save that's edited by hand still has to pass the rules for its rounds. Saving a party sets a best only if it's finished, and a best never gets worse.
 - **Tabs.** Anywhere on the page, a party is saved only after the step that takes in other tabs' saves has run for that same event. What that step finds, and that a late action is dropped, is only tested.
 - **Merging after a full storage.** A merge makes no best worse, and gives no grumbles or cherries that neither side had. It keeps the party of a cake that only one side changed, where just opening a cake for the first time can count as a change. If both changed it, the rule below picks one, and the other is lost with its hint. When the page merges, and what it compares the two sides with, is only tested.
 
